@@ -1,0 +1,85 @@
+// One edition of a statistic, and how its figures are added up into longer periods.
+import ./periods { Frequency, Period, Span, last_period }
+
+pub table Subject | title: Str {
+  construction    | "Construction output"
+  manufacturing   | "Manufacturing output"
+  retail          | "Retail sales"
+  exports         | "Exports of goods"
+  tourism         | "Visitor spending"
+  farming         | "Farm output"
+}
+
+pub table Basis | title: Str {
+  constant      | "Inflation-adjusted"
+  current       | "Current prices"
+}
+
+// Millions of crowns. Every subject is a flow of money, so a quarter is the sum of its months.
+// It's never zero, which makes the ratio of two editions safe to take.
+pub type Amount = Int where 1 <= it <= 1_000_000_000
+
+// The sum of up to twelve Amounts.
+pub type Total = Int where 1 <= it <= 12_000_000_000
+
+pub data Series {
+  code: Text,
+  subject: Subject,
+  basis: Basis,
+  frequency: Frequency,
+  // The year that the edition came out, which is what makes it older or newer than another.
+  introduced: Int,
+  first: Period,
+  // There's one for each period from `first` on, and none where no figure was published.
+  figures: List<Amount?>,
+  title: Text = "",
+  publisher: Text = "",
+  unit: Text = "",
+  definition: Text = "",
+} where 0 < figures.size <= last_period + 1 - first
+
+// The periods from its first figure to its last, at its own frequency.
+pub fn Series.span(self) -> Span { Span { first: @first, last: @first + @figures.size - 1 } }
+
+// The figure for one of its own periods.
+pub fn Series.published(self, period: Int) -> Amount? {
+  if @span().has(period) { @figures[period - @first] } else { none }
+}
+
+// Months can be added up into quarters, but a quarter is never split into months.
+pub fn Series.can_give(self, frequency: Frequency) -> Bool {
+  @frequency.per_year >= frequency.per_year
+}
+
+// The figure for a period at any frequency. It's none unless every part of it was published.
+pub fn Series.figure(self, frequency: Frequency, period: Period) -> Total? {
+  spec parts = @frequency.per_year / frequency.per_year
+  spec own_periods = range_list(period * parts, (period + 1) * parts)
+  claim (result is none) == (parts == 0 or any own in own_periods { @published(own) is none })
+  claim if result is some(sum) { sum == own_periods.sum(own => @published(own) else 0) }
+
+  if not @can_give(frequency) { return none }
+  count = @frequency.per_year / frequency.per_year
+  var total = 0
+  for own in period * count..(period + 1) * count { total += try @published(own) }
+  total
+}
+
+pub fn Series.has_figure(self, frequency: Frequency, period: Period) -> Bool {
+  @figure(frequency, period) is not none
+}
+
+// The brief's rule, spelled out for the three months of a quarter.
+pub proof fn a_quarter_needs_all_its_months(series: Series, quarter: Period) {
+  require series.frequency == :monthly
+
+  spec months = (
+    series.published(quarter * 3),
+    series.published(quarter * 3 + 1),
+    series.published(quarter * 3 + 2),
+  )
+  claim match months {
+    (some(a), some(b), some(c)) => series.figure(:quarterly, quarter) == some(a + b + c)
+    else => series.figure(:quarterly, quarter) is none
+  }
+}
