@@ -1,0 +1,40 @@
+import ./helpers { edition }
+
+test "the overlap leaves out a period that either edition lacks" {
+  older = edition("A", 2000, [10, 11, 12, none, 14, 15])
+  newer = edition("B", 2002, [24, 26, none, 30, 32])
+  expect overlap(older, newer, :annual) == [
+    Shared { period: 2002, older: 12, newer: 24 },
+    Shared { period: 2005, older: 15, newer: 30 },
+  ]
+}
+
+test "a quarter with a missing month is no part of an overlap" {
+  older = edition("A", 2000, [1, 2, 3, 4, none, 6], frequency: :monthly)
+  newer = edition("B", 2000, [12, 30], frequency: :quarterly)
+  expect overlap(older, newer, :quarterly) == [Shared { period: 2000 * 4, older: 6, newer: 12 }]
+}
+
+test "editions that only touch have no overlap" {
+  expect overlap(edition("A", 2000, [1, 2]), edition("B", 2002, [3, 4]), :annual).is_empty()
+}
+
+test "the factor is the ratio of the totals, and the mismatch is what's left" {
+  // Rescaled by 800 / 400, the older figures are 200 and 600. Each is out by 10, and 20 is 2.5%.
+  link = Link([
+    Shared { period: 1, older: 100, newer: 210 },
+    Shared { period: 2, older: 300, newer: 590 },
+  ])
+  expect link.factor == 2.0 and link.mismatch == 250
+}
+
+test "editions that differ only in scale agree exactly" (figures: List<u8>, times: u8) {
+  shared = (figures + [1]).map(n => {
+    older = Int(n) + 1
+    Shared { period: 0, older, newer: older * (Int(times) + 1) }
+  })
+
+  expect Link(shared).mismatch == 0
+}
+
+expect [0, 99, 100, 249, 250].map(agreement) == [:close, :close, :fair, :fair, :poor]
