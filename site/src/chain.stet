@@ -1,0 +1,138 @@
+// A chain of editions. It's built from the newest one backward, and its claims are the brief's
+// rules, so the page can't get hold of a chain that breaks one.
+import ./link { Link, is_overlap, overlap }
+import ./periods { Frequency, Period, Span }
+import ./series { Series, Total }
+
+// One shared period would agree with itself perfectly, whatever the two editions measured.
+pub type LeastOverlap = Int where it >= 2
+
+// An edition, and the periods that a chain takes from it.
+pub data Piece { series: Frozen<Series>, span: Span }
+
+// Why an edition can't carry a chain further back.
+pub type Obstacle = other_subject | other_basis | not_older | no_figure | short_overlap(shared: Int)
+
+pub type Chain {
+  pub readonly frequency: Frequency,
+  pub readonly least_overlap: LeastOverlap,
+  pub readonly span: Span,
+  // The oldest comes first, and links[i] joins pieces[i] to pieces[i + 1].
+  pub readonly pieces: List<Piece>,
+  pub readonly links: List<Link>,
+}
+  claim @pieces.size == @links.size + 1
+  // Every period is covered exactly once, by an edition that has a figure for it.
+  claim every period: Period {
+    @pieces.count(piece => piece.span.has(period)) == if @span.has(period) { 1 } else { 0 }
+  }
+  claim every piece in @pieces { has_figures(piece.series, @frequency, piece.span) }
+  // The pieces are in order of time.
+  claim @pieces[0].span.first == @span.first and @pieces[@links.size].span.last == @span.last
+  claim every i in 0..@links.size { @pieces[i].span.last + 1 == @pieces[i + 1].span.first }
+  // Current prices are never linked to inflation-adjusted ones, nor one subject to another.
+  claim every piece in @pieces {
+    piece.series.basis == @pieces[0].series.basis
+      and piece.series.subject == @pieces[0].series.subject
+  }
+  // Each join is from an older edition to a newer one, and rests on periods that both have.
+  claim every i in 0..@links.size {
+    @pieces[i].series.introduced < @pieces[i + 1].series.introduced
+      and @links[i].overlap.size >= @least_overlap
+      and is_overlap(@links[i].overlap, @pieces[i].series, @pieces[i + 1].series, @frequency)
+  }
+
+spec fn has_figures(series: Series, frequency: Frequency, span: Span) -> Bool {
+  every period: Period {
+    if span.has(period) { series.has_figure(frequency, period) }
+  }
+}
+
+// The edition's unbroken run of figures that ends where `wanted` does, as far as it's wanted.
+fn run_back(series: Series, frequency: Frequency, wanted: Span) -> Span? {
+  claim (result is none) == not series.has_figure(frequency, wanted.last)
+  claim if result is some(run) {
+    run.last == wanted.last and run.first >= wanted.first and has_figures(series, frequency, run)
+  }
+
+  claim if result is some(run) and run.first > wanted.first {
+    not series.has_figure(frequency, run.first - 1)
+  }
+
+  if not series.has_figure(frequency, wanted.last) { return none }
+  var first = wanted.last
+  while first > wanted.first and series.has_figure(frequency, first - 1) { first -= 1 }
+  Span { first, last: wanted.last }
+}
+
+// A chain of one edition, which supplies the end of `wanted` and as much before that as it can.
+pub fn Chain.start(
+  series: Frozen<Series>,
+  frequency: Frequency,
+  wanted: Span,
+  least_overlap: LeastOverlap,
+) -> Chain? {
+  claim (result is none) == not series.has_figure(frequency, wanted.last)
+
+  span = try run_back(series, frequency, wanted)
+  Chain { frequency, least_overlap, span, pieces: [Piece { series, span }], links: [] }
+}
+
+pub fn Chain.oldest(self) -> read Series { @pieces[0].series }
+
+pub fn Chain.newest(self) -> read Series { @pieces[@links.size].series }
+
+pub fn Chain.joins(self) -> Int { @links.size }
+
+// Puts an older edition in front, to supply as much as it can of the periods back to `earliest`.
+pub fn Chain.extend(self, older: Frozen<Series>, earliest: Period) -> Chain {
+  require earliest < @span.first
+
+  newer = @oldest()
+  if older.subject != newer.subject { fail Obstacle.other_subject }
+  span = run_back(older, @frequency, Span { first: earliest, last: @span.first - 1 })
+    else fail Obstacle.no_figure
+  if older.basis != newer.basis { fail Obstacle.other_basis }
+  if older.introduced >= newer.introduced { fail Obstacle.not_older }
+  shared = overlap(older, newer, @frequency)
+  if shared.size < @least_overlap { fail Obstacle.short_overlap(shared.size) }
+
+  Chain {
+    ..self,
+    span: Span { first: span.first, last: @span.last },
+    pieces: [Piece { series: older, span }] + @pieces,
+    links: [Link(shared)] + @links,
+  }
+}
+
+// What a piece's figures are multiplied by, to put them on the newest edition's scale.
+pub fn Chain.scale(self, piece: Int) -> F64 {
+  claim if piece == @joins() { result == 1.0 }
+
+  var scale = 1.0
+  for link in reverse @links[piece..] { scale *= link.factor }
+  scale
+}
+
+// One period of the linked series. `published` is the edition's own figure, before rescaling.
+pub data Point { period: Period, piece: Int, published: Total, linked: F64 }
+
+// The linked series, which is what the page plots, lists and saves.
+pub fn Chain.points(self) -> List<Point> {
+  claim result.size == @span.length()
+  claim every i, point in result {
+    point.period == @span.first + i
+      and @pieces[point.piece].span.has(point.period)
+      and @pieces[point.piece].series.figure(@frequency, point.period) == point.published
+      and identical(point.linked, F64(point.published) * @scale(point.piece))
+  }
+
+  List.filled_by(@span.length(), i => @point(@span.first + i))
+}
+
+fn Chain.point(self, period: Period) -> Point {
+  piece = @pieces.find_where(it => it.span.has(period)) else panic("every period has a piece")
+  published =
+    @pieces[piece].series.figure(@frequency, period) else panic("a piece has all its figures")
+  Point { period, piece, published, linked: F64(published) * @scale(piece) }
+}
