@@ -1,6 +1,6 @@
 // A chain of editions. It's built from the newest one backward, and its claims are the brief's
 // rules, so the page can't get hold of a chain that breaks one.
-import ./link { Link, is_overlap, overlap }
+import ./link { Link, Mismatch, is_overlap, overlap }
 import ./periods { Frequency, Period, Span }
 import ./series { Series, Total }
 
@@ -84,9 +84,31 @@ pub fn Chain.newest(self) -> read Series { @pieces[@links.size].series }
 
 pub fn Chain.joins(self) -> Int { @links.size }
 
+// A chain is only as good as its weakest seam.
+pub fn Chain.worst_mismatch(self) -> Mismatch {
+  claim every link in @links { link.mismatch <= result }
+  claim if @links.is_empty() {
+    result == 0
+  } else {
+    any link in @links { link.mismatch == result }
+  }
+
+  @links.map(link => link.mismatch).max() else 0
+}
+
+pub fn Chain.codes(self) -> List<Text> { @pieces.map(piece => piece.series.code) }
+
 // Puts an older edition in front, to supply as much as it can of the periods back to `earliest`.
 pub fn Chain.extend(self, older: Frozen<Series>, earliest: Period) -> Chain {
   require earliest < @span.first
+  claim if succeeds {
+    result.frequency == @frequency
+      and result.least_overlap == @least_overlap
+      and earliest <= result.span.first < @span.first
+      and result.span.last == @span.last
+      and identical(result.pieces[0].series, older)
+      and identical(result.pieces[1..], @pieces)
+  }
 
   newer = @oldest()
   if older.subject != newer.subject { fail Obstacle.other_subject }
@@ -107,6 +129,7 @@ pub fn Chain.extend(self, older: Frozen<Series>, earliest: Period) -> Chain {
 
 // What a piece's figures are multiplied by, to put them on the newest edition's scale.
 pub fn Chain.scale(self, piece: Int) -> F64 {
+  require 0 <= piece <= @joins()
   claim if piece == @joins() { result == 1.0 }
 
   var scale = 1.0

@@ -1,0 +1,116 @@
+// Finds and ranks the chains that answer a query.
+import ./chain { Chain, LeastOverlap }
+import ./periods { Frequency, Span }
+import ./series { Basis, Series, Subject }
+
+pub const join_limit = 4
+
+pub type Joins = Int where 0 <= it <= join_limit
+
+pub table Order | title: Str {
+  joins         | "Fewest joins"
+  agreement     | "Best agreement"
+}
+
+pub data Query {
+  subject: Subject,
+  frequency: Frequency,
+  span: Span,
+  // With none, either basis will do, though each chain still keeps to one.
+  basis: Basis?,
+  most_joins: Joins,
+  least_overlap: LeastOverlap,
+  order: Order = :joins,
+  // The codes of editions that the person doesn't trust.
+  left_out: List<Text> = [],
+}
+
+pub fn Query.admits(self, series: Series) -> Bool {
+  series.subject == @subject
+    and (@basis is none or @basis == series.basis)
+    and not @left_out.has(series.code)
+}
+
+// Whether a chain keeps to the query, though it may not reach all the way back.
+spec fn keeps_to(chain: Chain, query: Query, catalog: [Frozen<Series>]) -> Bool {
+  chain.frequency == query.frequency
+    and chain.least_overlap == query.least_overlap
+    and chain.span.first >= query.span.first
+    and chain.span.last == query.span.last
+    and every piece in chain.pieces { query.admits(piece.series) and catalog.has(piece.series) }
+}
+
+// Every chain that ends where the query does, including those that stop short of its start.
+pub fn attempts(catalog: [Frozen<Series>], query: Query) -> List<Chain> {
+  claim every chain in result {
+    keeps_to(chain, query, catalog) and chain.joins() <= query.most_joins
+  }
+
+  var longest = catalog.filter_map(series => {
+    if not query.admits(series) { return none }
+    Chain.start(series, query.frequency, query.span, query.least_overlap)
+  })
+
+  var found = longest
+  for joins in 0..query.most_joins {
+    invariant every chain in longest { keeps_to(chain, query, catalog) and chain.joins() == joins }
+    invariant every chain in found { keeps_to(chain, query, catalog) and chain.joins() <= joins }
+
+    longest = extensions(longest, catalog, query)
+    found.extend(longest)
+  }
+
+  found
+}
+
+// Every way to add one more join to those of `chains` that don't yet reach the query's start.
+fn extensions(chains: [Chain], catalog: [Frozen<Series>], query: Query) -> List<Chain> {
+  proved require every chain in chains { keeps_to(chain, query, catalog) }
+  claim every longer in result {
+    keeps_to(longer, query, catalog) and any chain in chains { longer.joins() == chain.joins() + 1 }
+  }
+
+  var found = List<Chain>()
+  for chain in chains {
+    if chain.span.first == query.span.first { continue }
+    for older in catalog {
+      if not query.admits(older) { continue }
+      found.push(chain.extend(older, query.span.first) catch _ { continue })
+    }
+  }
+
+  found
+}
+
+// A lower rank is better.
+fn rank(chain: Chain, order: Order) -> (Int, Int) {
+  match order {
+    :joins => (chain.joins(), chain.worst_mismatch())
+    :agreement => (chain.worst_mismatch(), chain.joins())
+  }
+}
+
+// The chains that are offered, best first. Of two that rank alike, the one that ends in the newer
+// edition comes first.
+pub fn search(catalog: [Frozen<Series>], query: Query) -> List<Chain> {
+  claim every chain in result {
+    keeps_to(chain, query, catalog)
+      and chain.span == query.span
+      and chain.joins() <= query.most_joins
+  }
+
+  claim every i in 1..result.size { not is_better(result[i], result[i - 1], query.order) }
+
+  attempts(catalog, query)
+    .filter(chain => chain.span == query.span)
+    .sorted_by(chain => (rank(chain, query.order), -chain.newest().introduced))
+}
+
+spec fn is_better(a: Chain, b: Chain, order: Order) -> Bool {
+  has_fewer_joins = a.joins() < b.joins()
+  agrees_better = a.worst_mismatch() < b.worst_mismatch()
+  match order {
+    :joins => has_fewer_joins or (a.joins() == b.joins() and agrees_better)
+    :agreement => agrees_better or (a.worst_mismatch() == b.worst_mismatch() and has_fewer_joins)
+  }
+}
