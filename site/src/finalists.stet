@@ -1,0 +1,50 @@
+// The ranked list of what was found.
+import ./chain { Chain }
+import ./link { Mismatch, agreement }
+import ./search { Order, Query }
+import ./state { ask, choose }
+import ./wording { joins_label, percent }
+
+pub view OrderButtons(query: Query) {
+  <div class="segmented" role="group" aria-label="Rank by">
+    for order in Order.all {
+      <button aria-pressed={order == query.order} on.click={ask(Query { ..query, order })}>
+        {order.title}
+      </button>
+    }
+  </div>
+}
+
+pub view Finalists(chains: List<Chain>, chosen_index: Int) {
+  <ol class="finalists" aria-label="Finalists">
+    for index, chain in chains key chain.codes().join(" ") {
+      <li>
+        <button
+          class="plain finalist"
+          aria-pressed={index == chosen_index}
+          on.click={choose(chain)}
+        >
+          <span class="headline">
+            <span class="rank">"{index + 1}"</span>
+            <strong>{joins_label(chain)}</strong>
+            if chain.joins() > 0 { <MismatchBadge mismatch={chain.worst_mismatch()}/> }
+          </span>
+          <span class="codes">{chain.codes().join(" → ")}</span>
+        </button>
+      </li>
+    }
+  </ol>
+}
+
+pub view MismatchBadge(mismatch: Mismatch) {
+  grade = agreement(mismatch)
+
+  <span
+    class="badge"
+    class.success={grade == :close}
+    class.warning={grade == :fair}
+    class.danger={grade == :poor}
+  >
+    "{grade.title} {percent(mismatch)}"
+  </span>
+}

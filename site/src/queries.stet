@@ -1,0 +1,99 @@
+// The queries that the page can ask: the first one, how its controls change one, and how one is
+// kept in the address.
+import ./chain { LeastOverlap }
+import ./economy { first_year, last_year }
+import ./periods { Frequency, Period, Span }
+import ./search { Joins, Order, Query }
+import ./series { Basis, Subject }
+
+pub fn first_query() -> Query {
+  Query {
+    subject: :construction,
+    frequency: :quarterly,
+    span: Frequency.quarterly.years(1996, last_year),
+    basis: :constant,
+    most_joins: 3,
+    least_overlap: usual_overlap(:quarterly),
+  }
+}
+
+// A whole year takes in every season.
+pub fn usual_overlap(frequency: Frequency) -> LeastOverlap { max(frequency.per_year, 2) }
+
+// The shortest overlaps that a person can insist on, from the least.
+pub fn overlap_choices(frequency: Frequency) -> List<LeastOverlap> {
+  match frequency {
+    :monthly => [3, 6, 12, 24, 36]
+    :quarterly => [2, 4, 8, 12]
+    :annual => [2, 3, 4, 5]
+  }
+}
+
+pub fn with_subject(query: Query, subject: Subject) -> Query {
+  Query { ..query, subject, left_out: [] }
+}
+
+pub fn with_frequency(query: Query, frequency: Frequency) -> Query {
+  if frequency == query.frequency { return query }
+  span = query.span.convert(query.frequency, frequency)
+  Query { ..query, frequency, span, least_overlap: usual_overlap(frequency) }
+}
+
+// An end that's moved past the other one takes it along.
+pub fn with_first(query: Query, first: Period) -> Query {
+  Query { ..query, span: Span { first, last: max(first, query.span.last) } }
+}
+
+pub fn with_last(query: Query, last: Period) -> Query {
+  Query { ..query, span: Span { first: min(query.span.first, last), last } }
+}
+
+pub fn with_edition(query: Query, code: Str, is_allowed: Bool) -> Query {
+  var left_out = query.left_out.filter(other => other != code)
+  if not is_allowed { left_out.push(code) }
+  Query { ..query, left_out }
+}
+
+// `chosen` has the codes of the finalist that's open, and is empty for whichever is best.
+pub fn address(query: Query, chosen: [Text] = []) -> Href {
+  (from, to) = (query.frequency.code(query.span.first), query.frequency.code(query.span.last))
+  basis = query.basis?.name else "either"
+  (without, chain) = (query.left_out.join("."), chosen.join("."))
+  "?subject={query.subject.name}&frequency={query.frequency.name}&from={from}&to={to}&basis={basis}&joins={query.most_joins}&overlap={query.least_overlap}&order={query.order.name}&without={without}&chain={chain}"
+}
+
+// An address may have been edited by hand, so a part that makes no sense gets its usual value.
+pub fn read_query(parameter: fn(Str) -> Text) -> Query {
+  frequency = Frequency.from_name(parameter("frequency")) else :quarterly
+  usual = with_frequency(first_query(), frequency)
+  first = read_period(parameter("from"), frequency) else usual.span.first
+  last = read_period(parameter("to"), frequency) else usual.span.last
+  basis = parameter("basis")
+  overlap = overlap_choices(frequency).first_where(count => "{count}" == parameter("overlap"))
+  Query {
+    subject: Subject.from_name(parameter("subject")) else usual.subject,
+    frequency,
+    span: Span { first: min(first, last), last: max(first, last) },
+    basis: if basis == "either" { none } else { Basis.from_name(basis) else :constant },
+    most_joins: read_joins(parameter("joins")) else usual.most_joins,
+    least_overlap: overlap else usual.least_overlap,
+    order: Order.from_name(parameter("order")) else usual.order,
+    left_out: read_codes(parameter("without")),
+  }
+}
+
+pub fn read_codes(text: Str) -> List<Text> {
+  var codes = List<Text>()
+  for code in text.split('.') {
+    if not code.is_empty() { codes.push(code) }
+  }
+
+  codes
+}
+
+fn read_joins(text: Str) -> Joins? { Joins.of(try text.to_int()) }
+
+fn read_period(text: Str, frequency: Frequency) -> Period? {
+  years = frequency.years(first_year, last_year)
+  (try frequency.read(text)).clamp(years.first, years.last)
+}

@@ -1,0 +1,21 @@
+// The address holds the query, so Back, a reload and a shared link all show the same answer.
+import router
+import ./catalog { catalog }
+import ./chain { Chain }
+import ./queries { address, read_codes, read_query }
+import ./search { Query, search }
+
+pub live query = read_query(name => router.query(name) else "")
+pub live finalists = search(catalog, @query)
+
+live chosen_codes = read_codes(router.query("chain") else "")
+
+// The finalist that's open. A person's choice lasts for as long as it's still offered.
+pub live chosen_index = @finalists.find_where(chain => chain.codes() == @chosen_codes) else 0
+
+// Changes that have the same `gesture`, such as those of one drag, are a single step for Back.
+pub fn ask(query: Query, gesture: Str = "") {
+  router.step(address(query, chosen: @chosen_codes), name: gesture)
+}
+
+pub fn choose(chain: Chain) { router.step(address(@query, chosen: chain.codes())) }
