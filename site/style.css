@@ -7,7 +7,15 @@
   --radius: 8px;
   --font-heading: "Iowan Old Style", "Palatino Linotype", Palatino, Georgia, "Liberation Serif", serif;
   --paper: light-dark(#f7f4ec, #161513);
+  --overlap: light-dark(#c9a22722, #e6c35c1f);
 }
+
+/* The editions of a chain, from the newest back. */
+.edition-0 { --edition: light-dark(#12707a, #4cc3cf) }
+.edition-1 { --edition: light-dark(#c2571a, #f0955a) }
+.edition-2 { --edition: light-dark(#5b4bb7, #a99bf5) }
+.edition-3 { --edition: light-dark(#5c7d16, #a6cc55) }
+.edition-4 { --edition: light-dark(#b23a73, #ee85b5) }
 
 body { background: var(--paper) }
 
@@ -32,8 +40,9 @@ body { background: var(--paper) }
 }
 
 h1 { font-size: 1.75rem }
-h2 { font-size: 1.4rem }
-hgroup p { color: var(--muted-foreground) }
+h2 { font-family: var(--font-heading); font-size: 1.45rem }
+h3 { font-size: 1rem }
+hgroup p { margin: 0; color: var(--muted-foreground) }
 
 aside, main { display: grid; grid-template-columns: minmax(0, 1fr); gap: 1.25rem; align-content: start }
 

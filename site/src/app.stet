@@ -1,4 +1,6 @@
 import site
+import widgets/tooltips
+import ./chart { Chart }
 import ./finalists { Finalists, OrderButtons }
 import ./search_form { SearchForm }
 import ./state
@@ -22,6 +24,7 @@ view Page() {
     <main>
       <Results/>
     </main>
+    <tooltips.Tooltips/>
   </div>
 }
 
@@ -34,10 +37,20 @@ view Results() {
         <h2 id="results-title">
           "{query.subject.title}, {query.frequency.span_label(query.span)}"
         </h2>
-        <p role="status" class="tally">{tally(state.finalists, query)}</p>
+        <p>
+          <span role="status" class="tally">{tally(state.finalists, query)}</span>
+          if state.finalists.any(chain => chain.joins() > 0) {
+            " A badge shows the mismatch at a chain's worst seam."
+          }
+        </p>
       </hgroup>
       if state.finalists.size > 1 { <OrderButtons query={query}/> }
     </header>
-    <Finalists chains={state.finalists} chosen_index={state.chosen_index}/>
+    <Finalists
+      chains={state.finalists}
+      chosen_index={state.chosen_index}
+      shows_basis={query.basis is none}
+    />
+    if state.finalists.get(state.chosen_index) is some(chain) { <Chart chain={chain}/> }
   </section>
 }

@@ -12,7 +12,14 @@ test "the page opens on thirty years of construction" {
   tab = open_tab("/")
   expect heading(tab) == "Construction output, 1996 Q1 – 2025 Q4"
   expect status(tab) == "4 chains cover all 120 quarters."
-  expect offered(tab)[0] == "CON-V78 → CON-V00 → CON-V08 → CON-V16"
+  expect offered(tab) == [
+    "CON-V78 → CON-V00 → CON-V08 → CON-V16",
+    "CON-V78 → CON-V00 → CON-V09 → CON-V16",
+    "CON-V78 → CON-V01 → CON-V08 → CON-V16",
+    "CON-V78 → CON-V01 → CON-V09 → CON-V16",
+  ]
+  expect tab.texts(css(".finalist .badge"))
+    == ["Close 0.66%", "Fair 1.45%", "Poor 2.51%", "Poor 3.03%"]
 }
 
 test "each control narrows or widens the search" {
@@ -23,6 +30,7 @@ test "each control narrows or widens the search" {
   expect offered(tab) == ["CON-V16"]
   tab.type("Price basis", "Either, but never mixed")
   expect offered(tab) == ["CON-V16", "CON-C14"]
+  expect tab.texts(css(".finalist .basis")) == ["Inflation-adjusted", "Current prices"]
   expect status(tab) == "2 single series cover all 40 quarters."
   tab.type("Subject", "Exports of goods")
   tab.type("Price basis", "Inflation-adjusted")

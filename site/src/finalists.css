@@ -42,4 +42,5 @@
 
 [aria-pressed="true"] .rank { background: var(--primary); color: var(--primary-foreground) }
 
+.basis { font-size: 0.8rem }
 .codes { color: var(--muted-foreground); font-size: 0.75rem }

@@ -1,5 +1,6 @@
 // The ranked list of what was found.
 import ./chain { Chain }
+import ./chart { Sparkline }
 import ./link { Mismatch, agreement }
 import ./search { Order, Query }
 import ./state { ask, choose }
@@ -15,7 +16,7 @@ pub view OrderButtons(query: Query) {
   </div>
 }
 
-pub view Finalists(chains: List<Chain>, chosen_index: Int) {
+pub view Finalists(chains: List<Chain>, chosen_index: Int, shows_basis: Bool) {
   <ol class="finalists" aria-label="Finalists">
     for index, chain in chains key chain.codes().join(" ") {
       <li>
@@ -29,6 +30,8 @@ pub view Finalists(chains: List<Chain>, chosen_index: Int) {
             <strong>{joins_label(chain)}</strong>
             if chain.joins() > 0 { <MismatchBadge mismatch={chain.worst_mismatch()}/> }
           </span>
+          if shows_basis { <span class="basis">{chain.newest().basis.title}</span> }
+          <Sparkline chain={chain}/>
           <span class="codes">{chain.codes().join(" → ")}</span>
         </button>
       </li>

@@ -5,6 +5,18 @@ import ./search { Query }
 
 pub fn percent(mismatch: Mismatch) -> Text { "{mismatch / 100}.{(mismatch % 100).zero_pad(2)}%" }
 
+pub fn signed_percent(change: F64) -> Text {
+  digits = change.abs().to_fixed(1)
+  sign = if digits == "0.0" { "" } else if change < 0.0 { "−" } else { "+" }
+  "{sign}{digits}%"
+}
+
+pub fn whole(value: F64) -> Text {
+  value.round().to_int_clamped().with_commas().replace("-", "−")
+}
+
+pub fn factor(scale: F64) -> Text { "× {scale.to_fixed(4)}" }
+
 pub fn joins_label(chain: Chain) -> Text {
   if chain.joins() == 0 { "Single series" } else { chain.joins().with_noun("join", "joins") }
 }

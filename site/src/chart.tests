@@ -1,0 +1,79 @@
+// The expected figures were worked out from the catalog's raw ones, apart from this code.
+import test_tabs { BrowserTab, css, open_tab }
+
+with test_tabs
+
+fn readout(tab: BrowserTab) -> List<Text> { tab.texts(css(".readout dd")) }
+
+fn line(tab: BrowserTab, selector: Str) -> Text { tab.attribute(css(selector), "d") else "" }
+
+test "every seam is marked, on the chart and on each finalist" {
+  tab = open_tab("/")
+  expect tab.texts(css(".flag")) == ["A 2000 Q1", "B 2008 Q1", "C 2016 Q1"]
+  expect tab.texts(css(".ribbon li")) == ["CON-V78", "CON-V00", "CON-V08", "CON-V16"]
+  expect tab.count(css(".sparkline .stitch")) == 12
+
+  // The tax returns begin in 2005, but May 2006 is missing, so they take over after that quarter.
+  tab.click(css(".finalists li:nth-child(2) button"))
+  expect tab.texts(css(".flag")) == ["A 2000 Q1", "B 2006 Q3", "C 2016 Q1"]
+}
+
+test "seams and overlaps are drawn at their own dates" {
+  tab = open_tab("/")
+  area = tab.bounding_box(css(".plot"))
+  year = area.width / 30.0
+  seams = tab.bounding_boxes(css(".plot .seam"))
+  bands = tab.bounding_boxes(css(".plot .overlap"))
+  for index, years in [4.0, 12.0, 20.0] {
+    expect (seams[index].x - area.x - years * year).abs() < 1.0
+    expect (bands[index].x - seams[index].x).abs() < 1.0
+    expect (bands[index].width - 3.0 * year).abs() < 1.0
+  }
+}
+
+test "the lines are drawn from the figures that the mode names" {
+  tab = open_tab("/")
+
+  // 9,651 is 83.49% of the way down from 18,000 to 8,000, and 17,173 is 8.27%.
+  expect tab.texts(css(".tick")) == ["8,000", "10,000", "12,000", "14,000", "16,000", "18,000"]
+  expect line(tab, ".plot .edition-3 .used").starts_with("M0.42,83.49")
+  expect line(tab, ".plot .edition-0 .used").ends_with("L99.58,8.27")
+  expect line(tab, ".plot .edition-2 .used").count(",") == 32
+
+  // On an axis from 0 to 20,000, the first is 3,446. The survey's line breaks at 2009 Q3.
+  tab.click("As published")
+  expect line(tab, ".plot .edition-3 .used").starts_with("M0.42,82.77")
+  expect line(tab, ".plot .edition-2 .available").count("M") == 2
+
+  // Growth starts in 1997, at 0.06% on an axis from -20% to 20%, since it reaches 12.9%.
+  tab.click("Growth")
+  expect tab.texts(css(".tick")) == ["−20%", "−10%", "0%", "10%", "20%"]
+  expect line(tab, ".plot .edition-3 .used").starts_with("M3.75,49.85")
+}
+
+test "the keys read each figure back, and stop at the ends" {
+  tab = open_tab("/")
+  tab.press_in(css(".plot"), "right")
+  expect readout(tab) == ["2025 Q4", "CON-V16", "17,173", "× 1.0000", "17,173", "+1.7%"]
+  tab.press("home")
+  tab.press("left")
+  expect readout(tab) == ["1996 Q1", "CON-V78", "3,446", "× 2.8007", "9,651", "–"]
+  for _ in 0..16 { tab.press("right") }
+  expect readout(tab) == ["2000 Q1", "CON-V00", "6,668", "× 1.6979", "11,322", "+6.0%"]
+}
+
+test "the pointer reads the figure under it, and a new period doesn't strand it" {
+  tab = open_tab("/")
+  tab.point_at(css(".plot"), tab.bounding_box(css(".plot")).width * 48.5 / 120.0, 50.0)
+  expect readout(tab) == ["2008 Q1", "CON-V08", "11,053", "× 1.2546", "13,867", "−0.7%"]
+  tab.type("From year", "2016")
+  expect readout(tab)[0] == "2016 Q1"
+}
+
+test "growth needs more than a year" {
+  tab = open_tab("/?from=2025-Q1")
+  tab.click("Growth")
+  expect tab.is_visible("Growth is measured on a year earlier, so ask for more than one year.")
+  tab.type("From year", "2024")
+  expect readout(tab)[5] == "+1.7%"
+}

@@ -1,0 +1,76 @@
+// The lines that a chart of a chain draws.
+import ./chain { Chain, Point }
+import ./periods { Period, Span }
+import ./plot { Mark }
+
+pub table Mode | title: Str {
+  linked       | "Linked"
+  published    | "As published"
+  growth       | "Growth"
+}
+
+// One edition's lines: the figures that the chain uses, and all that it has in the same years.
+pub data Trace { used: List<Mark>, available: List<Mark> }
+
+// The change on the same period a year before, in percent. It's none in the first year.
+pub fn growth(points: [Point], index: Int, per_year: Int) -> F64? {
+  before = try points.get(index - per_year)
+  100.0 * (points[index].linked / before.linked - 1.0)
+}
+
+// The whole chain as a single line.
+pub fn whole_line(chain: Chain, mode: Mode) -> List<Mark> {
+  points = chain.points()
+  var marks = List<Mark>()
+  for index, point in points {
+    value = match mode {
+      :linked => point.linked
+      :published => F64(point.published)
+      :growth => growth(points, index, chain.frequency.per_year) else continue
+    }
+
+    marks.push(Mark { period: point.period, value })
+  }
+
+  marks
+}
+
+// There's a trace for each piece, in the same order.
+pub fn traces(chain: Chain, mode: Mode) -> List<Trace> {
+  line = whole_line(chain, mode)
+  List.filled_by(chain.pieces.size, piece => Trace {
+    used: line.filter(mark => chain.pieces[piece].span.has(mark.period)),
+    available: match mode {
+      :linked => edition_line(chain, piece, chain.scale(piece))
+      :published => edition_line(chain, piece, 1.0)
+      :growth => []
+    },
+  })
+}
+
+fn edition_line(chain: Chain, piece: Int, scale: F64) -> List<Mark> {
+  var marks = List<Mark>()
+  for period in chain.span.first..=chain.span.last {
+    figure = chain.pieces[piece].series.figure(chain.frequency, period) else continue
+    marks.push(Mark { period, value: F64(figure) * scale })
+  }
+
+  marks
+}
+
+// Where one piece gives way to the next. `period` is the first that the newer one supplies.
+pub data Seam { key letter: Text, period: Period, overlap: Span }
+
+pub fn seams(chain: Chain) -> List<Seam> {
+  List.filled_by(chain.joins(), index => {
+    shared = chain.links[index].overlap
+    Seam {
+      letter: "{Char(u8('A' + index))}",
+      period: chain.pieces[index + 1].span.first,
+      overlap: Span { first: shared[0].period, last: shared[shared.size - 1].period },
+    }
+  })
+}
+
+// Colors are counted from the newest edition, so that it has the same one in every chain.
+pub fn hue(chain: Chain, piece: Int) -> Int { chain.joins() - piece }
