@@ -56,6 +56,18 @@ main section > header {
   justify-content: space-between;
 }
 
+main section + section { margin-top: 0.75rem }
+
+/* A drawing is stretched to fit its box, and its lines keep their width. */
+svg[preserveAspectRatio="none"] { overflow: visible }
+
+svg[preserveAspectRatio="none"] :is(path, line) {
+  fill: none;
+  stroke-linecap: round;
+  stroke-linejoin: round;
+  vector-effect: non-scaling-stroke;
+}
+
 @media (max-width: 56rem) {
   .page { grid-template-columns: minmax(0, 1fr); padding-inline: 1rem }
 }

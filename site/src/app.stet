@@ -2,6 +2,7 @@ import site
 import widgets/tooltips
 import ./chart { Chart }
 import ./finalists { Finalists, OrderButtons }
+import ./seam_cards { SeamCards }
 import ./search_form { SearchForm }
 import ./state
 import ./wording { tally }
@@ -23,6 +24,7 @@ view Page() {
     </aside>
     <main>
       <Results/>
+      if state.chosen is some(chain) and chain.joins() > 0 { <SeamCards chain={chain}/> }
     </main>
     <tooltips.Tooltips/>
   </div>
@@ -51,6 +53,6 @@ view Results() {
       chosen_index={state.chosen_index}
       shows_basis={query.basis is none}
     />
-    if state.finalists.get(state.chosen_index) is some(chain) { <Chart chain={chain}/> }
+    if state.chosen is some(chain) { <Chart chain={chain}/> }
   </section>
 }

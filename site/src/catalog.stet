@@ -82,7 +82,7 @@ fn Description.figures(self) -> List<Amount?> {
 
 // What a perfect survey would have found for a period, at this edition's prices.
 fn Description.true_value(self, period: Period, volumes: [F64]) -> F64 {
-  months = Span { first: period, last: period }.convert(@frequency, :monthly)
+  months = Span.single(period).convert(@frequency, :monthly)
   var total = 0.0
   for month in months.first..=months.last {
     index = month - economy.first_year * 12

@@ -18,8 +18,6 @@ figcaption { display: flex; flex-wrap: wrap; gap: 0.5rem 1rem; align-items: cent
 .plot > * { position: absolute; pointer-events: none }
 .plot svg { inset: 0; width: 100%; height: 100% }
 
-svg { overflow: visible }
-path, line { fill: none; stroke-linecap: round; stroke-linejoin: round; vector-effect: non-scaling-stroke }
 .used { stroke: var(--edition); stroke-width: 2.25 }
 .available { stroke: var(--edition); stroke-width: 1.25; opacity: 0.5 }
 .thread { stroke: var(--muted-foreground); stroke-width: 1.25 }

@@ -20,6 +20,8 @@ const month_names: List<Text> = [
   "Jan", "Feb", "Mar", "Apr", "May", "Jun", "Jul", "Aug", "Sep", "Oct", "Nov", "Dec",
 ]
 
+pub fn Span.single(period: Period) -> Span { Span { first: period, last: period } }
+
 pub fn Span.length(self) -> Int { @last - @first + 1 }
 
 pub fn Span.has(self, period: Int) -> Bool { @first <= period <= @last }

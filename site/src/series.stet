@@ -69,6 +69,22 @@ pub fn Series.has_figure(self, frequency: Frequency, period: Period) -> Bool {
   @figure(frequency, period) is not none
 }
 
+// Its own periods for which nothing was published, though it was running at the time.
+pub fn Series.gaps(self) -> List<Period> {
+  var gaps = List<Period>()
+  for index, figure in @figures {
+    if figure is none { gaps.push(@first + index) }
+  }
+
+  gaps
+}
+
+// Those of its gaps that spoil a period of `span`, which is at `frequency`.
+pub fn Series.gaps_in(self, frequency: Frequency, span: Span) -> List<Period> {
+  own = span.convert(frequency, @frequency)
+  @gaps().filter(gap => own.has(gap))
+}
+
 // The brief's rule, spelled out for the three months of a quarter.
 pub proof fn a_quarter_needs_all_its_months(series: Series, quarter: Period) {
   require series.frequency == :monthly

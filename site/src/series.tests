@@ -28,3 +28,9 @@ test "a quarter is never split into months" {
   expect quarterly.figure(:quarterly, 2000 * 4) == 2
   expect quarterly.figure(:monthly, 2000 * 12) is none
 }
+
+test "a gap is found in the quarter that it spoils" {
+  expect monthly().gaps_in(:quarterly, Span { first: 2000 * 4 + 2, last: 2000 * 4 + 2 })
+    == [2000 * 12 + 7]
+  expect monthly().gaps_in(:quarterly, Span { first: 2000 * 4, last: 2000 * 4 + 1 }).is_empty()
+}

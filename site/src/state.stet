@@ -12,6 +12,7 @@ live chosen_codes = read_codes(router.query("chain") else "")
 
 // The finalist that's open. A person's choice lasts for as long as it's still offered.
 pub live chosen_index = @finalists.find_where(chain => chain.codes() == @chosen_codes) else 0
+pub live chosen: Chain? = @finalists.get(@chosen_index)
 
 // Changes that have the same `gesture`, such as those of one drag, are a single step for Back.
 pub fn ask(query: Query, gesture: Str = "") {

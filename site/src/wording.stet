@@ -1,7 +1,9 @@
 // How the page writes its numbers and names.
 import ./chain { Chain }
 import ./link { Mismatch }
+import ./periods { Frequency, Span }
 import ./search { Query }
+import ./series { Series }
 
 pub fn percent(mismatch: Mismatch) -> Text { "{mismatch / 100}.{(mismatch % 100).zero_pad(2)}%" }
 
@@ -40,4 +42,20 @@ pub fn tally(finalists: [Chain], query: Query) -> Text {
   }
 
   "{subject} {verb} {periods}."
+}
+
+// Such as "CON-V00 has no figure for Aug 2009, so 2009 Q3 counts as missing." It's none if the
+// edition has no gap in `span`.
+pub fn gap_note(series: Series, frequency: Frequency, span: Span) -> Text? {
+  gaps = series.gaps_in(frequency, span)
+  if gaps.is_empty() { return none }
+  lack =
+    "{series.code} has no figure for {gaps.map(gap => series.frequency.label(gap)).join(" or ")}"
+  if series.frequency == frequency { return "{lack}." }
+
+  var spoiled =
+    gaps.map(gap => frequency.label(Span.single(gap).convert(series.frequency, frequency).first))
+  spoiled.dedup()
+  verb = if spoiled.size == 1 { "counts" } else { "count" }
+  "{lack}, so {spoiled.join(" and ")} {verb} as missing."
 }

@@ -1,0 +1,77 @@
+// A close look at each seam: what changed there, and the overlap that the join rests on.
+import ./chain { Chain }
+import ./finalists { MismatchBadge }
+import ./link { Link }
+import ./periods { Span }
+import ./plot { Frame, Mark }
+import ./traces { Seam, hue, seams }
+import ./wording { factor, gap_note }
+
+pub view SeamCards(chain: Chain) {
+  <section aria-labelledby="seams-title">
+    <hgroup>
+      <h2 id="seams-title">"The seams"</h2>
+      <p>
+        "The older edition is rescaled until both add up to the same over their overlap. "
+        "The mismatch is how far apart they still are, on average."
+      </p>
+    </hgroup>
+    <div class="seam-cards">
+      for index, seam in seams(chain) { <SeamCard chain={chain} index={index} seam={seam}/> }
+    </div>
+  </section>
+}
+
+view SeamCard(chain: Chain, index: Int, seam: Seam) {
+  join = chain.links.get(index) else return
+  (older, newer) = (chain.pieces[index].series, chain.pieces[index + 1].series)
+  (older_hue, newer_hue) = (hue(chain, index), hue(chain, index + 1))
+  frequency = chain.frequency
+
+  <article class="seam-card">
+    <header>
+      <span class="letter">{seam.letter}</span>
+      <h3>{frequency.label(seam.period)}</h3>
+      <MismatchBadge mismatch={join.mismatch}/>
+    </header>
+    <ul class="editions">
+      <li class="older edition-{older_hue}"><b>{older.code}</b> " {older.title}"</li>
+      <li class="newer edition-{newer_hue}"><b>{newer.code}</b> " {newer.title}"</li>
+    </ul>
+    <OverlapPlot join={join} span={seam.overlap} older_hue={older_hue} newer_hue={newer_hue}/>
+    <p class="ends">
+      <span>{frequency.label(seam.overlap.first)}</span>
+      <span>{frequency.label(seam.overlap.last)}</span>
+    </p>
+    <dl>
+      <div><dt>"Overlap"</dt><dd>{frequency.count_label(join.overlap.size)}</dd></div>
+      <div><dt>"Link factor"</dt><dd>{factor(join.factor)}</dd></div>
+    </dl>
+    <p class="change"><b>"{newer.code}: "</b>{newer.definition}</p>
+    for series in [older, newer] key series.code {
+      if gap_note(series, frequency, seam.overlap) is some(note) { <p class="gap-note">{note}</p> }
+    }
+  </article>
+}
+
+view OverlapPlot(join: Link, span: Span, older_hue: Int, newer_hue: Int) {
+  older = join.overlap.map(shared => Mark {
+    period: shared.period,
+    value: F64(shared.older) * join.factor,
+  })
+
+  newer = join.overlap.map(shared => Mark { period: shared.period, value: F64(shared.newer) })
+  frame = Frame.around(span, older + newer, steps: 20.0)
+
+  <div class="overlap-plot">
+    <svg
+      viewBox="0 0 100 100"
+      preserveAspectRatio="none"
+      role="img"
+      aria-label="The two editions over their overlap, after rescaling"
+    >
+      <path class="newer edition-{newer_hue}" d={frame.path(newer)}/>
+      <path class="older edition-{older_hue}" d={frame.path(older)}/>
+    </svg>
+  </div>
+}
