@@ -1,6 +1,7 @@
 import site
 import widgets/tooltips
 import ./chart { Chart }
+import ./dead_end { DeadEnd }
 import ./finalists { Finalists, OrderButtons }
 import ./seam_cards { SeamCards }
 import ./search_form { SearchForm }
@@ -36,7 +37,7 @@ view Results() {
   <section aria-labelledby="results-title">
     <header>
       <hgroup>
-        <h2 id="results-title">
+        <h2 id="results-title" tabindex="-1">
           "{query.subject.title}, {query.frequency.span_label(query.span)}"
         </h2>
         <p>
@@ -48,11 +49,15 @@ view Results() {
       </hgroup>
       if state.finalists.size > 1 { <OrderButtons query={query}/> }
     </header>
-    <Finalists
-      chains={state.finalists}
-      chosen_index={state.chosen_index}
-      shows_basis={query.basis is none}
-    />
-    if state.chosen is some(chain) { <Chart chain={chain}/> }
+    if state.chosen is some(chain) {
+      <Finalists
+        chains={state.finalists}
+        chosen_index={state.chosen_index}
+        shows_basis={query.basis is none}
+      />
+      <Chart chain={chain}/>
+    } else {
+      <DeadEnd query={query}/>
+    }
   </section>
 }

@@ -95,3 +95,15 @@ test "an address that makes no sense still gives a search" {
   expect heading(tab) == "Construction output, 2025 Q4"
   expect tab.value("Most joins") == "3" and tab.value("Least overlap") == "4"
 }
+
+test "a dead end says where it stopped, and its advice leads somewhere" {
+  tab = open_tab("/")
+  tab.type("Price basis", "Current prices")
+  expect tab.is_visible(
+    "The furthest that anything reaches back is 2004 Q1, with CON-C04 → CON-C14."
+  )
+  expect tab.count(css(".chart")) == 0
+  tab.click("Settle for 2004 Q1 – 2025 Q4")
+  expect offered(tab) == ["CON-C04 → CON-C14"] and tab.value("From year") == "2004"
+  expect tab.is_focused(css("#results-title"))
+}

@@ -41,7 +41,7 @@ spec fn keeps_to(chain: Chain, query: Query, catalog: [Frozen<Series>]) -> Bool 
 }
 
 // Every chain that ends where the query does, including those that stop short of its start.
-pub fn attempts(catalog: [Frozen<Series>], query: Query) -> List<Chain> {
+fn attempts(catalog: [Frozen<Series>], query: Query) -> List<Chain> {
   claim every chain in result {
     keeps_to(chain, query, catalog) and chain.joins() <= query.most_joins
   }
@@ -80,6 +80,11 @@ fn extensions(chains: [Chain], catalog: [Frozen<Series>], query: Query) -> List<
   }
 
   found
+}
+
+// The attempt that reaches furthest back, with as few joins as it can.
+pub fn furthest(catalog: [Frozen<Series>], query: Query) -> Chain? {
+  attempts(catalog, query).min_by(chain => (chain.span.first, chain.joins()))
 }
 
 // A lower rank is better.

@@ -10,9 +10,9 @@ pub table Subject | title: Str {
   farming         | "Farm output"
 }
 
-pub table Basis | title: Str {
-  constant      | "Inflation-adjusted"
-  current       | "Current prices"
+pub table Basis | title: Str           | phrase: Str {
+  constant      | "Inflation-adjusted" | "inflation-adjusted"
+  current       | "Current prices"     | "in current prices"
 }
 
 // Millions of crowns. Every subject is a flow of money, so a quarter is the sum of its months.

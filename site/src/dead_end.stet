@@ -1,0 +1,31 @@
+// What's shown in place of the finalists when there are none.
+import ./catalog { catalog }
+import ./diagnosis { diagnose }
+import ./remedies { remedies }
+import ./search { Query }
+import ./state { ask }
+
+pub view DeadEnd(query: Query) {
+  live stall = diagnose(catalog, query)
+  live ways_on = remedies(catalog, query)
+
+  <div class="dead-end">
+    <h3>{@stall.summary}</h3>
+    <ul>
+      for reason in @stall.reasons { <li>{reason}</li> }
+    </ul>
+    <div class="row">
+      for index, remedy in @ways_on {
+        <button class.primary={index == 0} on.click={take_advice(remedy.query)}>
+          {remedy.label}
+        </button>
+      }
+    </div>
+  </div>
+}
+
+// The button is about to go, so the focus moves to the answer.
+fn take_advice(query: Query) {
+  ask(query)
+  Window.focus("results-title")
+}

@@ -1,0 +1,90 @@
+import ./diagnosis { Diagnosis }
+import ./economy { first_year, last_year }
+import ./periods { Frequency }
+import ./queries { first_query, with_frequency }
+import ./search { Joins, search }
+import ./series { Basis, Subject }
+
+type Year = Int where first_year <= it <= last_year
+
+fn labels(query: Query) -> List<Text> { remedies(catalog, query).map(remedy => remedy.label) }
+
+test "editions that only touch are named as the reason" {
+  query = Query { ..first_query(), basis: :current }
+  expect diagnose(catalog, query) == Diagnosis {
+    summary: "The furthest that anything reaches back is 2004 Q1, with CON-C04 → CON-C14.",
+    reasons: [
+      "CON-C80 goes further back, but it has no quarter in common with CON-C04, so there's nothing to rescale it by.",
+      "CON-V00 goes further back, but it's inflation-adjusted, and CON-C04 is in current prices.",
+      "CON-V01 goes further back, but it's inflation-adjusted, and CON-C04 is in current prices.",
+    ],
+  }
+
+  expect labels(query)
+    == ["Settle for 2004 Q1 – 2025 Q4", "Use figures that are inflation-adjusted"]
+}
+
+test "a missing month is named, and the longest part may be before it" {
+  query = Query { ..first_query(), subject: :retail }
+  expect diagnose(catalog, query).reasons
+    .has("RET-V10 has no figure for Apr 2020, so 2020 Q2 counts as missing.")
+  expect labels(query) == ["Settle for 1996 Q1 – 2020 Q1", "Use figures that are in current prices"]
+}
+
+test "a limit that's too tight is loosened no more than it has to be" {
+  few_joins = Query { ..first_query(), most_joins: 1 }
+  expect diagnose(catalog, few_joins).reasons
+    .has("CON-V00 goes further back, but that takes another join.")
+  expect labels(few_joins)[0] == "Allow 3 joins"
+
+  exports = Query { ..first_query(), subject: :exports, least_overlap: 12 }
+  expect diagnose(catalog, exports).reasons
+    .has("EXP-V80 goes further back, but it has only 2 quarters in common with EXP-V05.")
+  expect labels(exports)[0] == "Accept an overlap of 2 quarters"
+}
+
+test "a period from before the catalog's first figure says so" {
+  query = Query {
+    ..first_query(),
+    subject: :retail,
+    basis: :current,
+    span: Frequency.quarterly.years(1975, 2025),
+  }
+
+  expect diagnose(catalog, query).reasons == ["No edition has a figure for 1984 Q4."]
+}
+
+test "quarters aren't split to make months" {
+  query = with_frequency(Query { ..first_query(), subject: :farming }, :monthly)
+  expect diagnose(catalog, query) == Diagnosis {
+    summary: "No edition that fits your search has a figure for Dec 2025.",
+    reasons: ["FAR-V14 is quarterly, and a quarter is never split into months."],
+  }
+
+  expect labels(query) == ["Use annual figures"]
+}
+
+test "every dead end has a way on, and each one works" (
+  subject: Subject,
+  frequency: Frequency,
+  basis: Basis?,
+  years: (Year, Year),
+  most_joins: Joins,
+  leaves_all_out: Bool,
+) {
+  set_time_limit(120s)
+
+  query = Query {
+    ..with_frequency(first_query(), frequency),
+    subject,
+    basis,
+    span: frequency.years(min(years.0, years.1), max(years.0, years.1)),
+    most_joins,
+    left_out: if leaves_all_out { catalog.map(series => series.code) } else { [] },
+  }
+
+  if not search(catalog, query).is_empty() { return }
+  ways_on = remedies(catalog, query)
+  expect not ways_on.is_empty() and not diagnose(catalog, query).summary.is_empty()
+  expect ways_on.all(remedy => not search(catalog, remedy.query).is_empty())
+}

@@ -1,0 +1,104 @@
+// When nothing is found, the nearby searches that would work.
+import ./economy { first_year, last_year }
+import ./periods { Frequency, Span }
+import ./queries { overlap_choices, with_frequency, with_last }
+import ./search { Query, furthest, join_limit, search }
+import ./series { Basis, Series }
+
+pub data Remedy { key label: Text, query: Query }
+
+// Each is the smallest change of its kind that finds something.
+pub fn remedies(catalog: [Frozen<Series>], query: Query) -> List<Remedy> {
+  kinds = [
+    nothing_left_out(query),
+    more_joins(query),
+    shorter_overlaps(query),
+    shorter_span(catalog, query),
+    coarser_frequencies(query),
+    other_bases(query),
+  ]
+  found = kinds.filter_map(
+    kind => kind.first_where(remedy => not search(catalog, remedy.query).is_empty())
+  )
+  if found.is_empty() { last_resort(catalog, query) } else { found }
+}
+
+fn nothing_left_out(query: Query) -> List<Remedy> {
+  [Remedy { label: "Bring back what you left out", query: Query { ..query, left_out: [] } }]
+}
+
+fn more_joins(query: Query) -> List<Remedy> {
+  List.filled_by(join_limit - query.most_joins, extra => {
+    most_joins = query.most_joins + extra + 1
+    Remedy {
+      label: "Allow {most_joins.with_noun("join", "joins")}",
+      query: Query { ..query, most_joins },
+    }
+  })
+}
+
+fn shorter_overlaps(query: Query) -> List<Remedy> {
+  shorter = overlap_choices(query.frequency).filter(count => count < query.least_overlap)
+  shorter.reversed().map(least_overlap => Remedy {
+    label: "Accept an overlap of {query.frequency.count_label(least_overlap)}",
+    query: Query { ..query, least_overlap },
+  })
+}
+
+fn shorter_span(catalog: [Frozen<Series>], query: Query) -> List<Remedy> {
+  part = longest_part(catalog, query) else return []
+  [Remedy { label: "Settle for {part.frequency.span_label(part.span)}", query: part }]
+}
+
+fn coarser_frequencies(query: Query) -> List<Remedy> {
+  coarser_than(query.frequency).map(frequency => Remedy {
+    label: "Use {frequency.name} figures",
+    query: with_frequency(query, frequency),
+  })
+}
+
+fn other_bases(query: Query) -> List<Remedy> {
+  Basis.all.filter(basis => query.basis != basis).map(basis => Remedy {
+    label: "Use figures that are {basis.phrase}",
+    query: Query { ..query, basis },
+  })
+}
+
+fn coarser_than(frequency: Frequency) -> List<Frequency> {
+  Frequency.all.filter(other => other.per_year < frequency.per_year)
+}
+
+// The query for the longest part of its span that can be covered. That part can only end where the
+// span does, or where some edition's figures stop.
+fn longest_part(catalog: [Frozen<Series>], query: Query) -> Query? {
+  editions = catalog.filter(series => query.admits(series))
+  var parts = List<Span>()
+  for last in reverse query.span.first..=query.span.last {
+    is_end = last == query.span.last
+      or editions.any(
+        series => series.has_figure(query.frequency, last)
+          and not series.has_figure(query.frequency, last + 1)
+      )
+    if is_end and furthest(editions, with_last(query, last)) is some(chain) {
+      parts.push(chain.span)
+    }
+  }
+
+  Query { ..query, span: try parts.max_by(part => part.length()) }
+}
+
+// When no single change is enough, this offers the most that the catalog has on the subject.
+fn last_resort(catalog: [Frozen<Series>], query: Query) -> List<Remedy> {
+  everything = Query { ..query, span: query.frequency.years(first_year, last_year), left_out: [] }
+  for frequency in [query.frequency] + coarser_than(query.frequency) {
+    part = longest_part(catalog, with_frequency(everything, frequency)) else continue
+    return [
+      Remedy {
+        label: "Use {frequency.name} figures for {frequency.span_label(part.span)}",
+        query: part,
+      },
+    ]
+  }
+
+  []
+}
