@@ -1,6 +1,7 @@
 import site
 import widgets/tooltips
 import ./chart { Chart }
+import ./coverage { Coverage }
 import ./dead_end { DeadEnd }
 import ./finalists { Finalists, OrderButtons }
 import ./seam_cards { SeamCards }
@@ -26,6 +27,7 @@ view Page() {
     <main>
       <Results/>
       if state.chosen is some(chain) and chain.joins() > 0 { <SeamCards chain={chain}/> }
+      <Coverage query={state.query} chain={state.traced}/>
     </main>
     <tooltips.Tooltips/>
   </div>

@@ -8,5 +8,6 @@
   background: var(--card);
 }
 
+h3 { margin: 0 }
 ul { margin: 0; padding-left: 1.2rem }
-button { height: auto; white-space: normal }
+button { height: auto; padding-block: 0.35rem; white-space: normal }

@@ -11,6 +11,8 @@
   font-size: 0.85rem;
 }
 
+.seam-card > *, h3 { margin: 0 }
+
 header { display: flex; gap: 0.5rem; align-items: center }
 h3 { flex: 1 }
 
@@ -34,7 +36,7 @@ svg { display: block; width: 100%; height: 5rem }
 path { stroke: var(--edition); stroke-width: 2 }
 path.older { stroke-dasharray: 4 4 }
 
-.ends { display: flex; justify-content: space-between; margin-top: -0.4rem; color: var(--muted-foreground); font-size: 0.75rem }
+.seam-card .ends { display: flex; justify-content: space-between; margin-top: -0.4rem; color: var(--muted-foreground); font-size: 0.75rem }
 
 dl { display: grid; grid-template-columns: 1fr 1fr; margin: 0 }
 dl div { display: block }

@@ -3,7 +3,7 @@ import router
 import ./catalog { catalog }
 import ./chain { Chain }
 import ./queries { address, read_codes, read_query }
-import ./search { Query, search }
+import ./search { Query, furthest, search }
 
 pub live query = read_query(name => router.query(name) else "")
 pub live finalists = search(catalog, @query)
@@ -13,6 +13,9 @@ live chosen_codes = read_codes(router.query("chain") else "")
 // The finalist that's open. A person's choice lasts for as long as it's still offered.
 pub live chosen_index = @finalists.find_where(chain => chain.codes() == @chosen_codes) else 0
 pub live chosen: Chain? = @finalists.get(@chosen_index)
+
+// The chain that the timeline of editions traces, which at a dead end stops short.
+pub live traced: Chain? = if @chosen is none { furthest(catalog, @query) } else { @chosen }
 
 // Changes that have the same `gesture`, such as those of one drag, are a single step for Back.
 pub fn ask(query: Query, gesture: Str = "") {

@@ -1,0 +1,52 @@
+import test_tabs { BrowserTab, css, open_tab }
+
+with test_tabs
+
+fn best(tab: BrowserTab) -> Text { tab.texts(css(".finalist .codes"))[0] }
+
+test "an edition that's unticked is left out until it's ticked again" {
+  tab = open_tab("/")
+  tab.click("Use CON-V00")
+  expect best(tab) == "CON-V78 → CON-V01 → CON-V08 → CON-V16"
+  tab.click("Use CON-V08")
+  tab.reload()
+  expect tab.texts(css(".finalist .codes")) == ["CON-V78 → CON-V01 → CON-V09 → CON-V16"]
+  tab.click("Use CON-V00")
+  expect best(tab) == "CON-V78 → CON-V00 → CON-V09 → CON-V16"
+  expect tab.is_checked("Use CON-V00") and not tab.is_checked("Use CON-V08")
+}
+
+test "leaving out the only way through is named as the reason" {
+  tab = open_tab("/")
+  tab.click("Use CON-V78")
+  expect tab.is_visible("CON-V78 goes further back, but you've left it out.")
+  expect tab.attribute(css(".taken.edition-2"), "aria-label") == "Used for 2000 Q1 – 2007 Q4"
+  tab.click("Bring back what you left out")
+  expect tab.is_checked("Use CON-V78") and tab.count(css(".finalist")) == 4
+}
+
+test "leaving out part of the open chain opens the best one that's left" {
+  tab = open_tab("/")
+  tab.click(css(".finalists li:nth-child(4) button"))
+  tab.click("Use CON-V01")
+  expect tab.texts(css(".ribbon li")) == ["CON-V78", "CON-V00", "CON-V08", "CON-V16"]
+}
+
+test "the timeline shows what's published, what's used and what's missing" {
+  tab = open_tab("/")
+  expect tab.count(css(".coverage .edition")) == 10
+
+  // The annual edition and the three in current prices can't help.
+  expect tab.texts(css(".idle b")) == ["CON-V12", "CON-C80", "CON-C04", "CON-C14"]
+
+  // The second row is CON-V00. The timeline has the 51 years from 1975.
+  track = tab.bounding_boxes(css(".edition .track"))[1]
+  published = tab.bounding_boxes(css(".published"))[1]
+  taken = tab.bounding_box(css(".taken[aria-label='Used for 2000 Q1 – 2007 Q4']"))
+  gap = tab.bounding_box(css(".gap[aria-label='No figure for Aug 2009']"))
+  year = track.width / 51.0
+  expect (published.x - track.x - 25.0 * year).abs() < 1.0
+  expect (published.width - 11.0 * year).abs() < 1.0
+  expect (taken.x - published.x).abs() < 1.0 and (taken.width - 8.0 * year).abs() < 1.0
+  expect (gap.x - published.x - 9.6 * year).abs() < 1.0 and gap.overlaps(published)
+}
