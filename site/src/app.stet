@@ -1,8 +1,10 @@
 import site
+import widgets/toasts
 import widgets/tooltips
 import ./chart { Chart }
 import ./coverage { Coverage }
 import ./dead_end { DeadEnd }
+import ./figures { Figures }
 import ./finalists { Finalists, OrderButtons }
 import ./seam_cards { SeamCards }
 import ./search_form { SearchForm }
@@ -28,7 +30,9 @@ view Page() {
       <Results/>
       if state.chosen is some(chain) and chain.joins() > 0 { <SeamCards chain={chain}/> }
       <Coverage query={state.query} chain={state.traced}/>
+      if state.chosen is some(chain) { <Figures chain={chain}/> }
     </main>
+    <toasts.ToastList/>
     <tooltips.Tooltips/>
   </div>
 }

@@ -1,0 +1,56 @@
+// What a person takes away: the linked figures as CSV, and a note on how they were made.
+import csv
+import ./chain { Chain }
+import ./traces { seams }
+import ./wording { factor, gap_note, percent }
+
+pub fn file_name(chain: Chain) -> Text {
+  (first, last) = (chain.frequency.code(chain.span.first), chain.frequency.code(chain.span.last))
+  "{chain.newest().subject.name}_{chain.newest().basis.name}_{first}_{last}.csv"
+}
+
+pub fn as_csv(chain: Chain) -> Text {
+  var out = csv.Writer.for_programs(',')
+  out.write_row(["period", "linked", "unit", "edition", "published", "rescaled_by"])
+  for point in chain.points() {
+    out.write_row([
+      chain.frequency.code(point.period),
+      point.linked.to_fixed(2),
+      chain.newest().unit,
+      chain.pieces[point.piece].series.code,
+      "{point.published}",
+      chain.scale(point.piece).to_fixed(8),
+    ])
+  }
+
+  out.take_text()
+}
+
+// The paragraphs of a source note, to go under a chart or in a paper.
+pub fn source_note(chain: Chain) -> List<Text> {
+  (frequency, newest) = (chain.frequency, chain.newest())
+  title = "{newest.subject.title}, {frequency.name}, {frequency.span_label(chain.span)}, in {newest.unit}."
+  [title] + List.filled_by(chain.pieces.size, piece => piece_note(chain, piece))
+}
+
+fn piece_note(chain: Chain, piece: Int) -> Text {
+  (frequency, series) = (chain.frequency, chain.pieces[piece].series)
+  years = frequency.span_label(chain.pieces[piece].span)
+  var sentences: List<Text> = ["{years}: {series.title} ({series.code}, {series.publisher})."]
+  if series.frequency != frequency {
+    sentences.push("Its {series.frequency.noun}s are added up into {frequency.noun}s.")
+  }
+
+  if piece < chain.joins() { sentences.append(link_note(chain, piece)) }
+  sentences.join(" ")
+}
+
+fn link_note(chain: Chain, piece: Int) -> List<Text> {
+  (older, newer) = (chain.pieces[piece].series, chain.pieces[piece + 1].series)
+  (link, overlap) = (chain.links[piece], seams(chain)[piece].overlap)
+  shared =
+    "{chain.frequency.count_label(link.overlap.size)} in {chain.frequency.span_label(overlap)}"
+  [
+    "It's linked to {newer.code} over {shared}, with a mismatch of {percent(link.mismatch)}, and rescaled {factor(chain.scale(piece))} in all.",
+  ] + [older, newer].filter_map(series => gap_note(series, chain.frequency, overlap))
+}
