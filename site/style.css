@@ -71,3 +71,8 @@ svg[preserveAspectRatio="none"] :is(path, line) {
 @media (max-width: 56rem) {
   .page { grid-template-columns: minmax(0, 1fr); padding-inline: 1rem }
 }
+
+/* Where there's room for all of it, the search stays beside the results. */
+@media screen and (min-width: 56.01rem) and (min-height: 46rem) {
+  aside { position: sticky; top: 1rem; align-self: start }
+}

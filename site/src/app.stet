@@ -4,6 +4,7 @@ import widgets/tooltips
 import ./chart { Chart }
 import ./coverage { Coverage }
 import ./dead_end { DeadEnd }
+import ./examples { Examples }
 import ./figures { Figures }
 import ./finalists { Finalists, OrderButtons }
 import ./seam_cards { SeamCards }
@@ -25,6 +26,7 @@ view Page() {
     </header>
     <aside>
       <SearchForm query={state.query}/>
+      <Examples query={state.query}/>
     </aside>
     <main>
       <Results/>

@@ -3,7 +3,7 @@ import ./catalog { catalog }
 import ./diagnosis { diagnose }
 import ./remedies { remedies }
 import ./search { Query }
-import ./state { ask }
+import ./state { show }
 
 pub view DeadEnd(query: Query) {
   live stall = diagnose(catalog, query)
@@ -16,16 +16,8 @@ pub view DeadEnd(query: Query) {
     </ul>
     <div class="row">
       for index, remedy in @ways_on {
-        <button class.primary={index == 0} on.click={take_advice(remedy.query)}>
-          {remedy.label}
-        </button>
+        <button class.primary={index == 0} on.click={show(remedy.query)}>{remedy.label}</button>
       }
     </div>
   </div>
-}
-
-// The button is about to go, so the focus moves to the answer.
-fn take_advice(query: Query) {
-  ask(query)
-  Window.focus("results-title")
 }

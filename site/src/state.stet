@@ -23,3 +23,9 @@ pub fn ask(query: Query, gesture: Str = "") {
 }
 
 pub fn choose(chain: Chain) { router.step(address(@query, chosen: chain.codes())) }
+
+// Starts a new search from somewhere other than the form, and takes the person to its answer.
+pub fn show(query: Query, chosen: [Text] = []) {
+  router.step(address(query, chosen: chosen))
+  Window.focus("results-title")
+}

@@ -1,0 +1,32 @@
+import test_tabs { css, open_tab }
+
+with test_tabs
+
+test "each example shows what it says" {
+  tab = open_tab("/")
+  expect tab.texts(css(".examples [aria-pressed=true] b")) == ["Thirty years of building"]
+
+  tab.click("A tempting shortcut")
+  expect tab.texts(css(".finalist strong"))[..2] == ["1 join", "2 joins"]
+  expect tab.texts(css(".finalist .badge"))[..2] == ["Poor 3.11%", "Close 0.43%"]
+
+  // The newer edition starts in 2015, but can only take over after the quarter that it lacks.
+  tab.click("The month the shops shut")
+  expect tab.texts(css(".flag")) == ["A 2020 Q3"]
+  expect tab.texts(css(".gap-note"))
+    == ["RET-C15 has no figure for Apr 2020, so 2020 Q2 counts as missing."]
+
+  tab.click("Editions that only touch")
+  expect tab.texts(css(".dead-end li"))[0].contains("no quarter in common with CON-C04")
+
+  tab.click("Half a century of harvests")
+  expect tab.texts(css(".finalist .codes"))
+    == ["FAR-C75", "FAR-C75 → FAR-C05", "FAR-V75 → FAR-V97 → FAR-V14"]
+}
+
+test "an example opens on its best finalist, whichever was chosen before" {
+  tab = open_tab("/")
+  tab.click(css(".finalists li:nth-child(4) button"))
+  tab.click("Thirty years of building")
+  expect tab.texts(css(".finalist[aria-pressed=true] .rank")) == ["1"]
+}
