@@ -1,6 +1,7 @@
 import site
 import widgets/toasts
 import widgets/tooltips
+import ./catalog_dialog { CatalogButton }
 import ./chart { Chart }
 import ./coverage { Coverage }
 import ./dead_end { DeadEnd }
@@ -23,6 +24,7 @@ view Page() {
           "Long runs of statistics for the made-up country of Ardmark, stitched from its old editions."
         </p>
       </hgroup>
+      <CatalogButton/>
     </header>
     <aside>
       <SearchForm query={state.query}/>

@@ -85,6 +85,17 @@ pub fn Series.gaps_in(self, frequency: Frequency, span: Span) -> List<Period> {
   @gaps().filter(gap => own.has(gap))
 }
 
+// Its longest stretch without a gap. It's none if nothing at all was published.
+pub fn Series.longest_run(self) -> Span? {
+  var runs = List<Span>(), first: Int = @first
+  for end in @gaps().map(gap => Int(gap)) + [@span().last + 1] {
+    if first < end { runs.push(Span { first, last: end - 1 }) }
+    first = end + 1
+  }
+
+  runs.max_by(run => run.length())
+}
+
 // The brief's rule, spelled out for the three months of a quarter.
 pub proof fn a_quarter_needs_all_its_months(series: Series, quarter: Period) {
   require series.frequency == :monthly

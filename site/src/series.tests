@@ -34,3 +34,10 @@ test "a gap is found in the quarter that it spoils" {
     == [2000 * 12 + 7]
   expect monthly().gaps_in(:quarterly, Span { first: 2000 * 4, last: 2000 * 4 + 1 }).is_empty()
 }
+
+test "the longest run may be before a gap, or after one" {
+  expect monthly().longest_run() == Span { first: 2000 * 12 + 1, last: 2000 * 12 + 6 }
+  late = Series { ..monthly(), first: 0, figures: [1, none, none, 4, 5] }
+  expect late.longest_run() == Span { first: 3, last: 4 }
+  expect Series { ..monthly(), figures: [none] }.longest_run() is none
+}
