@@ -42,6 +42,10 @@ body { background: var(--paper) }
 h1 { font-size: 1.75rem }
 h2 { font-family: var(--font-heading); font-size: 1.45rem }
 h3 { font-size: 1rem }
+
+/* The focus is only sent here to move the reader, and it isn't a control. */
+#results-title { outline: none; scroll-margin-block: 7rem 60vh }
+
 hgroup p { margin: 0; color: var(--muted-foreground) }
 
 aside, main { display: grid; grid-template-columns: minmax(0, 1fr); gap: 1.25rem; align-content: start }

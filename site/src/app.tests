@@ -107,3 +107,26 @@ test "a dead end says where it stopped, and its advice leads somewhere" {
   expect offered(tab) == ["CON-C04 → CON-C14"] and tab.value("From year") == "2004"
   expect tab.is_focused(css("#results-title"))
 }
+
+test "a long list is cut to the best four, and the one that's open" {
+  tab = open_tab("/?joins=4")
+  expect tab.texts(css(".rank")) == ["1", "2", "3", "4"]
+  tab.click("Show all 6")
+  tab.click(css(".finalists li:nth-child(6) button"))
+  tab.click("Show only the best 4")
+  expect tab.texts(css(".rank")) == ["1", "2", "3", "4", "6"]
+}
+
+test "the page fits a phone, with results or without" {
+  for address in ["/", "/?joins=0", "/?frequency=monthly&from=2015-12"] {
+    tab = open_tab(address)
+    tab.resize(360, 740)
+    expect not tab.overflows_horizontally(css("html"))
+  }
+}
+
+test "nothing that's pressed or typed at random makes the page panic" {
+  set_time_limit(120s)
+
+  open_tab("/").run_random_steps(150)
+}

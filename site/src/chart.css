@@ -1,4 +1,5 @@
 .chart {
+  container-type: inline-size;
   display: grid;
   grid-template-columns: minmax(0, 1fr);
   gap: 0.5rem;
@@ -33,8 +34,7 @@ figcaption { display: flex; flex-wrap: wrap; gap: 0.5rem 1rem; align-items: cent
 
 .overlap { inset-block: 0; background: var(--overlap) }
 .seam { top: -0.3rem; bottom: 0; border-left: 1.5px dashed var(--foreground) }
-.flag { position: absolute; top: -1.3rem; translate: -50%; padding: 0.05rem 0.45rem; border-radius: 1rem; background: var(--foreground); color: var(--card); white-space: nowrap }
-.lowered .flag { top: 0.2rem; z-index: 1 }
+.flag { position: absolute; z-index: 1; top: -1.3rem; translate: -50%; padding: 0.05rem 0.45rem; border-radius: 1rem; background: var(--foreground); color: var(--card); white-space: nowrap }
 
 .cursor { width: 0.7rem; height: 0.7rem; translate: -50% -50%; border: 2px solid var(--foreground); border-radius: 50%; background: var(--card) }
 
@@ -67,8 +67,7 @@ figcaption { display: flex; flex-wrap: wrap; gap: 0.5rem 1rem; align-items: cent
 .sparkline .used { stroke-width: 1.5 }
 .stitch { stroke: var(--foreground); stroke-dasharray: 2 3; stroke-width: 1 }
 
-@media (max-width: 40rem) {
-  .chart { padding-inline: 0.7rem }
+@container (max-width: 40rem) {
   .flag span { display: none }
   .readout { margin-left: 0 }
   .legend { padding-left: 0 }

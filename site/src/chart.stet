@@ -1,9 +1,12 @@
 // A chain, plotted with its seams.
 import ./chain { Chain }
 import ./periods { Period }
-import ./plot { Frame, edge, middle, period_at, time_labels, width }
+import ./plot { Frame, edge, label_rows, middle, period_at, time_labels, width }
 import ./traces { Mode, growth, hue, seams, traces, whole_line }
 import ./wording { factor, signed_percent, whole }
+
+// The share of the plot's width that a seam's label may take, in percent.
+const flag_width = 13.0
 
 var mode = Mode.linked
 
@@ -115,19 +118,17 @@ view Grid(chain: Chain, frame: Frame, is_percent: Bool) {
 
 view Seams(chain: Chain) {
   live all = seams(chain)
+  live rows = label_rows(@all.map(seam => edge(chain.span, seam.period)), flag_width)
 
   for index, seam in @all {
     left = edge(chain.span, seam.period)
-    // Of two labels that are close enough to collide, one steps down.
-    is_crowded = index % 2 == 1
-      and @all.any(other => other != seam and (edge(chain.span, other.period) - left).abs() < 10.0)
     <div
       class="overlap"
       style.left="{edge(chain.span, seam.overlap.first)}%"
       style.width="{width(chain.span, seam.overlap)}%"
     ></div>
-    <div class="seam" class.lowered={is_crowded} style.left="{left}%">
-      <span class="flag">
+    <div class="seam" style.left="{left}%">
+      <span class="flag" style.margin-top="{F64(@rows[index]) * 1.45}rem">
         <b>{seam.letter}</b><span>" {chain.frequency.label(seam.period)}"</span>
       </span>
     </div>

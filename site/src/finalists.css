@@ -1,6 +1,6 @@
 .finalists {
   display: grid;
-  grid-template-columns: repeat(auto-fill, minmax(13.5rem, 1fr));
+  grid-template-columns: repeat(4, minmax(0, 1fr));
   gap: 0.6rem;
   margin: 0;
   padding: 0;
@@ -26,8 +26,8 @@
 .finalist:hover { border-color: var(--input) }
 .finalist[aria-pressed="true"] { border-color: var(--primary); box-shadow: 0 0 0 1px var(--primary) }
 
-.headline { display: flex; gap: 0.45rem; align-items: center }
-.headline .badge { margin-inline-start: auto }
+.headline { display: flex; flex-wrap: wrap; gap: 0.25rem 0.45rem; align-items: center }
+.headline strong { flex: 1 0 auto }
 
 .rank {
   flex: none;
@@ -44,3 +44,9 @@
 
 .basis { font-size: 0.8rem }
 .codes { color: var(--muted-foreground); font-size: 0.75rem }
+
+.more { justify-self: start }
+
+@media (max-width: 76rem) {
+  .finalists { grid-template-columns: repeat(2, minmax(0, 1fr)) }
+}

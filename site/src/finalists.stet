@@ -6,6 +6,8 @@ import ./search { Order, Query }
 import ./state { ask, choose }
 import ./wording { joins_label, percent }
 
+const shortlist = 4
+
 pub view OrderButtons(query: Query) {
   <div class="segmented" role="group" aria-label="Rank by">
     for order in Order.all {
@@ -17,8 +19,11 @@ pub view OrderButtons(query: Query) {
 }
 
 pub view Finalists(chains: List<Chain>, chosen_index: Int, shows_basis: Bool) {
+  var shows_all = false
+
   <ol class="finalists" aria-label="Finalists">
     for index, chain in chains key chain.codes().join(" ") {
+      if index >= shortlist and index != chosen_index and not @shows_all { continue }
       <li>
         <button
           class="plain finalist"
@@ -37,6 +42,11 @@ pub view Finalists(chains: List<Chain>, chosen_index: Int, shows_basis: Bool) {
       </li>
     }
   </ol>
+  if chains.size > shortlist {
+    <button class="link more" aria-expanded={@shows_all} on.click={@shows_all = not @shows_all}>
+      if @shows_all { "Show only the best {shortlist}" } else { "Show all {chains.size}" }
+    </button>
+  }
 }
 
 pub view MismatchBadge(mismatch: Mismatch) {

@@ -62,6 +62,17 @@ pub fn Frame.path(self, marks: [Mark]) -> Text {
   path
 }
 
+// For labels at these positions, in order, how many rows down each has to go to clear the last.
+pub fn label_rows(positions: [F64], label_width: F64) -> List<Int> {
+  var rows = List<Int>()
+  for index, x in positions {
+    is_crowded = index > 0 and x - positions[index - 1] < label_width
+    rows.push(if is_crowded { rows[index - 1] + 1 } else { 0 })
+  }
+
+  rows
+}
+
 // A label for the time axis, and how far across it goes.
 pub data TimeLabel { key text: Text, x: F64 }
 

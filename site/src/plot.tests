@@ -32,3 +32,5 @@ test "the time axis has round years, or the two ends of a short span" {
   short = time_labels(Frequency.quarterly.years(1996, 1996), :quarterly)
   expect short == [TimeLabel { text: "1996 Q1", x: 12.5 }, TimeLabel { text: "1996 Q4", x: 87.5 }]
 }
+
+expect label_rows([10.0, 12.0, 20.0, 60.0, 65.0], 10.0) == [0, 1, 2, 0, 1]
