@@ -130,3 +130,32 @@ test "nothing that's pressed or typed at random makes the page panic" {
 
   open_tab("/").run_random_steps(150)
 }
+
+test "pressing what's already pressed adds no step for Back" {
+  tab = open_tab("/")
+  tab.click("Annual")
+  tab.click("Annual")
+  tab.click("Fewest joins")
+  tab.back()
+  expect heading(tab) == "Construction output, 1996 Q1 – 2025 Q4"
+}
+
+test "a drag of the slider is followed as it goes, and is one step for Back" {
+  tab = open_tab("/")
+  slider = css("[aria-label=Years]")
+  track = tab.bounding_box(slider)
+  tab.point_at(slider, track.width - 8.0, track.height / 2.0)
+  tab.pointer_down()
+  var seen = Set<Text>()
+  for step in 1..=8 {
+    tab.point_at(slider, track.width - 8.0 - 10.0 * F64(step), track.height / 2.0)
+    expect heading(tab) == "Construction output, 1996 Q1 – {tab.value("Last year")} Q4"
+    seen.add(heading(tab))
+  }
+
+  tab.pointer_up()
+  expect seen.size == 8
+  tab.back()
+  expect heading(tab) == "Construction output, 1996 Q1 – 2025 Q4"
+    and tab.value("Last year") == "2025"
+}

@@ -52,11 +52,7 @@ fn Description.series(self) -> Series {
     figures: @figures(),
     title: @title,
     publisher: @publisher,
-    unit: if @price_year is some(year) {
-      "million crowns at {year} prices"
-    } else {
-      "million crowns"
-    },
+    unit: "million crowns at {@price_year.map(year => "{year}") else "current"} prices",
     definition: @definition,
   }
 }

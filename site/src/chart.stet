@@ -156,10 +156,14 @@ view Readout(chain: Chain, period: Period) {
   index = period - chain.span.first
   point = @points.get(index) else return
 
+  series = chain.pieces[point.piece].series
+  parts = series.frequency.per_year / chain.frequency.per_year
+  source = if parts == 1 { "As published" } else { "Sum of {series.frequency.count_label(parts)}" }
+
   <dl class="readout" aria-live="polite">
     <div><dt>"Period"</dt><dd>{chain.frequency.label(period)}</dd></div>
-    <div><dt>"Edition"</dt><dd>{chain.pieces[point.piece].series.code}</dd></div>
-    <div><dt>"As published"</dt><dd>{point.published.with_commas()}</dd></div>
+    <div><dt>"Edition"</dt><dd>{series.code}</dd></div>
+    <div><dt>{source}</dt><dd>{point.published.with_commas()}</dd></div>
     <div><dt>"Rescaled by"</dt><dd>{factor(chain.scale(point.piece))}</dd></div>
     <div><dt>"Linked"</dt><dd>{whole(point.linked)}</dd></div>
     <div>

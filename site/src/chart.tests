@@ -58,8 +58,10 @@ test "the keys read each figure back, and stop at the ends" {
   tab.press("home")
   tab.press("left")
   expect readout(tab) == ["1996 Q1", "CON-V78", "3,446", "× 2.8007", "9,651", "–"]
+  expect tab.texts(css(".readout dt"))[2] == "As published"
   for _ in 0..16 { tab.press("right") }
   expect readout(tab) == ["2000 Q1", "CON-V00", "6,668", "× 1.6979", "11,322", "+6.0%"]
+  expect tab.texts(css(".readout dt"))[2] == "Sum of 3 months"
 }
 
 test "the pointer reads the figure under it, and a new period doesn't strand it" {

@@ -10,7 +10,7 @@ pub live finalists = search(catalog, @query)
 
 live chosen_codes = read_codes(router.query("chain") else "")
 
-// The finalist that's open. A person's choice lasts for as long as it's still offered.
+// The finalist that's open. It's the one that the person chose, whenever that's offered.
 pub live chosen_index = @finalists.find_where(chain => chain.codes() == @chosen_codes) else 0
 pub live chosen: Chain? = @finalists.get(@chosen_index)
 
