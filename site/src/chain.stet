@@ -142,6 +142,7 @@ pub data Point { period: Period, piece: Int, published: Total, linked: F64 }
 
 // The linked series, which is what the page plots, lists and saves.
 pub fn Chain.points(self) -> List<Point> {
+  claim never panics
   claim result.size == @span.length()
   claim every i, point in result {
     point.period == @span.first + i
@@ -154,6 +155,9 @@ pub fn Chain.points(self) -> List<Point> {
 }
 
 fn Chain.point(self, period: Period) -> Point {
+  require @span.has(period)
+
+  prove @pieces.count(it => it.span.has(period)) == 1
   piece = @pieces.find_where(it => it.span.has(period)) else panic("every period has a piece")
   published =
     @pieces[piece].series.figure(@frequency, period) else panic("a piece has all its figures")

@@ -54,6 +54,11 @@ pub spec fn is_overlap(
 // Every period that both editions have, even outside the ones that were asked for.
 pub fn overlap(older: Series, newer: Series, frequency: Frequency) -> List<Shared> {
   claim is_overlap(result, older, newer, frequency)
+  claim every period: Period {
+    if older.has_figure(frequency, period) and newer.has_figure(frequency, period) {
+      any shared in result { shared.period == period }
+    }
+  }
 
   var found = List<Shared>()
   span = newer.span().convert(newer.frequency, frequency)

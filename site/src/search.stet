@@ -37,7 +37,12 @@ spec fn keeps_to(chain: Chain, query: Query, catalog: [Frozen<Series>]) -> Bool 
     and chain.least_overlap == query.least_overlap
     and chain.span.first >= query.span.first
     and chain.span.last == query.span.last
-    and every piece in chain.pieces { query.admits(piece.series) and catalog.has(piece.series) }
+    and every piece in chain.pieces {
+      catalog.has(piece.series)
+        and piece.series.subject == query.subject
+        and piece.series.basis == (query.basis else piece.series.basis)
+        and not query.left_out.has(piece.series.code)
+    }
 }
 
 // Every chain that ends where the query does, including those that stop short of its start.

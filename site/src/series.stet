@@ -53,6 +53,7 @@ pub fn Series.can_give(self, frequency: Frequency) -> Bool {
 
 // The figure for a period at any frequency. It's none unless every part of it was published.
 pub fn Series.figure(self, frequency: Frequency, period: Period) -> Total? {
+  claim never panics
   spec parts = @frequency.per_year / frequency.per_year
   spec own_periods = range_list(period * parts, (period + 1) * parts)
   claim (result is none) == (parts == 0 or any own in own_periods { @published(own) is none })
