@@ -24,8 +24,10 @@ test "seams and overlaps are drawn at their own dates" {
   year = area.width / 30.0
   seams = tab.bounding_boxes(css(".plot .seam"))
   bands = tab.bounding_boxes(css(".plot .overlap"))
+  ribbon = tab.bounding_boxes(css(".ribbon li"))
   for index, years in [4.0, 12.0, 20.0] {
     expect (seams[index].x - area.x - years * year).abs() < 1.0
+    expect (ribbon[index + 1].x - seams[index].x).abs() < 1.0
     expect (bands[index].x - seams[index].x).abs() < 1.0
     expect (bands[index].width - 3.0 * year).abs() < 1.0
   }
@@ -51,6 +53,16 @@ test "the lines are drawn from the figures that the mode names" {
   expect line(tab, ".plot .edition-3 .used").starts_with("M3.75,49.85")
 }
 
+test "a finalist's small picture is of the linked figures, with its own seams" {
+  tab = open_tab("/")
+
+  // Its scale runs from 9,500 to 18,000, and its first figure is 9,651.
+  expect line(tab, ".finalists li:first-child .edition-3").starts_with("M0.42,98.22")
+
+  // The second finalist's middle seam is at 2006 Q3, after 42 of the 120 quarters.
+  expect tab.attribute(css(".finalists li:nth-child(2) .stitch:nth-of-type(2)"), "x1") == "35"
+}
+
 test "the keys read each figure back, and stop at the ends" {
   tab = open_tab("/")
   tab.press_in(css(".plot"), "right")
@@ -68,6 +80,12 @@ test "the pointer reads the figure under it, and a new period doesn't strand it"
   tab = open_tab("/")
   tab.point_at(css(".plot"), tab.bounding_box(css(".plot")).width * 48.5 / 120.0, 50.0)
   expect readout(tab) == ["2008 Q1", "CON-V08", "11,053", "× 1.2546", "13,867", "−0.7%"]
+
+  // 13,867 is 41.33% of the way down from 18,000 to 8,000.
+  (area, dot) = (tab.bounding_box(css(".plot")), tab.bounding_box(css(".cursor")))
+  expect (dot.x + dot.width / 2.0 - area.x - area.width * 48.5 / 120.0).abs() < 1.0
+  expect (dot.y + dot.height / 2.0 - area.y - area.height * 0.4133).abs() < 1.0
+
   tab.type("From year", "2016")
   expect readout(tab)[0] == "2016 Q1"
 }

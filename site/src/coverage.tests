@@ -16,6 +16,14 @@ test "an edition that's unticked is left out until it's ticked again" {
   expect tab.is_checked("Use CON-V00") and not tab.is_checked("Use CON-V08")
 }
 
+test "another subject starts with nothing left out" {
+  tab = open_tab("/")
+  tab.click("Use CON-V00")
+  tab.type("Subject", "Retail sales")
+  tab.type("Subject", "Construction output")
+  expect tab.is_checked("Use CON-V00")
+}
+
 test "leaving out the only way through is named as the reason" {
   tab = open_tab("/")
   tab.click("Use CON-V78")
@@ -45,6 +53,9 @@ test "the timeline shows what's published, what's used and what's missing" {
   taken = tab.bounding_box(css(".taken[aria-label='Used for 2000 Q1 – 2007 Q4']"))
   gap = tab.bounding_box(css(".gap[aria-label='No figure for Aug 2009']"))
   year = track.width / 51.0
+  wanted = tab.bounding_boxes(css(".wanted"))[1]
+  expect (wanted.x - track.x - 21.0 * year).abs() < 1.0
+  expect (wanted.width - 30.0 * year).abs() < 1.0
   expect (published.x - track.x - 25.0 * year).abs() < 1.0
   expect (published.width - 11.0 * year).abs() < 1.0
   expect (taken.x - published.x).abs() < 1.0 and (taken.width - 8.0 * year).abs() < 1.0
