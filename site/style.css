@@ -48,7 +48,12 @@ h3 { font-size: 1rem }
 
 hgroup p { margin: 0; color: var(--muted-foreground) }
 
-aside, main { display: grid; grid-template-columns: minmax(0, 1fr); gap: 1.25rem; align-content: start }
+aside, main {
+  display: grid;
+  grid-template-columns: minmax(0, 1fr);
+  gap: 1.25rem;
+  align-content: start;
+}
 
 main section { display: grid; grid-template-columns: minmax(0, 1fr); gap: 0.8rem }
 

@@ -96,4 +96,6 @@ test "growth needs more than a year" {
   expect tab.is_visible("Growth is measured on a year earlier, so ask for more than one year.")
   tab.type("From year", "2024")
   expect readout(tab)[5] == "+1.7%"
+  tab.type("To year", "2024")
+  expect tab.is_visible("Growth is measured on a year earlier, so ask for more than one year.")
 }

@@ -1,9 +1,22 @@
-.coverage { padding: 0.4rem 1.1rem 0.9rem; border: 1px solid var(--border); border-radius: var(--radius); background: var(--card) }
+.coverage {
+  padding: 0.4rem 1.1rem 0.9rem;
+  border: 1px solid var(--border);
+  border-radius: var(--radius);
+  background: var(--card);
+}
 
 .line { display: grid; grid-template-columns: minmax(0, 22rem) minmax(50%, 1fr); column-gap: 1rem }
 .heading { padding-block: 0.6rem 0.3rem; border-bottom: 1px solid var(--border) }
 
-label { display: flex; gap: 0.6rem; align-items: center; padding-block: 0.3rem; font-size: 0.85rem; font-weight: 400 }
+label {
+  display: flex;
+  gap: 0.6rem;
+  align-items: center;
+  padding-block: 0.3rem;
+  font-size: 0.85rem;
+  font-weight: 400;
+}
+
 label small { display: block; color: var(--muted-foreground) }
 .idle label { color: var(--muted-foreground) }
 

@@ -39,7 +39,8 @@ fn why_no_figure(series: Series, query: Query, period: Period) -> Text? {
   }
 
   if not series.span().convert(series.frequency, query.frequency).has(period) { return none }
-  "{series.code} is {series.frequency.name}, and a {series.frequency.noun} is never split into {query.frequency.noun}s."
+  (own, wanted) = (series.frequency, query.frequency)
+  "{series.code} is {own.name}, and a {own.noun} is never split into {wanted.noun}s."
 }
 
 fn why_not_last(series: Series, query: Query) -> Text? {
@@ -60,7 +61,9 @@ fn why_not_before(series: Frozen<Series>, chain: Chain, query: Query) -> Text? {
       :other_basis =>
         "{goes_on} it's {series.basis.phrase}, and {newer.code} is {newer.basis.phrase}."
       :not_older => "{goes_on} it isn't an older edition than {newer.code}."
-      :short_overlap(0) => "{goes_on} it has no {query.frequency.noun} in common with {newer.code}, so there's nothing to rescale it by."
+      :short_overlap(0) =>
+        "{goes_on} it has no {query.frequency.noun} in common with {newer.code}, "
+          + "so there's nothing to rescale it by."
       :short_overlap(shared) =>
         "{goes_on} it has only {query.frequency.count_label(shared)} in common with {newer.code}."
     }

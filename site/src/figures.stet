@@ -105,9 +105,8 @@ view FigureTable(chain: Chain) {
       view cell(figure, field) {
         match field {
           "period" => <span>
-            if figure.seam is some(letter) { <span class="badge">"Seam {letter}"</span> " " } {
-              figure.label
-            }
+            if figure.seam is some(letter) { <span class="badge">"Seam {letter}"</span> " " }
+            <span>{figure.label}</span>
           </span>
           "linked" => <b>{whole(figure.linked)}</b>
           "growth" => "{figure.growth.map(signed_percent) else "–"}"

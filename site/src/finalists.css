@@ -24,7 +24,11 @@
 }
 
 .finalist:hover { border-color: var(--input) }
-.finalist[aria-pressed="true"] { border-color: var(--primary); box-shadow: 0 0 0 1px var(--primary) }
+
+.finalist[aria-pressed="true"] {
+  border-color: var(--primary);
+  box-shadow: 0 0 0 1px var(--primary);
+}
 
 .headline { display: flex; flex-wrap: wrap; gap: 0.25rem 0.45rem; align-items: center }
 .headline strong { flex: 1 0 auto }

@@ -29,7 +29,8 @@ pub fn as_csv(chain: Chain) -> Text {
 // The paragraphs of a source note, to go under a chart or in a paper.
 pub fn source_note(chain: Chain) -> List<Text> {
   (frequency, newest) = (chain.frequency, chain.newest())
-  title = "{newest.subject.title}, {frequency.name}, {frequency.span_label(chain.span)}, in {newest.unit}."
+  years = frequency.span_label(chain.span)
+  title = "{newest.subject.title}, {frequency.name}, {years}, in {newest.unit}."
   [title] + List.filled_by(chain.pieces.size, piece => piece_note(chain, piece))
 }
 
@@ -50,7 +51,7 @@ fn link_note(chain: Chain, piece: Int) -> List<Text> {
   (link, overlap) = (chain.links[piece], seams(chain)[piece].overlap)
   shared =
     "{chain.frequency.count_label(link.overlap.size)} in {chain.frequency.span_label(overlap)}"
-  [
-    "It's linked to {newer.code} over {shared}, with a mismatch of {percent(link.mismatch)}, and rescaled {factor(chain.scale(piece))} in all.",
-  ] + [older, newer].filter_map(series => gap_note(series, chain.frequency, overlap))
+  sentence = "It's linked to {newer.code} over {shared}, with a mismatch of "
+    + "{percent(link.mismatch)}, and rescaled {factor(chain.scale(piece))} in all."
+  [sentence] + [older, newer].filter_map(series => gap_note(series, chain.frequency, overlap))
 }

@@ -1,4 +1,8 @@
-.seam-cards { display: grid; grid-template-columns: repeat(auto-fit, minmax(17rem, 1fr)); gap: 0.6rem }
+.seam-cards {
+  display: grid;
+  grid-template-columns: repeat(auto-fit, minmax(17rem, 1fr));
+  gap: 0.6rem;
+}
 
 .seam-card {
   display: grid;
@@ -28,7 +32,16 @@ h3 { flex: 1 }
 
 .editions { margin: 0; padding: 0; list-style: none }
 .editions li { position: relative; margin: 0; padding-left: 1.6rem }
-.editions li::before { content: ""; position: absolute; top: 0.7em; left: 0; width: 1.15rem; border-top: 2px solid var(--edition) }
+
+.editions li::before {
+  content: "";
+  position: absolute;
+  top: 0.7em;
+  left: 0;
+  width: 1.15rem;
+  border-top: 2px solid var(--edition);
+}
+
 .editions .older::before { border-top-style: dashed }
 
 .overlap-plot { padding: 0.6rem 0.3rem; border-radius: 4px; background: var(--overlap) }
@@ -36,7 +49,13 @@ svg { display: block; width: 100%; height: 5rem }
 path { stroke: var(--edition); stroke-width: 2 }
 path.older { stroke-dasharray: 4 4 }
 
-.seam-card .ends { display: flex; justify-content: space-between; margin-top: -0.4rem; color: var(--muted-foreground); font-size: 0.75rem }
+.seam-card .ends {
+  display: flex;
+  justify-content: space-between;
+  margin-top: -0.4rem;
+  color: var(--muted-foreground);
+  font-size: 0.75rem;
+}
 
 dl { display: grid; grid-template-columns: 1fr 1fr; margin: 0 }
 dl div { display: block }
