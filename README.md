@@ -51,7 +51,7 @@ These are proved for any catalog and any search.
 |-|-|
 | An offered chain covers every requested period exactly once, from an edition that has a figure for it, and covers no other period. | `Chain`, `search` |
 | Current prices are never linked to inflation-adjusted ones, nor one subject to another. | `Chain` |
-| Editions are only joined from older to newer, and only if both have figures for at least as many periods as you asked for. | `Chain`, `search` |
+| Editions are only joined from older to newer, and only if they overlap by at least your "Least overlap", which is never under two periods. | `Chain`, `search` |
 | A quarter with a missing month is missing, and any other is the sum of its three months. The same holds for years. | `Series.figure` |
 | An offered chain keeps to your subject, frequency, price basis and limit on joins, and uses nothing that you left out. | `search` |
 | Finalists are in order of their joins and their worst mismatch. | `search` |

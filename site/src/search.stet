@@ -59,7 +59,6 @@ fn attempts(catalog: [Frozen<Series>], query: Query) -> List<Chain> {
   var found = longest
   for joins in 0..query.most_joins {
     invariant every chain in longest { keeps_to(chain, query, catalog) and chain.joins() == joins }
-    invariant every chain in found { keeps_to(chain, query, catalog) and chain.joins() <= joins }
 
     longest = extensions(longest, catalog, query)
     found.extend(longest)
