@@ -65,6 +65,8 @@ main section > header {
   justify-content: space-between;
 }
 
+main section > header hgroup { flex: 1 1 18rem }
+
 main section + section { margin-top: 0.75rem }
 
 /* A drawing is stretched to fit its box, and its lines keep their width. */
