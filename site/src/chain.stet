@@ -35,7 +35,7 @@ pub type Chain {
     piece.series.basis == @pieces[0].series.basis
       and piece.series.subject == @pieces[0].series.subject
   }
-  // Each join is from an older edition to a newer one, and rests on periods that both have.
+  // Each join is from an older edition to a newer one, and rests on all the periods that both have.
   claim every i in 0..@links.size {
     @pieces[i].series.introduced < @pieces[i + 1].series.introduced
       and @links[i].overlap.size >= @least_overlap

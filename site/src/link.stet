@@ -38,27 +38,32 @@ pub fn Link.new(take overlap: List<Shared>) -> Link {
   Link { overlap, factor, mismatch: (gaps / newer_total * 10_000.0).round().to_int_clamped() }
 }
 
-// Whether `shared` lists different periods, in order, with what each edition really has for them.
+// Whether `shared` lists every period that both editions have, once each and in order, with what
+// they really have for it.
 pub spec fn is_overlap(
   shared: [Shared],
   older: Series,
   newer: Series,
   frequency: Frequency,
 ) -> Bool {
-  (every i in 1..shared.size { shared[i - 1].period < shared[i].period }) and every each in shared {
+  is_in_order = every i in 1..shared.size { shared[i - 1].period < shared[i].period }
+  is_true = every each in shared {
     older.figure(frequency, each.period) == each.older
       and newer.figure(frequency, each.period) == each.newer
   }
+
+  is_whole = every period: Period {
+    if older.has_figure(frequency, period) and newer.has_figure(frequency, period) {
+      any each in shared { each.period == period }
+    }
+  }
+
+  is_in_order and is_true and is_whole
 }
 
 // Every period that both editions have, even outside the ones that were asked for.
 pub fn overlap(older: Series, newer: Series, frequency: Frequency) -> List<Shared> {
   claim is_overlap(result, older, newer, frequency)
-  claim every period: Period {
-    if older.has_figure(frequency, period) and newer.has_figure(frequency, period) {
-      any shared in result { shared.period == period }
-    }
-  }
 
   var found = List<Shared>()
   span = newer.span().convert(newer.frequency, frequency)
