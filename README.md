@@ -36,8 +36,9 @@ The brief leaves these open, so they're this page's own choices.
   12 months, 4 quarters or 2 years.
 - The older edition is multiplied by the ratio of the two totals over the overlap. So a chain is in
   the units and price year of its newest edition.
-- A seam's *mismatch* is the sum of the gaps that are left, as a share of the newer total. Under 1%
-  is called close, under 2.5% fair, and the rest poor.
+- A seam's *mismatch* is the sum of the gaps that are left, as a share of the newer total. It's
+  rounded to a hundredth of a percent, with a half going up. Under 1% is called close, under 2.5%
+  fair, and the rest poor.
 - Finalists are ranked by fewest joins and then by the mismatch at their worst seam, or the other
   way round if you choose. A tie goes to the one that ends in the newer edition.
 - Every subject is a flow of money, so months are added up into quarters and years. Nothing is ever

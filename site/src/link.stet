@@ -1,5 +1,5 @@
 // How an older edition is rescaled to meet a newer one, and how well the two then agree.
-import ./periods { Frequency, Period }
+import ./periods { Frequency, Period, last_period }
 import ./series { Series, Total }
 
 // A period for which both editions have a figure.
@@ -27,15 +27,66 @@ pub type Link {
   // The gaps that are left between them, as a share of the newer edition's total.
   pub readonly mismatch: Mismatch,
 }
+  claim 0 < @overlap.size <= last_period + 1
+  claim identical(@factor, F64(newer_total(@overlap)) / F64(older_total(@overlap)))
+  claim is_mismatch(@mismatch, @overlap)
+
+spec fn older_total(overlap: [Shared]) -> Int { overlap.sum(shared => Int(shared.older)) }
+
+spec fn newer_total(overlap: [Shared]) -> Int { overlap.sum(shared => Int(shared.newer)) }
+
+// Whether `mismatch` is the share of the newer total that's left as gaps after rescaling, to the
+// nearest hundredth of a percent, with a half rounded up. Both the gaps and the total are
+// multiplied by the older total here, so that nothing has to be divided.
+spec fn is_mismatch(mismatch: Int, overlap: [Shared]) -> Bool {
+  (older, newer) = (older_total(overlap), newer_total(overlap))
+  gaps = overlap.sum(shared => (shared.newer * older - shared.older * newer).abs())
+  (2 * mismatch - 1) * newer * older <= 2 * 10_000 * gaps < (2 * mismatch + 1) * newer * older
+}
 
 pub fn Link.new(take overlap: List<Shared>) -> Link {
-  require overlap.size > 0
+  require 0 < overlap.size <= last_period + 1
   claim result.overlap == overlap
 
-  newer_total = F64(overlap.sum(shared => Int(shared.newer)))
-  factor = newer_total / F64(overlap.sum(shared => Int(shared.older)))
-  gaps = overlap.sum(shared => (F64(shared.newer) - factor * F64(shared.older)).abs())
-  Link { overlap, factor, mismatch: (gaps / newer_total * 10_000.0).round().to_int_clamped() }
+  older = overlap.sum(shared => Int(shared.older))
+  newer = overlap.sum(shared => Int(shared.newer))
+
+  // These are whole numbers, since floats would round a half either way, and so could rank two
+  // seams apart that agree equally well.
+  gaps = overlap.sum(shared => (i128(shared.newer) * older - i128(shared.older) * newer).abs())
+  whole = i128(newer) * older
+  mismatch = (2 * 10_000 * gaps + whole) / (2 * whole)
+  Link { overlap, factor: F64(newer) / F64(older), mismatch: Int(mismatch) }
+}
+
+// Rescaling never flips or flattens an edition, and leaves no step in the level over the overlap.
+pub proof fn rescaling_keeps_the_level(link: Link) {
+  spec newer = F64(newer_total(link.overlap))
+  claim link.factor > 0.0
+  claim (link.factor * F64(older_total(link.overlap)) - newer).abs() <= newer * 1e-14
+}
+
+// No mismatch is negative, so no seam can outrank one that agrees perfectly.
+pub proof fn no_mismatch_is_negative(link: Link) { claim link.mismatch >= 0 }
+
+// An edition that was only rebased, by any fraction, isn't marked down for it.
+pub proof fn rebasing_is_no_mismatch(link: Link, times: Int, per: Int) {
+  require per > 0, every shared in link.overlap { shared.newer * per == shared.older * times }
+  claim link.mismatch == 0
+
+  spec overlap = link.overlap
+  (older, newer) = (older_total(overlap), newer_total(overlap))
+  prove every n in 0..=overlap.size {
+    newer_total(overlap[..n]) * per == older_total(overlap[..n]) * times
+  }
+
+  prove newer * per == older * times
+  prove every shared in overlap { shared.newer * older == shared.older * newer } by {
+    prove shared.newer * per * older == shared.older * times * older
+    prove shared.older * newer * per == shared.older * older * times
+  }
+
+  prove overlap.sum(shared => (shared.newer * older - shared.older * newer).abs()) == 0
 }
 
 // Whether `shared` lists every period that both editions have, once each and in order, with what
@@ -63,7 +114,7 @@ pub spec fn is_overlap(
 
 // Every period that both editions have, even outside the ones that were asked for.
 pub fn overlap(older: Series, newer: Series, frequency: Frequency) -> List<Shared> {
-  claim is_overlap(result, older, newer, frequency)
+  claim is_overlap(result, older, newer, frequency) and result.size <= last_period + 1
 
   var found = List<Shared>()
   span = newer.span().convert(newer.frequency, frequency)

@@ -28,6 +28,25 @@ test "the factor is the ratio of the totals, and the mismatch is what's left" {
   expect link.factor == 2.0 and link.mismatch == 250
 }
 
+test "a mismatch that falls on a half is rounded up, whatever the figures" {
+  // Each is out by exactly 0.625%. In floats, the first came to 62 and the second to 63.
+  for (older, newer) in [([1, 19], [3, 61]), ([160, 160], [161, 159])] {
+    link = Link(List.filled_by(2, i => Shared { period: i, older: older[i], newer: newer[i] }))
+    expect link.mismatch == 63
+  }
+}
+
+test "the longest overlap of the largest figures doesn't overflow" {
+  // One is large just where the other is small, so the gaps come to twice the total.
+  (small, large) = (1, 12_000_000_000)
+  link = Link(List.filled_by(last_period + 1, period => {
+    (older, newer) = if period % 2 == 0 { (small, large) } else { (large, small) }
+    Shared { period, older, newer }
+  }))
+
+  expect link.factor == 1.0 and link.mismatch == 20_000
+}
+
 test "editions that differ only in scale agree exactly" (figures: List<u8>, times: u8) {
   shared = (figures + [1]).map(n => {
     older = Int(n) + 1
