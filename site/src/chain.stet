@@ -130,11 +130,23 @@ pub fn Chain.extend(self, older: Frozen<Series>, earliest: Period) -> Chain {
 // What a piece's figures are multiplied by, to put them on the newest edition's scale.
 pub fn Chain.scale(self, piece: Int) -> F64 {
   require 0 <= piece <= @joins()
-  claim if piece == @joins() { result == 1.0 }
+  claim identical(result, product_of_factors(@links[piece..]))
 
   var scale = 1.0
   for link in reverse @links[piece..] { scale *= link.factor }
   scale
+}
+
+spec fn product_of_factors(links: [Link]) -> F64 {
+  first = links.first() else return 1.0
+  product_of_factors(links[1..]) * first.factor
+}
+
+// The newest edition is left as it was published, and each other is first brought to the level of
+// the one after it, and then goes wherever that one does.
+pub proof fn scales_follow_the_links(chain: Chain) {
+  claim chain.scale(chain.joins()) == 1.0
+  claim every i, link in chain.links { identical(chain.scale(i), chain.scale(i + 1) * link.factor) }
 }
 
 // One period of the linked series. `published` is the edition's own figure, before rescaling.
