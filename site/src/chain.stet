@@ -30,6 +30,10 @@ pub type Chain {
   // The pieces are in order of time.
   claim @pieces[0].span.first == @span.first and @pieces[@links.size].span.last == @span.last
   claim every i in 0..@links.size { @pieces[i].span.last + 1 == @pieces[i + 1].span.first }
+  // A seam only falls where the newer edition has no figure for the period before.
+  claim every i in 0..@links.size {
+    not @pieces[i + 1].series.has_figure(@frequency, @pieces[i].span.last)
+  }
   // Current prices are never linked to inflation-adjusted ones, nor one subject to another.
   claim every piece in @pieces {
     piece.series.basis == @pieces[0].series.basis
@@ -45,6 +49,22 @@ pub type Chain {
 spec fn has_figures(series: Series, frequency: Frequency, span: Span) -> Bool {
   every period: Period {
     if span.has(period) { series.has_figure(frequency, period) }
+  }
+}
+
+// Whether the oldest edition is used all the way back to `earliest`, or else as far as its figures
+// go without a gap.
+pub spec fn Chain.goes_back_toward(self, earliest: Period) -> Bool {
+  @span.first == earliest
+    or (@span.first > earliest and not @pieces[0].series.has_figure(@frequency, @span.first - 1))
+}
+
+// Each edition came out after all those before it, so none is used twice.
+pub proof fn editions_only_get_newer(chain: Chain) {
+  claim every later, piece in chain.pieces {
+    every earlier in 0..later {
+      chain.pieces[earlier].series.introduced < piece.series.introduced
+    }
   }
 }
 
@@ -73,6 +93,7 @@ pub fn Chain.start(
   least_overlap: LeastOverlap,
 ) -> Chain? {
   claim (result is none) == not series.has_figure(frequency, wanted.last)
+  claim if result is some(chain) { chain.goes_back_toward(wanted.first) }
 
   span = try run_back(series, frequency, wanted)
   Chain { frequency, least_overlap, span, pieces: [Piece { series, span }], links: [] }
@@ -101,10 +122,12 @@ pub fn Chain.codes(self) -> List<Text> { @pieces.map(piece => piece.series.code)
 // Puts an older edition in front, to supply as much as it can of the periods back to `earliest`.
 pub fn Chain.extend(self, older: Frozen<Series>, earliest: Period) -> Chain {
   require earliest < @span.first
+  proved require @goes_back_toward(earliest)
   claim if succeeds {
     result.frequency == @frequency
       and result.least_overlap == @least_overlap
       and earliest <= result.span.first < @span.first
+      and result.goes_back_toward(earliest)
       and result.span.last == @span.last
       and identical(result.pieces[0].series, older)
       and identical(result.pieces[1..], @pieces)

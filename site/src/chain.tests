@@ -21,6 +21,15 @@ test "an edition is only used back to its last gap" {
   expect chain.span == Span { first: 2007, last: 2008 }
 }
 
+test "a seam falls just after the newer edition's last gap, and not where it begins" {
+  older = Frozen.of(edition("B", 2000, [1, 2, 3, 4, 5, 6, 7, 8, 9]))
+  newer = edition("C", 2002, [6, 8, none, 12, 14, 16, 18])
+  chain = start(newer, 2001, 2008).extend(older, 2001)
+  expect chain.pieces.map(piece => piece.span)
+    == [Span { first: 2001, last: 2004 }, Span { first: 2005, last: 2008 }]
+  expect chain.links[0].overlap.map(shared => shared.period) == [2002, 2003, 2005, 2006, 2007, 2008]
+}
+
 test "an edition that can't be joined says why" {
   chain = start(newest(), 2000, 2008)
   fitting = edition("B", 2003, [1, 2, 3, 4])

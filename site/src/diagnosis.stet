@@ -53,6 +53,8 @@ fn why_not_last(series: Series, query: Query) -> Text? {
 }
 
 fn why_not_before(series: Frozen<Series>, chain: Chain, query: Query) -> Text? {
+  proved require chain.goes_back_toward(query.span.first)
+
   newer = chain.oldest()
   goes_on = "{series.code} goes further back, but"
   _ = chain.extend(series, query.span.first) catch obstacle {

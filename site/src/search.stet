@@ -32,10 +32,10 @@ pub fn Query.admits(self, series: Series) -> Bool {
 }
 
 // Whether a chain keeps to the query, though it may not reach all the way back.
-spec fn keeps_to(chain: Chain, query: Query, catalog: [Frozen<Series>]) -> Bool {
+pub spec fn keeps_to(chain: Chain, query: Query, catalog: [Frozen<Series>]) -> Bool {
   chain.frequency == query.frequency
     and chain.least_overlap == query.least_overlap
-    and chain.span.first >= query.span.first
+    and chain.goes_back_toward(query.span.first)
     and chain.span.last == query.span.last
     and every piece in chain.pieces {
       catalog.has(piece.series)
@@ -88,6 +88,8 @@ fn extensions(chains: [Chain], catalog: [Frozen<Series>], query: Query) -> List<
 
 // The attempt that reaches furthest back, with as few joins as it can.
 pub fn furthest(catalog: [Frozen<Series>], query: Query) -> Chain? {
+  claim if result is some(chain) { keeps_to(chain, query, catalog) }
+
   attempts(catalog, query).min_by(chain => (chain.span.first, chain.joins()))
 }
 
