@@ -103,7 +103,11 @@ pub fn Chain.oldest(self) -> read Series { @pieces[0].series }
 
 pub fn Chain.newest(self) -> read Series { @pieces[@links.size].series }
 
-pub fn Chain.joins(self) -> Int { @links.size }
+pub fn Chain.joins(self) -> Int {
+  claim result == @pieces.size - 1
+
+  @links.size
+}
 
 // A chain is only as good as its weakest seam.
 pub fn Chain.worst_mismatch(self) -> Mismatch {

@@ -110,7 +110,9 @@ pub fn search(catalog: [Frozen<Series>], query: Query) -> List<Chain> {
       and chain.joins() <= query.most_joins
   }
 
-  claim every i in 1..result.size { not is_better(result[i], result[i - 1], query.order) }
+  claim every later, chain in result {
+    every earlier in 0..later { not is_better(chain, result[earlier], query.order) }
+  }
 
   attempts(catalog, query)
     .filter(chain => chain.span == query.span)
@@ -120,6 +122,10 @@ pub fn search(catalog: [Frozen<Series>], query: Query) -> List<Chain> {
 spec fn is_better(a: Chain, b: Chain, order: Order) -> Bool {
   has_fewer_joins = a.joins() < b.joins()
   agrees_better = a.worst_mismatch() < b.worst_mismatch()
+  if a.joins() == b.joins() and a.worst_mismatch() == b.worst_mismatch() {
+    return a.pieces[a.links.size].series.introduced > b.pieces[b.links.size].series.introduced
+  }
+
   match order {
     :joins => has_fewer_joins or (a.joins() == b.joins() and agrees_better)
     :agreement => agrees_better or (a.worst_mismatch() == b.worst_mismatch() and has_fewer_joins)

@@ -45,6 +45,31 @@ test "of two single series, the newer edition comes first" {
   expect found(shortcut(), recent) == ["C", "B", "A"]
 }
 
+test "of two chains that rank alike, the one that ends in the newer edition comes first" {
+  // Every link is exact. The chain that ends in the newest edition starts in the oldest.
+  catalog = [
+    Series { ..edition("A", 2000, [1, 2, 3, 4]), introduced: 1 },
+    Series { ..edition("B", 2000, [1, 2, 3, 4, 5, 6]), introduced: 2 },
+    Series { ..edition("C", 2004, [5, 6, 7, 8]), introduced: 3 },
+    Series { ..edition("D", 2002, [3, 4, 5, 6, 7, 8]), introduced: 4 },
+  ]
+  for order in Order.all {
+    ranked = found(catalog, Query { ..query(), order })
+    expect ranked[..2].sorted() == ["A D", "B D"] and ranked[2..] == ["B C"]
+  }
+}
+
+test "a tie is only broken by the edition once the mismatches are equal" {
+  catalog = [
+    edition("A", 2000, [10, 20, 30, 40, 50, 60]),
+    Series { ..edition("B", 2004, [50, 60, 70, 80]), introduced: 2004 },
+    Series { ..edition("C", 2004, [50, 61, 70, 80]), introduced: 2005 },
+  ]
+  for order in Order.all {
+    expect found(catalog, Query { ..query(), order }) == ["A B", "A C"]
+  }
+}
+
 test "asking for either basis doesn't mix them" {
   older = edition("A", 2000, [1, 2, 3, 4, 5, 6])
   newer = edition("B", 2004, [5, 6, 7, 8], basis: :current)
