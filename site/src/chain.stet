@@ -1,6 +1,6 @@
 // A chain of editions. It's built from the newest one backward, and its claims are the brief's
 // rules, so the page can't get hold of a chain that breaks one.
-import ./link { Link, Mismatch, is_overlap, overlap }
+import ./link { Link, Mismatch, is_overlap, overlap, overlaps_agree }
 import ./periods { Frequency, Period, Span }
 import ./series { Series, Total }
 
@@ -59,6 +59,21 @@ pub spec fn Chain.goes_back_toward(self, earliest: Period) -> Bool {
     or (@span.first > earliest and not @pieces[0].series.has_figure(@frequency, @span.first - 1))
 }
 
+// Whether `whole` ends with this chain's editions, and takes the same periods from each.
+pub spec fn Chain.is_end_of(self, whole: Chain) -> Bool {
+  @frequency == whole.frequency
+    and @least_overlap == whole.least_overlap
+    and @pieces.size <= whole.pieces.size
+    and identical(@pieces, whole.pieces[whole.pieces.size - @pieces.size..])
+}
+
+// Whether `whole` ends with this chain, and has `older` just before it.
+pub spec fn Chain.continues_with(self, older: Frozen<Series>, whole: Chain) -> Bool {
+  @is_end_of(whole)
+    and @links.size < whole.links.size
+    and identical(whole.pieces[whole.links.size - @links.size - 1].series, older)
+}
+
 // Each edition came out after all those before it, so none is used twice.
 pub proof fn editions_only_get_newer(chain: Chain) {
   claim every later, piece in chain.pieces {
@@ -94,6 +109,17 @@ pub fn Chain.start(
 ) -> Chain? {
   claim (result is none) == not series.has_figure(frequency, wanted.last)
   claim if result is some(chain) { chain.goes_back_toward(wanted.first) }
+
+  // Any chain that ends in this edition can be started this way.
+  claim every whole: Chain {
+    if whole.frequency == frequency
+        and whole.least_overlap == least_overlap
+        and whole.span.last == wanted.last
+        and whole.goes_back_toward(wanted.first)
+        and identical(whole.pieces[whole.links.size].series, series) {
+      result is some(chain) and chain.is_end_of(whole)
+    }
+  }
 
   span = try run_back(series, frequency, wanted)
   Chain { frequency, least_overlap, span, pieces: [Piece { series, span }], links: [] }
@@ -137,6 +163,13 @@ pub fn Chain.extend(self, older: Frozen<Series>, earliest: Period) -> Chain {
       and identical(result.pieces[1..], @pieces)
   }
 
+  // It's only refused if no chain could have this edition next.
+  claim every whole: Chain {
+    if @continues_with(older, whole) and whole.goes_back_toward(earliest) {
+      succeeds and result.is_end_of(whole)
+    }
+  }
+
   newer = @oldest()
   if older.subject != newer.subject { fail Obstacle.other_subject }
   span = run_back(older, @frequency, Span { first: earliest, last: @span.first - 1 })
@@ -144,6 +177,14 @@ pub fn Chain.extend(self, older: Frozen<Series>, earliest: Period) -> Chain {
   if older.basis != newer.basis { fail Obstacle.other_basis }
   if older.introduced >= newer.introduced { fail Obstacle.not_older }
   shared = overlap(older, newer, @frequency)
+  prove every whole: Chain {
+    if @continues_with(older, whole) { shared.size >= @least_overlap }
+  } by {
+    spec at = whole.links.size - @links.size - 1
+    prove identical(whole.pieces[at + 1], @pieces[0])
+    overlaps_agree(shared, whole.links[at].overlap, older, newer, @frequency)
+  }
+
   if shared.size < @least_overlap { fail Obstacle.short_overlap(shared.size) }
 
   Chain {

@@ -112,6 +112,20 @@ pub spec fn is_overlap(
   is_in_order and is_true and is_whole
 }
 
+// Two editions have just one overlap.
+pub proof fn overlaps_agree(
+  a: [Shared],
+  b: [Shared],
+  older: Series,
+  newer: Series,
+  frequency: Frequency,
+) {
+  require is_overlap(a, older, newer, frequency), is_overlap(b, older, newer, frequency)
+  claim identical(a, b)
+
+  same_members_sorted(a, b, (x, y) => x.period < y.period)
+}
+
 // Every period that both editions have, even outside the ones that were asked for.
 pub fn overlap(older: Series, newer: Series, frequency: Frequency) -> List<Shared> {
   claim is_overlap(result, older, newer, frequency) and result.size <= last_period + 1

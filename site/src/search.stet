@@ -51,6 +51,12 @@ fn attempts(catalog: [Frozen<Series>], query: Query) -> List<Chain> {
     keeps_to(chain, query, catalog) and chain.joins() <= query.most_joins
   }
 
+  claim every whole: Chain {
+    if keeps_to(whole, query, catalog) and whole.joins() <= query.most_joins {
+      any chain in result { identical(chain.pieces, whole.pieces) }
+    }
+  }
+
   var longest = catalog.filter_map(series => {
     if not query.admits(series) { return none }
     Chain.start(series, query.frequency, query.span, query.least_overlap)
@@ -59,28 +65,100 @@ fn attempts(catalog: [Frozen<Series>], query: Query) -> List<Chain> {
   var found = longest
   for joins in 0..query.most_joins {
     invariant every chain in longest { keeps_to(chain, query, catalog) and chain.joins() == joins }
+    invariant every whole: Chain {
+      if keeps_to(whole, query, catalog) and whole.joins() >= joins {
+        any chain in longest { chain.is_end_of(whole) }
+      }
+    }
 
-    longest = extensions(longest, catalog, query)
+    invariant every whole: Chain {
+      if keeps_to(whole, query, catalog) and whole.joins() <= joins {
+        any chain in found { identical(chain.pieces, whole.pieces) }
+      }
+    }
+
+    longest = all_extensions(longest, catalog, query)
+    prove every whole: Chain {
+      if keeps_to(whole, query, catalog) and whole.joins() == joins + 1 {
+        any chain in longest { identical(chain.pieces, whole.pieces) }
+      }
+    }
+
     found.extend(longest)
   }
 
   found
 }
 
-// Every way to add one more join to those of `chains` that don't yet reach the query's start.
-fn extensions(chains: [Chain], catalog: [Frozen<Series>], query: Query) -> List<Chain> {
+fn all_extensions(chains: [Chain], catalog: [Frozen<Series>], query: Query) -> List<Chain> {
   proved require every chain in chains { keeps_to(chain, query, catalog) }
   claim every longer in result {
     keeps_to(longer, query, catalog) and any chain in chains { longer.joins() == chain.joins() + 1 }
   }
 
-  var found = List<Chain>()
-  for chain in chains {
-    if chain.span.first == query.span.first { continue }
-    for older in catalog {
-      if not query.admits(older) { continue }
-      found.push(chain.extend(older, query.span.first) catch _ { continue })
+  claim every whole: Chain {
+    if keeps_to(whole, query, catalog)
+        and any chain in chains { chain.is_end_of(whole) and chain.joins() < whole.joins() } {
+      any longer in result { longer.is_end_of(whole) }
     }
+  }
+
+  var found = List<Chain>()
+  for done, chain in chains {
+    invariant every whole: Chain {
+      if keeps_to(whole, query, catalog)
+          and any end in chains[..done] { end.is_end_of(whole) and end.joins() < whole.joins() } {
+        any longer in found { longer.is_end_of(whole) }
+      }
+    }
+
+    found.append(extensions(chain, catalog, query))
+  }
+
+  found
+}
+
+// Every way to add one more join to a chain that doesn't yet reach the query's start.
+fn extensions(chain: Chain, catalog: [Frozen<Series>], query: Query) -> List<Chain> {
+  proved require keeps_to(chain, query, catalog)
+  claim every longer in result {
+    keeps_to(longer, query, catalog) and longer.joins() == chain.joins() + 1
+  }
+
+  claim every whole: Chain {
+    if keeps_to(whole, query, catalog)
+        and chain.is_end_of(whole)
+        and chain.joins() < whole.joins() {
+      any longer in result { longer.is_end_of(whole) }
+    }
+  }
+
+  prove every whole: Chain {
+    if keeps_to(whole, query, catalog)
+        and chain.is_end_of(whole)
+        and chain.joins() < whole.joins() {
+      chain.span.first > query.span.first
+        and any older in catalog { chain.continues_with(older, whole) }
+    }
+  } by {
+    spec at = whole.joins() - chain.joins() - 1
+    prove identical(whole.pieces[at + 1], chain.pieces[0])
+    prove whole.span.has(whole.pieces[at].span.last)
+    prove catalog.has(whole.pieces[at].series)
+  }
+
+  if chain.span.first == query.span.first { return [] }
+  var found = List<Chain>()
+  for tried, older in catalog {
+    invariant every whole: Chain {
+      if keeps_to(whole, query, catalog)
+          and any series in catalog[..tried] { chain.continues_with(series, whole) } {
+        any longer in found { longer.is_end_of(whole) }
+      }
+    }
+
+    if not query.admits(older) { continue }
+    found.push(chain.extend(older, query.span.first) catch _ { continue })
   }
 
   found
@@ -108,6 +186,15 @@ pub fn search(catalog: [Frozen<Series>], query: Query) -> List<Chain> {
     keeps_to(chain, query, catalog)
       and chain.span == query.span
       and chain.joins() <= query.most_joins
+  }
+
+  // Nothing is overlooked: any chain that keeps the rules and fits the query is offered.
+  claim every possible: Chain {
+    if keeps_to(possible, query, catalog)
+        and possible.span == query.span
+        and possible.joins() <= query.most_joins {
+      any chain in result { identical(chain.pieces, possible.pieces) }
+    }
   }
 
   claim every later, chain in result {
