@@ -45,6 +45,21 @@ pub spec fn keeps_to(chain: Chain, query: Query, catalog: [Frozen<Series>]) -> B
     }
 }
 
+spec fn has_distinct_codes(catalog: [Frozen<Series>]) -> Bool {
+  catalog.all_distinct(series => series.code)
+}
+
+spec fn has_same_codes(a: Chain, b: Chain) -> Bool {
+  a.pieces.size == b.pieces.size
+    and every i, piece in a.pieces { piece.series.code == b.pieces[i].series.code }
+}
+
+spec fn has_no_repeats(chains: [Chain]) -> Bool {
+  every later, chain in chains {
+    every earlier in 0..later { not has_same_codes(chains[earlier], chain) }
+  }
+}
+
 // Every chain that ends where the query does, including those that stop short of its start.
 fn attempts(catalog: [Frozen<Series>], query: Query) -> List<Chain> {
   claim every chain in result {
@@ -57,6 +72,8 @@ fn attempts(catalog: [Frozen<Series>], query: Query) -> List<Chain> {
     }
   }
 
+  claim if has_distinct_codes(catalog) { has_no_repeats(result) }
+
   var longest = catalog.filter_map(series => {
     if not query.admits(series) { return none }
     Chain.start(series, query.frequency, query.span, query.least_overlap)
@@ -65,6 +82,8 @@ fn attempts(catalog: [Frozen<Series>], query: Query) -> List<Chain> {
   var found = longest
   for joins in 0..query.most_joins {
     invariant every chain in longest { keeps_to(chain, query, catalog) and chain.joins() == joins }
+    invariant every chain in found { keeps_to(chain, query, catalog) and chain.joins() <= joins }
+    invariant if has_distinct_codes(catalog) { has_no_repeats(longest) and has_no_repeats(found) }
     invariant every whole: Chain {
       if keeps_to(whole, query, catalog) and whole.joins() >= joins {
         any chain in longest { chain.is_end_of(whole) }
@@ -103,8 +122,15 @@ fn all_extensions(chains: [Chain], catalog: [Frozen<Series>], query: Query) -> L
     }
   }
 
+  claim if has_distinct_codes(catalog) and has_no_repeats(chains) { has_no_repeats(result) }
+
   var found = List<Chain>()
   for done, chain in chains {
+    invariant every longer in found {
+      any end in chains[..done] { identical(longer.pieces[1..], end.pieces) }
+    }
+
+    invariant if has_distinct_codes(catalog) and has_no_repeats(chains) { has_no_repeats(found) }
     invariant every whole: Chain {
       if keeps_to(whole, query, catalog)
           and any end in chains[..done] { end.is_end_of(whole) and end.joins() < whole.joins() } {
@@ -122,8 +148,10 @@ fn all_extensions(chains: [Chain], catalog: [Frozen<Series>], query: Query) -> L
 fn extensions(chain: Chain, catalog: [Frozen<Series>], query: Query) -> List<Chain> {
   proved require keeps_to(chain, query, catalog)
   claim every longer in result {
-    keeps_to(longer, query, catalog) and longer.joins() == chain.joins() + 1
+    keeps_to(longer, query, catalog) and identical(longer.pieces[1..], chain.pieces)
   }
+
+  claim if has_distinct_codes(catalog) { has_no_repeats(result) }
 
   claim every whole: Chain {
     if keeps_to(whole, query, catalog)
@@ -150,6 +178,8 @@ fn extensions(chain: Chain, catalog: [Frozen<Series>], query: Query) -> List<Cha
   if chain.span.first == query.span.first { return [] }
   var found = List<Chain>()
   for tried, older in catalog {
+    invariant every longer in found { catalog[..tried].has(longer.pieces[0].series) }
+    invariant if has_distinct_codes(catalog) { has_no_repeats(found) }
     invariant every whole: Chain {
       if keeps_to(whole, query, catalog)
           and any series in catalog[..tried] { chain.continues_with(series, whole) } {
@@ -197,6 +227,8 @@ pub fn search(catalog: [Frozen<Series>], query: Query) -> List<Chain> {
     }
   }
 
+  // No chain is offered twice, so the page can tell them apart by their codes.
+  claim if has_distinct_codes(catalog) { has_no_repeats(result) }
   claim every later, chain in result {
     every earlier in 0..later { not is_better(chain, result[earlier], query.order) }
   }
