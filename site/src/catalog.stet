@@ -2,7 +2,7 @@
 import csv
 import random
 import ./economy
-import ./periods { Frequency, Period, Span }
+import ./periods { Frequency, Period, Span, Year }
 import ./series { Amount, Series, Subject }
 
 data Description {
@@ -11,7 +11,7 @@ data Description {
   frequency: Frequency,
   // It's blank for current prices.
   price_year: Int?,
-  introduced: Int,
+  introduced: Year,
   first: Text,
   last: Text,
   // The periods that were never published, with spaces between them.

@@ -1,6 +1,6 @@
 // How an older edition is rescaled to meet a newer one, and how well the two then agree.
 import ./periods { Frequency, Period, last_period }
-import ./series { Series, Total }
+import ./series { Series, Total, largest_total }
 
 // A period for which both editions have a figure.
 pub data Shared { period: Period, older: Total, newer: Total }
@@ -35,27 +35,51 @@ spec fn older_total(overlap: [Shared]) -> Int { overlap.sum(shared => Int(shared
 
 spec fn newer_total(overlap: [Shared]) -> Int { overlap.sum(shared => Int(shared.newer)) }
 
-// Whether `mismatch` is the share of the newer total that's left as gaps after rescaling, to the
-// nearest hundredth of a percent, with a half rounded up. Both the gaps and the total are
-// multiplied by the older total here, so that nothing has to be divided.
+// The gaps that are left after rescaling by `newer / older`. They're multiplied by `older`, so that
+// nothing has to be divided.
+spec fn total_gap(overlap: [Shared], older: Int, newer: Int) -> Int {
+  overlap.sum(shared => (shared.newer * older - shared.older * newer).abs())
+}
+
+// Whether `mismatch` is the gaps' share of the newer total, to the nearest hundredth of a percent,
+// with a half rounded up.
 spec fn is_mismatch(mismatch: Int, overlap: [Shared]) -> Bool {
   (older, newer) = (older_total(overlap), newer_total(overlap))
-  gaps = overlap.sum(shared => (shared.newer * older - shared.older * newer).abs())
+  gaps = total_gap(overlap, older, newer)
   (2 * mismatch - 1) * newer * older <= 2 * 10_000 * gaps < (2 * mismatch + 1) * newer * older
 }
 
 pub fn Link.new(take overlap: List<Shared>) -> Link {
   require 0 < overlap.size <= last_period + 1
+  claim never panics
   claim result.overlap == overlap
 
-  older = overlap.sum(shared => Int(shared.older))
-  newer = overlap.sum(shared => Int(shared.newer))
+  var older = 0, newer = 0
+  for done, shared in overlap {
+    invariant older == older_total(overlap[..done]) and done <= older <= done * largest_total
+    invariant newer == newer_total(overlap[..done]) and done <= newer <= done * largest_total
+
+    older += shared.older
+    newer += shared.newer
+  }
 
   // These are whole numbers, since floats would round a half either way, and so could rank two
   // seams apart that agree equally well.
-  gaps = overlap.sum(shared => (i128(shared.newer) * older - i128(shared.older) * newer).abs())
+  var gaps: i128 = 0
+  for done, shared in overlap {
+    invariant gaps == total_gap(overlap[..done], older, newer)
+    invariant 0
+      <= gaps
+      <= newer_total(overlap[..done]) * older + older_total(overlap[..done]) * newer
+    invariant gaps <= done * largest_total * (older + newer)
+
+    gaps += (i128(shared.newer) * older - i128(shared.older) * newer).abs()
+  }
+
   whole = i128(newer) * older
+  prove gaps <= 2 * whole
   mismatch = (2 * 10_000 * gaps + whole) / (2 * whole)
+  prove 0 <= mismatch <= 20_001
   Link { overlap, factor: F64(newer) / F64(older), mismatch: Int(mismatch) }
 }
 
@@ -86,7 +110,7 @@ pub proof fn rebasing_is_no_mismatch(link: Link, times: Int, per: Int) {
     prove shared.older * newer * per == shared.older * older * times
   }
 
-  prove overlap.sum(shared => (shared.newer * older - shared.older * newer).abs()) == 0
+  prove total_gap(overlap, older, newer) == 0
 }
 
 // Whether `shared` lists every period that both editions have, once each and in order, with what
@@ -128,6 +152,8 @@ pub proof fn overlaps_agree(
 
 // Every period that both editions have, even outside the ones that were asked for.
 pub fn overlap(older: Series, newer: Series, frequency: Frequency) -> List<Shared> {
+  require newer.can_give(frequency)
+  claim never panics
   claim is_overlap(result, older, newer, frequency) and result.size <= last_period + 1
 
   var found = List<Shared>()

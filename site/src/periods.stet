@@ -13,6 +13,8 @@ pub type Period = Int where 0 <= it <= last_period
 // December 9999.
 pub const last_period = 119_999
 
+pub type Year = Int where 0 <= it <= 9999
+
 // Both ends are included, so a span is never empty.
 pub data Span { first: Period, last: Period } where first <= last
 

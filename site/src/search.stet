@@ -212,6 +212,8 @@ fn rank(chain: Chain, order: Order) -> (Int, Int) {
 // The chains that are offered, best first. Of two that rank alike, the one that ends in the newer
 // edition comes first.
 pub fn search(catalog: [Frozen<Series>], query: Query) -> List<Chain> {
+  claim never panics
+  claim terminates
   claim every chain in result {
     keeps_to(chain, query, catalog)
       and chain.span == query.span

@@ -1,5 +1,5 @@
 // One edition of a statistic, and how its figures are added up into longer periods.
-import ./periods { Frequency, Period, Span, last_period }
+import ./periods { Frequency, Period, Span, Year, last_period }
 
 pub table Subject | title: Str {
   construction    | "Construction output"
@@ -20,7 +20,9 @@ pub table Basis | title: Str           | phrase: Str {
 pub type Amount = Int where 1 <= it <= 1_000_000_000
 
 // The sum of up to twelve Amounts.
-pub type Total = Int where 1 <= it <= 12_000_000_000
+pub type Total = Int where 1 <= it <= largest_total
+
+pub const largest_total = 12_000_000_000
 
 pub data Series {
   code: Text,
@@ -28,7 +30,7 @@ pub data Series {
   basis: Basis,
   frequency: Frequency,
   // The year that the edition came out, which is what makes it older or newer than another.
-  introduced: Int,
+  introduced: Year,
   first: Period,
   // There's one for each period from `first` on, and none where no figure was published.
   figures: List<Amount?>,
