@@ -28,8 +28,24 @@ pub fn Span.length(self) -> Int { @last - @first + 1 }
 
 pub fn Span.has(self, period: Int) -> Bool { @first <= period <= @last }
 
+// The other claims go by `has` and `length`, so this pins those down: both ends count.
+pub proof fn a_span_includes_its_ends(span: Span) {
+  claim every period in span.first..=span.last { span.has(period) }
+  claim every period: Int {
+    if period < span.first or period > span.last { not span.has(period) }
+  }
+
+  claim span.length() == range_list(span.first, span.last + 1).size
+}
+
 // The smallest span at the frequency `to` that takes in all of this one.
 pub fn Span.convert(self, from: Frequency, to: Frequency) -> Span {
+  // Counted in months, its first and last periods are the ones in which this starts and ends.
+  spec old_length = 12 / from.per_year
+  spec new_length = 12 / to.per_year
+  claim result.first == @first * old_length / new_length
+  claim result.last == (@last * old_length + old_length - 1) / new_length
+
   Span {
     first: (@first * to.per_year).floor_div(from.per_year),
     last: ((@last + 1) * to.per_year - 1).floor_div(from.per_year),
@@ -37,7 +53,11 @@ pub fn Span.convert(self, from: Frequency, to: Frequency) -> Span {
 }
 
 // `part` counts from 0 within the year.
-pub fn Frequency.period(self, year: Int, part: Int = 0) -> Period { year * @per_year + part }
+pub fn Frequency.period(self, year: Int, part: Int = 0) -> Period {
+  claim if 0 <= part < @per_year { @year_of(result) == year and @part_of(result) == part }
+
+  year * @per_year + part
+}
 
 pub fn Frequency.years(self, first: Int, last: Int) -> Span {
   Span { first, last }.convert(:annual, self)

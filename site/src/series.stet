@@ -45,6 +45,12 @@ pub fn Series.span(self) -> Span { Span { first: @first, last: @first + @figures
 
 // The figure for one of its own periods.
 pub fn Series.published(self, period: Int) -> Amount? {
+  claim every index, figure in @figures {
+    if period == @first + index { result == figure }
+  }
+
+  claim if period < @first or period >= @first + @figures.size { result is none }
+
   if @span().has(period) { @figures[period - @first] } else { none }
 }
 
@@ -69,11 +75,19 @@ pub fn Series.figure(self, frequency: Frequency, period: Period) -> Total? {
 }
 
 pub fn Series.has_figure(self, frequency: Frequency, period: Period) -> Bool {
+  spec parts = @frequency.per_year / frequency.per_year
+  spec is_whole = every own in period * parts..(period + 1) * parts { @published(own) is not none }
+  claim result == (parts > 0 and is_whole)
+
   @figure(frequency, period) is not none
 }
 
 // Its own periods for which nothing was published, though it was running at the time.
 pub fn Series.gaps(self) -> List<Period> {
+  claim every period: Period {
+    result.has(period) == (@span().has(period) and @published(period) is none)
+  }
+
   var gaps = List<Period>()
   for index, figure in @figures {
     if figure is none { gaps.push(@first + index) }
@@ -112,4 +126,25 @@ pub proof fn a_quarter_needs_all_its_months(series: Series, quarter: Period) {
     (some(a), some(b), some(c)) => series.figure(:quarterly, quarter) == some(a + b + c)
     else => series.figure(:quarterly, quarter) is none
   }
+}
+
+// The same for a year, whether it's made of months or of quarters.
+pub proof fn a_year_needs_all_its_parts(series: Series, year: Year) {
+  spec parts = match series.frequency {
+    :monthly => range_list(year * 12, year * 12 + 12)
+    :quarterly => range_list(year * 4, year * 4 + 4)
+    :annual => range_list(year, year + 1)
+  }
+
+  claim if every part in parts { series.published(part) is not none } {
+    series.figure(:annual, year) == parts.sum(part => series.published(part) else 0)
+  } else {
+    series.figure(:annual, year) is none
+  }
+}
+
+// A figure is never made up by splitting a longer period.
+pub proof fn nothing_is_split(series: Series, period: Period) {
+  claim if series.frequency != :monthly { series.figure(:monthly, period) is none }
+  claim if series.frequency == :annual { series.figure(:quarterly, period) is none }
 }
