@@ -2,13 +2,15 @@
 import ./economy { first_year, last_year }
 import ./periods { Frequency, Span }
 import ./queries { overlap_choices, with_frequency, with_last }
-import ./search { Query, furthest, join_limit, search }
+import ./search { Query, answers, can_be_met, furthest, join_limit, search }
 import ./series { Basis, Series }
 
 pub data Remedy { key label: Text, query: Query }
 
 // Each is the smallest change of its kind that finds something.
 pub fn remedies(catalog: [Frozen<Series>], query: Query) -> List<Remedy> {
+  claim every remedy in result { can_be_met(catalog, remedy.query) }
+
   kinds = [
     nothing_left_out(query),
     more_joins(query),
@@ -71,15 +73,20 @@ fn coarser_than(frequency: Frequency) -> List<Frequency> {
 // The query for the longest part of its span that can be covered. That part can only end where the
 // span does, or where some edition's figures stop.
 fn longest_part(catalog: [Frozen<Series>], query: Query) -> Query? {
+  claim if result is some(part) { can_be_met(catalog, part) }
+
   editions = catalog.filter(series => query.admits(series))
   var parts = List<Span>()
   for last in reverse query.span.first..=query.span.last {
+    invariant every span in parts { can_be_met(catalog, Query { ..query, span }) }
+
     is_end = last == query.span.last
       or editions.any(
         series => series.has_figure(query.frequency, last)
           and not series.has_figure(query.frequency, last + 1)
       )
     if is_end and furthest(editions, with_last(query, last)) is some(chain) {
+      prove answers(chain, Query { ..query, span: chain.span }, catalog)
       parts.push(chain.span)
     }
   }

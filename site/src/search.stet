@@ -32,7 +32,7 @@ pub fn Query.admits(self, series: Series) -> Bool {
 }
 
 // Whether a chain keeps to the query, though it may not reach all the way back.
-pub spec fn keeps_to(chain: Chain, query: Query, catalog: [Frozen<Series>]) -> Bool {
+spec fn keeps_to(chain: Chain, query: Query, catalog: [Frozen<Series>]) -> Bool {
   chain.frequency == query.frequency
     and chain.least_overlap == query.least_overlap
     and chain.goes_back_toward(query.span.first)
@@ -43,6 +43,15 @@ pub spec fn keeps_to(chain: Chain, query: Query, catalog: [Frozen<Series>]) -> B
         and piece.series.basis == (query.basis else piece.series.basis)
         and not query.left_out.has(piece.series.code)
     }
+}
+
+// Whether a chain is a full answer to the query.
+pub spec fn answers(chain: Chain, query: Query, catalog: [Frozen<Series>]) -> Bool {
+  keeps_to(chain, query, catalog) and chain.span == query.span and chain.joins() <= query.most_joins
+}
+
+pub spec fn can_be_met(catalog: [Frozen<Series>], query: Query) -> Bool {
+  any chain: Chain { answers(chain, query, catalog) }
 }
 
 spec fn has_distinct_codes(catalog: [Frozen<Series>]) -> Bool {
@@ -196,7 +205,15 @@ fn extensions(chain: Chain, catalog: [Frozen<Series>], query: Query) -> List<Cha
 
 // The attempt that reaches furthest back, with as few joins as it can.
 pub fn furthest(catalog: [Frozen<Series>], query: Query) -> Chain? {
-  claim if result is some(chain) { keeps_to(chain, query, catalog) }
+  claim if result is some(chain) {
+    keeps_to(chain, query, catalog) and chain.joins() <= query.most_joins
+  }
+
+  claim every other: Chain {
+    if keeps_to(other, query, catalog) and other.joins() <= query.most_joins {
+      result is some(chain) and chain.span.first <= other.span.first
+    }
+  }
 
   attempts(catalog, query).min_by(chain => (chain.span.first, chain.joins()))
 }
@@ -214,17 +231,12 @@ fn rank(chain: Chain, order: Order) -> (Int, Int) {
 pub fn search(catalog: [Frozen<Series>], query: Query) -> List<Chain> {
   claim never panics
   claim terminates
-  claim every chain in result {
-    keeps_to(chain, query, catalog)
-      and chain.span == query.span
-      and chain.joins() <= query.most_joins
-  }
+  claim every chain in result { answers(chain, query, catalog) }
+  claim result.is_empty() == not can_be_met(catalog, query)
 
   // Nothing is overlooked: any chain that keeps the rules and fits the query is offered.
   claim every possible: Chain {
-    if keeps_to(possible, query, catalog)
-        and possible.span == query.span
-        and possible.joins() <= query.most_joins {
+    if answers(possible, query, catalog) {
       any chain in result { identical(chain.pieces, possible.pieces) }
     }
   }
