@@ -1,5 +1,7 @@
 import random
+import ./catalog
 import ./helpers { edition }
+import ./model { Offer }
 import ./series { Amount }
 
 fn query() -> Query {
@@ -77,108 +79,116 @@ test "asking for either basis doesn't mix them" {
   expect found([Series { ..older, basis: :current }, newer], query()) == ["A B"]
 }
 
-// The model below is written from the brief, and calls none of the code that it checks.
-
-fn model_figure(series: Series, frequency: Frequency, period: Int) -> Int? {
-  var total = 0, months = 0
-  for index, figure in series.figures {
-    length = 12 / series.frequency.per_year
-    start = (series.first + index) * length
-    if start / (12 / frequency.per_year) == period and figure is some(amount) {
-      total += amount
-      months += length
-    }
+// What a chain gives, in the model's terms.
+fn as_offer(chain: Chain) -> Offer {
+  Offer {
+    codes: chain.codes(),
+    rows: chain.points().map(point => model.Row {
+      period: point.period,
+      code: chain.pieces[point.piece].series.code,
+      published: point.published,
+      scale: chain.scale(point.piece),
+    }),
+    joins: chain.links.map(link => model.Join {
+      shared: link.overlap.map(shared => Int(shared.period)),
+      factor: link.factor,
+      mismatch: link.mismatch,
+    }),
+    introduced: chain.newest().introduced,
   }
-
-  if months == 12 / frequency.per_year { total } else { none }
 }
 
-fn model_can_join(older: Series, newer: Series, query: Query) -> Bool {
-  var shared = 0
-  for period in 2000 * query.frequency.per_year..2010 * query.frequency.per_year {
-    has_both =
-      [older, newer].all(series => model_figure(series, query.frequency, period) is not none)
-    if has_both { shared += 1 }
-  }
-
-  older.basis == newer.basis
-    and older.introduced < newer.introduced
-    and shared >= query.least_overlap
+// Chains whose ranks are just the same may come in any order.
+fn compare_with_model(catalog: [Frozen<Series>], query: Query) -> List<Offer> {
+  (offered, expected) = (search(catalog, query).map(as_offer), model.offers(catalog, query))
+  expect offered.sorted_by(offer => offer.codes) == expected.sorted_by(offer => offer.codes)
+  expect offered.map(offer => offer.rank(query)) == expected.map(offer => offer.rank(query))
+  offered
 }
 
-// Walks back through the wanted periods, and moves to the next edition whenever one has no figure.
-fn model_covers(newest_first: [Series], query: Query) -> Bool {
-  var at = 0
-  for period in reverse query.span.first..=query.span.last {
-    if model_figure(newest_first[at], query.frequency, period) is not none { continue }
-    if period == query.span.last or at + 1 == newest_first.size { return false }
-    at += 1
-    if model_figure(newest_first[at], query.frequency, period) is none { return false }
-    if not model_can_join(newest_first[at], newest_first[at - 1], query) { return false }
-  }
-
-  at + 1 == newest_first.size
-}
-
-// Tries every subset of the catalog.
-fn model_search(catalog: [Series], query: Query) -> List<Text> {
-  var answers = List<Text>()
-  for bits in 1..(1 << catalog.size) {
-    var chosen = List<Series>()
-    for index, series in catalog {
-      if (bits >> index) & 1 == 1 { chosen.push(series) }
-    }
-
-    chosen.sort_by(series => series.introduced)
-    if chosen.size <= query.most_joins + 1
-        and chosen.all(series => (query.basis else series.basis) == series.basis)
-        and model_covers(chosen.reversed(), query) {
-      answers.push(chosen.map(series => series.code).join(" "))
-    }
-  }
-
-  answers
-}
-
-fn random_edition(edit rng: random.Rng, number: Int) -> Series {
-  frequency = if rng.chance(0.5) { Frequency.monthly } else { :quarterly }
-  size = rng.between(frequency.per_year, 4 * frequency.per_year)
+// Its length and its gaps are measured in the `wanted` periods, so that each frequency gets chains.
+// It may start and end partway through one. With a `spread` of 1, it agrees exactly with others.
+fn random_edition(edit rng: random.Rng, number: Int, wanted: Frequency, spread: Int) -> Series {
+  usable = Frequency.all.filter(it => it.per_year >= wanted.per_year)
+  choices = if rng.chance(0.1) { Frequency.all.list() } else { usable }
+  frequency = choices[rng.below(choices.size)]
+  parts = max(frequency.per_year / wanted.per_year, 1)
   var figures = List<Amount?>()
-  for _ in 0..size {
-    figures.push(if rng.chance(0.02) { none } else { 1 + rng.below(99) })
+  for _ in 0..rng.between(4 * parts, 16 * parts) {
+    figures.push(if rng.chance(0.04 / F64(parts)) { none } else { 1 + rng.below(spread) })
   }
 
-  basis = if rng.chance(0.1) { Basis.current } else { :constant }
-  series = edition("E{number}", 2000 + number * 2 / 3, figures, frequency: frequency, basis: basis)
   Series {
-    ..series,
-    first: series.first + rng.below(frequency.per_year),
+    code: "E{number}",
+    subject: if rng.chance(0.08) { :retail } else { :construction },
+    basis: if rng.chance(0.1) { :current } else { :constant },
+    frequency,
     introduced: number + rng.below(2),
+    first: frequency.period(2000) + number * 2 * parts + rng.below(4 * parts),
+    figures,
   }
 }
 
-test "the search finds just the chains that trying every subset does" {
+fn compare_at_random(seed: Int, frequency: Frequency) -> (Query, List<Offer>) {
+  var rng = random.new(seed)
+  spread = if rng.chance(0.3) { 1 } else { 99 }
+  var catalog =
+    List.filled_by(8, number => Frozen.of(random_edition(edit rng, number, frequency, spread)))
+  rng.shuffle(edit catalog)
+  first = frequency.period(2000) + rng.below(10)
+  bases: List<Basis?> = [:constant, :constant, :constant, none, none, none, :current]
+  wanted = Query {
+    subject: if rng.chance(0.05) { :retail } else { :construction },
+    frequency,
+    span: Span { first, last: first + rng.below(24) },
+    basis: bases[rng.below(bases.size)],
+    most_joins: rng.between(0, 4),
+    least_overlap: rng.between(2, 3),
+    order: if rng.chance(0.5) { :joins } else { :agreement },
+    left_out: List.filled_by(rng.below(3), _ => "E{rng.below(8)}"),
+  }
+
+  (wanted, compare_with_model(catalog, wanted))
+}
+
+test "the search finds, links and ranks just as trying every subset does" {
   set_time_limit(120s)
 
-  var rng = random.new(1), most_joins_seen = 0
-  for _ in 0..150 {
-    catalog = List.filled_by(6, number => random_edition(edit rng, number))
-    first = 2000 * 4 + rng.below(10)
-    wanted = Query {
-      ..query(),
-      frequency: :quarterly,
-      span: Span { first, last: first + rng.below(20) },
-      basis: if rng.chance(0.5) { Basis.constant } else { none },
-      most_joins: rng.between(1, join_limit),
-      least_overlap: rng.between(2, 3),
-    }
-
-    answers = found(catalog, wanted)
-    expect answers.sorted() == model_search(catalog, wanted).sorted()
-    for answer in answers {
-      most_joins_seen = max(most_joins_seen, answer.words().list().size - 1)
+  frequency = each(Frequency.monthly, Frequency.quarterly, Frequency.annual)
+  var joins_seen = Set<Int>(), broken_ties = 0
+  for seed in 0..400 {
+    (wanted, offers) = compare_at_random(seed, frequency)
+    for index, offer in offers {
+      joins_seen.add(offer.joins.size)
+      (rank, next) = (offer.rank(wanted), (offers.get(index + 1) else continue).rank(wanted))
+      is_tie = rank.0 == next.0 and rank.1 == next.1
+      if is_tie and rank.2 != next.2 and not offer.joins.is_empty() { broken_ties += 1 }
     }
   }
 
-  expect most_joins_seen >= 3
+  // The catalogs have to reach the cases that matter.
+  expect joins_seen.size == 5 and broken_ties >= 10
+}
+
+test "it does so for other random catalogs too" (seed: u32, frequency: Frequency) {
+  _ = compare_at_random(seed, frequency)
+}
+
+test "it does so for the page's own catalog" {
+  set_time_limit(120s)
+
+  var most_seen = 0
+  for subject in Subject.all {
+    for frequency in Frequency.all {
+      for (first, last) in [(1975, 2025), (1985, 2019), (1996, 2025), (2005, 2012), (2015, 2025)] {
+        span = frequency.years(first, last)
+        for order in Order.all {
+          wanted = Query { ..query(), subject, frequency, span, most_joins: 4, order }
+          most_seen = max(most_seen, compare_with_model(catalog.catalog, wanted).size)
+        }
+      }
+    }
+  }
+
+  expect most_seen >= 6
 }

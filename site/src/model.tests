@@ -1,0 +1,101 @@
+// A slow, plain search to compare the real one with. It's written from the brief and README.md,
+// and calls none of the code that it checks.
+import ./periods { Frequency }
+import ./search { Query }
+import ./series { Series }
+
+// One period of a linked series.
+pub data Row { period: Int, code: Text, published: Int, scale: F64 }
+
+pub data Join { shared: List<Int>, factor: F64, mismatch: Int }
+
+// The lists have the oldest first.
+pub data Offer { codes: List<Text>, rows: List<Row>, joins: List<Join>, introduced: Int }
+
+// An edition, with a total for each whole period at the frequency that's wanted.
+data Edition { series: Series, totals: Map<Int, Int> }
+
+fn totals(series: Series, frequency: Frequency) -> Map<Int, Int> {
+  (own_length, length) = (12 / series.frequency.per_year, 12 / frequency.per_year)
+  var sums = Map<Int, Int>(), months = Map<Int, Int>()
+  for index, figure in series.figures {
+    period = (series.first + index) * own_length / length
+    sums.get_or_insert(period, 0) += figure else continue
+    months.get_or_insert(period, 0) += own_length
+  }
+
+  sums.retain((period, _) => months.get(period) == length)
+  sums
+}
+
+fn join(older: Edition, newer: Edition, query: Query) -> Join? {
+  var shared = List<Int>(), pairs = List<(Int, Int)>()
+  for period, total in older.totals {
+    pairs.push((total, newer.totals.get(period) else continue))
+    shared.push(period)
+  }
+
+  can_join = older.series.basis == newer.series.basis
+    and older.series.introduced < newer.series.introduced
+    and shared.size >= query.least_overlap
+  if not can_join { return none }
+
+  (before, after) = (pairs.sum(pair => pair.0), pairs.sum(pair => pair.1))
+  gaps = pairs.sum(pair => (pair.0 * after - pair.1 * before).abs())
+  mismatch = gaps.mul_div(10_000, before * after, :half_up) else panic("the figures are small")
+  Join { shared, factor: F64(after) / F64(before), mismatch }
+}
+
+// Walks back through the wanted periods, and moves to the next edition whenever one has no figure.
+fn offer(newest_first: [read Edition], query: Query) -> Offer? {
+  var at = 0, scale = 1.0, rows = List<Row>(), joins = List<Join>()
+  for period in reverse query.span.first..=query.span.last {
+    if not newest_first[at].totals.has(period) {
+      if period == query.span.last or at + 1 == newest_first.size { return none }
+      at += 1
+      next = try join(newest_first[at], newest_first[at - 1], query)
+      scale *= next.factor
+      joins.push(next)
+    }
+
+    published = try newest_first[at].totals.get(period)
+    rows.push(Row { period, code: newest_first[at].series.code, published, scale })
+  }
+
+  if at + 1 < newest_first.size { return none }
+  Offer {
+    codes: newest_first.map(edition => edition.series.code).reversed(),
+    rows: rows.reversed(),
+    joins: joins.reversed(),
+    introduced: newest_first[0].series.introduced,
+  }
+}
+
+// A lower one is better.
+pub fn Offer.rank(self, query: Query) -> (Int, Int, Int) {
+  worst = @joins.map(join => join.mismatch).max() else 0
+  match query.order {
+    :joins => (@joins.size, worst, -@introduced)
+    :agreement => (worst, @joins.size, -@introduced)
+  }
+}
+
+// Tries every subset of the editions that fit the query. The best offer comes first.
+pub fn offers(catalog: [Frozen<Series>], query: Query) -> List<Offer> {
+  fitting = catalog
+    .filter(series => series.subject == query.subject and not query.left_out.has(series.code))
+    .filter(series => (query.basis else series.basis) == series.basis)
+    .sorted_by(series => -series.introduced)
+    .map(series => Edition { series, totals: totals(series, query.frequency) })
+  var found = List<Offer>()
+  for bits in 1..(1 << fitting.size) {
+    var chosen = List<read Edition>()
+    for index, edition in fitting {
+      if (bits >> index) & 1 == 1 { chosen.push(edition) }
+    }
+
+    if chosen.size <= query.most_joins + 1 { found.push(offer(chosen, query) else continue) }
+  }
+
+  found.sorted_by(offer => offer.rank(query))
+}
