@@ -1,11 +1,23 @@
 // The expected figures were worked out from the catalog's raw ones, apart from this code.
-import test_tabs { css, open_tab }
+import test_tabs { BrowserTab, css, open_tab }
 
 with test_tabs
 
+fn table_cells(tab: BrowserTab) -> List<Text> { tab.texts(css(".figure-table td")) }
+
+fn note(tab: BrowserTab) -> List<Text> { tab.texts(css(".source-note p")) }
+
+// The file's name, and its lines.
+fn download(tab: BrowserTab) -> (Text, List<Text>) {
+  tab.click("Download CSV")
+  file = tab.downloads().last() else panic("a file was saved")
+  text = file.text()
+  (file.name, text.lines().map(line => Text(line)))
+}
+
 test "the table has a row for each period, and marks the seam" {
   tab = open_tab("/?from=1999-Q4&to=2000-Q1&chain=CON-V78.CON-V00")
-  expect tab.texts(css(".figure-table td")) == [
+  expect table_cells(tab) == [
     "1999 Q4", "6,623", "–", "CON-V78", "4,015", "× 1.6495",
     "Seam A 2000 Q1", "6,668", "–", "CON-V00", "6,668", "× 1.0000",
   ]
@@ -15,7 +27,7 @@ test "the table has a row for each period, and marks the seam" {
 test "the table sorts by a figure's value" {
   tab = open_tab("/")
   tab.click(css(".figure-table th button", text: "Yearly change"))
-  expect tab.texts(css(".figure-table td"))[2] == "−16.0%"
+  expect table_cells(tab)[2] == "−16.0%"
 }
 
 test "the download has every quarter once" {
@@ -45,8 +57,7 @@ test "the download follows the finalist that's open" {
 
 test "the source note says how each piece was made, and can be copied" {
   tab = open_tab("/?from=2005-Q1&to=2015-Q4&chain=CON-V00.CON-V08")
-  note = tab.texts(css(".source-note p"))
-  expect note == [
+  expect note(tab) == [
     "Construction output, quarterly, 2005 Q1 – 2015 Q4, in million crowns at 2010 prices.",
     "2005 Q1 – 2007 Q4: Construction activity survey (CON-V00, Central Statistical Bureau). "
       + "Its months are added up into quarters. "
@@ -56,5 +67,96 @@ test "the source note says how each piece was made, and can be copied" {
     "2008 Q1 – 2015 Q4: Construction production (CON-V08, Statistics Ardmark).",
   ]
   tab.click("Copy source note")
-  expect tab.copied() == note.join("\n") and tab.is_visible("The source note is copied.")
+  expect tab.copied() == note(tab).join("\n") and tab.is_visible("The source note is copied.")
+}
+
+test "a monthly table in current prices measures change on twelve months before" {
+  tab = open_tab("/?subject=tourism&frequency=monthly&basis=current&from=2016-01&to=2017-02")
+  tab.click(css(".finalist .codes", text: "TOU-C02 → TOU-C17"))
+  expect table_cells(tab)[..6] == ["Jan 2016", "1,408", "–", "TOU-C02", "1,285", "× 1.0961"]
+  tab.click(css(".figure-table th button", text: "Period"))
+  expect table_cells(tab)[..18] == [
+    "Feb 2017", "1,508", "+3.1%", "TOU-C17", "1,508", "× 1.0000",
+    "Seam A Jan 2017", "1,493", "+6.0%", "TOU-C17", "1,493", "× 1.0000",
+    "Dec 2016", "1,548", "–", "TOU-C02", "1,412", "× 1.0961",
+  ]
+  expect tab.is_visible("Linked figures are in million crowns at current prices.")
+}
+
+test "a monthly download and note have every month once, and name both editions' gaps" {
+  tab = open_tab("/?frequency=monthly&from=2000-01")
+  (name, lines) = download(tab)
+  expect name == "construction_constant_2000-01_2025-12.csv" and lines.size == 1 + 312
+  for index in 0..312 {
+    expect lines[index + 1].starts_with("{2000 + index / 12}-{(index % 12 + 1).zero_pad(2)},")
+  }
+
+  expect lines[77..79] == [
+    "2006-05,4225.23,million crowns at 2020 prices,CON-V00,2635,1.60350354",
+    "2006-06,4059.55,million crowns at 2020 prices,CON-V09,4336,0.93624278",
+  ]
+  expect lines[192..194] == [
+    "2015-12,4390.04,million crowns at 2020 prices,CON-V09,4689,0.93624278",
+    "2016-01,4566.00,million crowns at 2020 prices,CON-V16,4566,1.00000000",
+  ]
+
+  // The first link's own factor is 1.7127, so the note has to take in the second as well.
+  expect note(tab) == [
+    "Construction output, monthly, Jan 2000 – Dec 2025, in million crowns at 2020 prices.",
+    "Jan 2000 – May 2006: Construction activity survey (CON-V00, Central Statistical Bureau). "
+      + "It's linked to CON-V09 over 70 months in Jan 2005 – Dec 2010, with a mismatch of 2.46%, "
+      + "and rescaled × 1.6035 in all. "
+      + "CON-V00 has no figure for Aug 2009. CON-V09 has no figure for May 2006.",
+    "Jun 2006 – Dec 2015: Construction turnover from tax returns (CON-V09, Revenue Office). "
+      + "It's linked to CON-V16 over 48 months in Jan 2016 – Dec 2019, with a mismatch of 2.31%, "
+      + "and rescaled × 0.9362 in all.",
+    "Jan 2016 – Dec 2025: Construction output (CON-V16, Statistics Ardmark).",
+  ]
+}
+
+test "an annual search in current prices takes a year with a missing month from the older edition" {
+  tab = open_tab("/?subject=retail&frequency=annual&basis=current&from=2019&to=2022")
+
+  // The quarters of 2020 were 23,139, 20,487, 21,852 and 22,622.
+  expect table_cells(tab) == [
+    "2019", "112,652", "–", "RET-C85", "93,055", "× 1.2106",
+    "2020", "106,654", "−5.3%", "RET-C85", "88,100", "× 1.2106",
+    "Seam A 2021", "122,448", "+14.8%", "RET-C15", "122,448", "× 1.0000",
+    "2022", "134,472", "+9.8%", "RET-C15", "134,472", "× 1.0000",
+  ]
+  (name, lines) = download(tab)
+  expect name == "retail_current_2019_2022.csv"
+  expect lines[1..] == [
+    "2019,112652.42,million crowns at current prices,RET-C85,93055,1.21060043",
+    "2020,106653.90,million crowns at current prices,RET-C85,88100,1.21060043",
+    "2021,122448.00,million crowns at current prices,RET-C15,122448,1.00000000",
+    "2022,134472.00,million crowns at current prices,RET-C15,134472,1.00000000",
+  ]
+  expect note(tab) == [
+    "Retail sales, annual, 2019 – 2022, in million crowns at current prices.",
+    "2019 – 2020: Retailers' taxable sales (RET-C85, Revenue Office). "
+      + "Its quarters are added up into years. "
+      + "It's linked to RET-C15 over 6 years in 2015 – 2021, with a mismatch of 0.40%, "
+      + "and rescaled × 1.2106 in all. "
+      + "RET-C15 has no figure for Apr 2020, so 2020 counts as missing.",
+    "2021 – 2022: Retail turnover (RET-C15, Statistics Ardmark). "
+      + "Its months are added up into years.",
+  ]
+}
+
+test "with either basis, what's taken away has the prices of the finalist that's open" {
+  tab = open_tab("/?subject=farming&frequency=annual&basis=either&from=1975")
+  expect download(tab).0 == "farming_current_1975_2025.csv"
+  expect note(tab) == [
+    "Farm output, annual, 1975 – 2025, in million crowns at current prices.",
+    "1975 – 2025: Farm receipts (FAR-C75, Ministry of Agriculture).",
+  ]
+
+  tab.click(css(".finalists li:nth-child(3) button"))
+  (name, lines) = download(tab)
+  expect name == "farming_constant_1975_2025.csv" and lines.size == 1 + 51
+  expect lines[1] == "1975,12649.07,million crowns at 2020 prices,FAR-V75,3697,3.42144204"
+  expect table_cells(tab)[..6] == ["1975", "12,649", "–", "FAR-V75", "3,697", "× 3.4214"]
+  expect note(tab)[0] == "Farm output, annual, 1975 – 2025, in million crowns at 2020 prices."
+  expect tab.is_visible("Linked figures are in million crowns at 2020 prices.")
 }
