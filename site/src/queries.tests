@@ -1,0 +1,78 @@
+import ./catalog { catalog }
+
+type Index = Int where 0 <= it < 612
+
+// Reads a query from what follows the "?" of an address that needs no escapes.
+fn read(parameters: Str) -> Query {
+  pairs = parameters.split('&').list().map(pair => pair.cut('='))
+  read_query(name => pairs.first_where(pair => pair.0 == name)?.1 else "")
+}
+
+test "each part of an address is read into its own part of the search" {
+  expect read(
+    "subject=retail&frequency=monthly&from=2001-02&to=2003-11&basis=current&joins=1&overlap=24"
+      + "&order=agreement&without=RET-C85.RET-V10"
+  )
+    == Query {
+      subject: :retail,
+      frequency: :monthly,
+      span: Span { first: 2001 * 12 + 1, last: 2003 * 12 + 10 },
+      basis: :current,
+      most_joins: 1,
+      least_overlap: 24,
+      order: :agreement,
+      left_out: ["RET-C85", "RET-V10"],
+    }
+}
+
+test "any search that the form can make comes back from its address" (
+  subject: Subject,
+  frequency: Frequency,
+  ends: (Index, Index),
+  basis: Basis?,
+  most_joins: Joins,
+  overlap: Index,
+  order: Order,
+  left_out: List<Index>,
+) {
+  years = frequency.years(first_year, last_year)
+  (a, b) = (years.first + ends.0 % years.length(), years.first + ends.1 % years.length())
+  choices = overlap_choices(frequency)
+  query = Query {
+    subject,
+    frequency,
+    span: Span { first: min(a, b), last: max(a, b) },
+    basis,
+    most_joins,
+    least_overlap: choices[overlap % choices.size],
+    order,
+    left_out: left_out.map(index => catalog[index % catalog.size].code),
+  }
+
+  written = "{address(query)}"
+  expect read(written.strip_prefix("?") else panic("it's only a query string")) == query
+}
+
+test "the usual overlap is 12 months, 4 quarters or 2 years, and an address can't go under two" {
+  for (frequency, usual) in [("monthly", 12), ("quarterly", 4), ("annual", 2)] {
+    for overlap in ["", "1", "0", "-4"] {
+      expect read("frequency={frequency}&overlap={overlap}").least_overlap == usual
+    }
+  }
+}
+
+test "an address can ask for up to four joins" {
+  expect ["-1", "0", "4", "5"].map(joins => Int(read("joins={joins}").most_joins)) == [3, 0, 4, 3]
+}
+
+test "an address's ends are put in order, and kept to the catalog's years" {
+  expect read("frequency=annual&from=2010&to=1990").span == Span { first: 1990, last: 2010 }
+  expect read("frequency=monthly&from=9999-12&to=0-01").span
+    == Span { first: 1975 * 12, last: 2025 * 12 + 11 }
+}
+
+test "every edition's code can be kept in the address" {
+  codes = catalog.map(series => series.code)
+  written = "{address(Query { ..first_query(), left_out: codes })}"
+  expect read(written[1..]).left_out == codes
+}
