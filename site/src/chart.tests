@@ -18,6 +18,21 @@ test "every seam is marked, on the chart and on each finalist" {
   expect tab.texts(css(".flag")) == ["A 2000 Q1", "B 2006 Q3", "C 2016 Q1"]
 }
 
+test "the seams are marked for months and for years too" {
+  tab = open_tab("/?frequency=monthly&from=2000-01")
+  expect tab.texts(css(".flag")) == ["A Jun 2006", "B Jan 2016"]
+  tab.press_in(css(".plot"), "end")
+  expect readout(tab) == ["Dec 2025", "CON-V16", "5,662", "× 1.0000", "5,662", "+0.6%"]
+
+  tab.visit("/?subject=farming&frequency=annual&from=1975")
+  expect tab.texts(css(".flag")) == ["A 1997", "B 2014"]
+  expect tab.texts(css(".seam-card dd")) == ["4 years", "× 2.1737", "5 years", "× 1.5741"]
+  expect tab.texts(css(".seam-card .badge")) == ["Close 0.72%", "Close 0.81%"]
+  tab.press_in(css(".plot"), "end")
+  expect readout(tab) == ["2025", "FAR-V14", "18,653", "× 1.0000", "18,653", "−0.7%"]
+  expect tab.texts(css(".readout dt"))[2] == "Sum of 4 quarters"
+}
+
 test "seams and overlaps are drawn at their own dates" {
   tab = open_tab("/")
   area = tab.bounding_box(css(".plot"))
@@ -98,4 +113,13 @@ test "growth needs more than a year" {
   expect readout(tab)[5] == "+1.7%"
   tab.type("To year", "2024")
   expect tab.is_visible("Growth is measured on a year earlier, so ask for more than one year.")
+}
+
+test "the growth line compares with a year before, for months and for years" {
+  // Each line has a point for every period after its first year.
+  tab = open_tab("/?frequency=monthly&from=2023-01")
+  tab.click("Growth")
+  expect line(tab, ".plot .used").count(",") == 36 - 12
+  tab.click("Annual")
+  expect line(tab, ".plot .used").count(",") == 3 - 1
 }

@@ -62,8 +62,20 @@ fn edition_line(chain: Chain, piece: Int, scale: F64) -> List<Mark> {
 pub data Seam { key letter: Text, period: Period, overlap: Span }
 
 pub fn seams(chain: Chain) -> List<Seam> {
+  // There's one for each change of edition, and no other.
+  claim result.size == chain.pieces.size - 1
+  claim every i, seam in result {
+    chain.pieces[i].span.last == seam.period - 1 and chain.pieces[i + 1].span.has(seam.period)
+  }
+
+  claim every i, seam in result {
+    every shared in chain.links[i].overlap { seam.overlap.has(shared.period) }
+  }
+
   List.filled_by(chain.joins(), index => {
     shared = chain.links[index].overlap
+    prove every i in 1..shared.size { shared[i - 1].period < shared[i].period }
+    prove every later in 0..shared.size { every earlier in 0..=later { shared[earlier].period <= shared[later].period } }
     Seam {
       letter: "{Char(u8('A' + index))}",
       period: chain.pieces[index + 1].span.first,
