@@ -1,6 +1,6 @@
 import ./diagnosis { Diagnosis }
 import ./economy { first_year, last_year }
-import ./periods { Frequency }
+import ./periods { Frequency, Span }
 import ./queries { first_query, with_frequency }
 import ./search { Joins, search }
 import ./series { Basis, Subject }
@@ -87,4 +87,39 @@ test "every dead end has a way on, and each one works" (
   ways_on = remedies(catalog, query)
   expect not ways_on.is_empty() and not diagnose(catalog, query).summary.is_empty()
   expect ways_on.all(remedy => not search(catalog, remedy.query).is_empty())
+}
+
+test "no longer part of the period can be covered than the one to settle for" {
+  set_time_limit(120s)
+
+  var offers_seen = 0
+  for subject in Subject.all {
+    for frequency in [Frequency.quarterly, :annual] {
+      for basis in Basis.all {
+        span = frequency.years(1980, 2024)
+        query = Query {
+          ..with_frequency(first_query(), frequency),
+          subject,
+          basis,
+          span,
+          most_joins: 1,
+        }
+
+        if not search(catalog, query).is_empty() { continue }
+        remedy = remedies(catalog, query).first_where(it => it.label.starts_with("Settle for"))
+          else panic("some part can be covered")
+        part = remedy.query.span
+        expect remedy.query == Query { ..query, span: part }
+        expect span.has(part.first) and span.has(part.last)
+        for first in span.first..=span.last - part.length() {
+          longer = Span { first, last: first + part.length() }
+          expect search(catalog, Query { ..query, span: longer }).is_empty()
+        }
+
+        offers_seen += 1
+      }
+    }
+  }
+
+  expect offers_seen >= 10
 }
