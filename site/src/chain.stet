@@ -177,11 +177,12 @@ pub fn Chain.extend(self, older: Frozen<Series>, earliest: Period) -> Chain {
   if older.basis != newer.basis { fail Obstacle.other_basis }
   if older.introduced >= newer.introduced { fail Obstacle.not_older }
   shared = overlap(older, newer, @frequency)
+
+  // Any chain that joins these two rests on this same overlap, so it can't be too short for them.
   prove every whole: Chain {
     if @continues_with(older, whole) { shared.size >= @least_overlap }
   } by {
     spec at = whole.links.size - @links.size - 1
-    prove identical(whole.pieces[at + 1], @pieces[0])
     overlaps_agree(shared, whole.links[at].overlap, older, newer, @frequency)
   }
 

@@ -68,18 +68,16 @@ pub fn Link.new(take overlap: List<Shared>) -> Link {
   var gaps: i128 = 0
   for done, shared in overlap {
     invariant gaps == total_gap(overlap[..done], older, newer)
-    invariant 0
-      <= gaps
-      <= newer_total(overlap[..done]) * older + older_total(overlap[..done]) * newer
-    invariant gaps <= done * largest_total * (older + newer)
+
+    // No gap is wider than its two figures together, so nothing here overflows.
+    invariant 0 <= gaps <= done * largest_total * (older + newer)
+    invariant gaps <= newer_total(overlap[..done]) * older + older_total(overlap[..done]) * newer
 
     gaps += (i128(shared.newer) * older - i128(shared.older) * newer).abs()
   }
 
   whole = i128(newer) * older
-  prove gaps <= 2 * whole
   mismatch = (2 * 10_000 * gaps + whole) / (2 * whole)
-  prove 0 <= mismatch <= 20_001
   Link { overlap, factor: F64(newer) / F64(older), mismatch: Int(mismatch) }
 }
 

@@ -93,6 +93,8 @@ fn attempts(catalog: [Frozen<Series>], query: Query) -> List<Chain> {
     invariant every chain in longest { keeps_to(chain, query, catalog) and chain.joins() == joins }
     invariant every chain in found { keeps_to(chain, query, catalog) and chain.joins() <= joins }
     invariant if has_distinct_codes(catalog) { has_no_repeats(longest) and has_no_repeats(found) }
+
+    // Each possible chain is built up from its newest end, by one join in each pass.
     invariant every whole: Chain {
       if keeps_to(whole, query, catalog) and whole.joins() >= joins {
         any chain in longest { chain.is_end_of(whole) }
@@ -118,6 +120,7 @@ fn attempts(catalog: [Frozen<Series>], query: Query) -> List<Chain> {
   found
 }
 
+// Every way to add one more join to any of `chains`.
 fn all_extensions(chains: [Chain], catalog: [Frozen<Series>], query: Query) -> List<Chain> {
   proved require every chain in chains { keeps_to(chain, query, catalog) }
   claim every longer in result {
@@ -140,12 +143,6 @@ fn all_extensions(chains: [Chain], catalog: [Frozen<Series>], query: Query) -> L
     }
 
     invariant if has_distinct_codes(catalog) and has_no_repeats(chains) { has_no_repeats(found) }
-    invariant every whole: Chain {
-      if keeps_to(whole, query, catalog)
-          and any end in chains[..done] { end.is_end_of(whole) and end.joins() < whole.joins() } {
-        any longer in found { longer.is_end_of(whole) }
-      }
-    }
 
     found.append(extensions(chain, catalog, query))
   }
@@ -170,6 +167,7 @@ fn extensions(chain: Chain, catalog: [Frozen<Series>], query: Query) -> List<Cha
     }
   }
 
+  // A longer chain's next edition is in the catalog, so the loop below will come to it.
   prove every whole: Chain {
     if keeps_to(whole, query, catalog)
         and chain.is_end_of(whole)

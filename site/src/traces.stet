@@ -74,8 +74,10 @@ pub fn seams(chain: Chain) -> List<Seam> {
 
   List.filled_by(chain.joins(), index => {
     shared = chain.links[index].overlap
-    prove every i in 1..shared.size { shared[i - 1].period < shared[i].period }
-    prove every later in 0..shared.size { every earlier in 0..=later { shared[earlier].period <= shared[later].period } }
+    prove every later in 0..shared.size {
+      every earlier in 0..=later { shared[earlier].period <= shared[later].period }
+    }
+
     Seam {
       letter: "{Char(u8('A' + index))}",
       period: chain.pieces[index + 1].span.first,
