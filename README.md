@@ -52,23 +52,48 @@ These are proved for any catalog and any search.
 |-|-|
 | An offered chain covers every requested period exactly once, from an edition that has a figure for it, and covers no other period. | `Chain`, `search` |
 | Current prices are never linked to inflation-adjusted ones, nor one subject to another. | `Chain` |
-| Editions are only joined from older to newer, and only if they overlap by at least your "Least overlap", which is never under two periods. | `Chain`, `search` |
-| A quarter with a missing month is missing, and any other is the sum of its three months. The same holds for years. | `Series.figure` |
+| Editions are only joined from older to newer, so none is used twice. They have to overlap by at least your "Least overlap", which is never under two periods. | `Chain`, `search` |
+| A quarter with a missing month is missing, and any other is the sum of its three months. The same holds for years, and no period is ever split. | `Series.figure` |
+| Each edition is used as far back as it goes without a gap, or to the start of your period. | `Chain`, `search` |
+| A link rests on every period that both editions have, and on no other. | `Chain` |
+| A link's factor is the ratio of the two totals over that overlap, and its mismatch is the share that's defined above. | `Link` |
+| Rescaling by a factor keeps figures positive, and makes the two totals agree to 14 digits. An edition that was only rebased has no mismatch. | link.stet |
+| An edition's scale is the product of the factors after it, and is 1 for the newest. | `Chain.scale` |
+| The linked series has one point for each period, in order. Each is its edition's figure times that edition's scale. | `Chain.points` |
 | An offered chain keeps to your subject, frequency, price basis and limit on joins, and uses nothing that you left out. | `search` |
-| Finalists are in order of their joins and their worst mismatch. | `search` |
-| The linked series has one point for each period, in order. Each is its edition's figure times that edition's scale, which is 1 for the newest. | `Chain.points` |
+| Every chain that keeps these rules and fits your search is offered. None is offered twice, as long as no two editions share a code. | `search` |
+| Finalists are in order of their joins and their worst mismatch, and a tie goes to the one that ends in the newer edition. | `search` |
+| The search always ends, and never panics. | `search` |
+| There's a seam at each change of edition, and nowhere else. | `seams` |
+| At a dead end, no chain that fits your search reaches further back than the one that's traced. | `furthest` |
+| Each search that's suggested at a dead end finds something. | `remedies` |
+
+The proofs stop here.
+
+- They take an edition's subject, price basis, year and figures as the catalog gives them.
+- They start from the search that the page passes in, and end at the values that it gets back.
+- Factors, scales and linked figures are floats, so each product and ratio is rounded to about 16
+  digits. The mismatch is worked out in whole numbers.
+- Finalists that tie on joins, mismatch and year come in no promised order.
+- The last three rules are only about calls that return. Outside the search and the linked series,
+  an index or a sum that isn't proved safe is checked at run time.
 
 The rest is only tested.
 
-- **That nothing is overlooked.** The proofs say that what's offered is sound, and not that every
-  possible chain is offered. A test compares the search with trying every subset of 150 random
-  catalogs.
-- **The arithmetic of a link:** its factor, its mismatch, and the scale of an older edition.
-- **The calendar and the address:** turning dates into period numbers, finding a period among an
-  edition's figures, and turning the form into a search.
-- **The reasons and advice at a dead end.** Each suggestion is searched for before it's shown.
-- **All that's drawn or saved.** Page tests read back the finalists, the lines, the seams, the table
-  and the CSV, and compare them with figures that were worked out separately.
+- **The catalog:** that its codes differ, that each code and unit agrees with its price basis, and
+  that the gaps are where editions.csv says. A row that can't be read stops the build.
+- **Dates and the address:** reading and writing dates, turning the form into a search, and getting
+  the same search back from its address.
+- **The words at a dead end:** the reasons, that there's always some suggestion, and that it's the
+  smallest change of its kind.
+- **Growth,** and whether a mismatch is called close, fair or poor.
+- **All that's drawn or saved.** Page tests read back the finalists, the lines, the seams, the table,
+  the CSV and the source note, and compare them with figures that were worked out separately. The
+  last three are read at all three frequencies, and on both price bases.
+
+A claim can be wrong too, so model.tests has a plain search that tries every subset of editions. The
+real one has to give the same chains, seams, links, figures and order on 1,200 random catalogs and
+on the page's own. The CSV is compared with it line by line.
 
 ## The code
 
