@@ -65,7 +65,7 @@ These are proved for any catalog and any search.
 | Finalists are in order of their joins and their worst mismatch, and a tie goes to the one that ends in the newer edition. | `search` |
 | The search always ends, and never panics. | `search` |
 | There's a seam at each change of edition, and nowhere else. | `seams` |
-| At a dead end, no chain that fits your search reaches further back than the one that's traced. | `furthest` |
+| At a dead end, no chain that fits your search reaches further back from the end of your period than the one that's traced. | `furthest` |
 | Each search that's suggested at a dead end finds something. | `remedies` |
 
 The proofs stop here.
@@ -87,9 +87,9 @@ The rest is only tested.
 - **The words at a dead end:** the reasons, that there's always some suggestion, and that it's the
   smallest change of its kind.
 - **Growth,** and whether a mismatch is called close, fair or poor.
-- **All that's drawn or saved.** Page tests read back the finalists, the lines, the seams, the table,
-  the CSV and the source note, and compare them with figures that were worked out separately. The
-  last three are read at all three frequencies, and on both price bases.
+- **All that's drawn or saved.** Page tests read back the finalists, the lines, the seams, the
+  table, the CSV and the source note, and compare them with figures that were worked out separately.
+  The last three are read at all three frequencies, and on both price bases.
 
 A claim can be wrong too, so model.tests has a plain search that tries every subset of editions. The
 real one has to give the same chains, seams, links, figures and order on 1,200 random catalogs and
