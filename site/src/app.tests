@@ -61,6 +61,17 @@ test "an end that passes the other takes it along" {
   expect heading(tab) == "Construction output, 2020 Q4"
 }
 
+test "typing a year leaves the other end where it was" {
+  tab = open_tab("/?from=2005-Q1")
+  tab.focus("To year")
+
+  // A select takes each digit as it comes, so the first one picks 2000.
+  for digit in ["2", "0", "2", "0"] { tab.press(digit) }
+  expect heading(tab) == "Construction output, 2005 Q1 – 2020 Q4"
+  tab.back()
+  expect heading(tab) == "Construction output, 2005 Q1 – 2025 Q4"
+}
+
 test "the slider and the fields follow each other" {
   tab = open_tab("/")
   tab.type("To quarter", "Q2")
