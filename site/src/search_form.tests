@@ -1,0 +1,50 @@
+import test_tabs { BrowserTab, css, open_tab }
+import ./periods { Span }
+
+with test_tabs
+
+// A few years, so that one end often passes the other.
+type Year = Int where 2018 <= it <= 2021
+type Part = Int where 0 <= it < 12
+type Pick = year(Year) | part(Part)
+
+fn heading(tab: BrowserTab) -> Text { tab.texts(css("#results-title"))[0] }
+
+test "the period depends on where an end is put, and not on what it passed on the way" (
+  frequency: Frequency,
+  ends: ((Year, Part), (Year, Part)),
+  moves_first: Bool,
+  picks: (Pick, Pick, Pick),
+) {
+  set_time_limit(120s)
+
+  a = frequency.period(ends.0.0, part: ends.0.1 % frequency.per_year)
+  b = frequency.period(ends.1.0, part: ends.1.1 % frequency.per_year)
+  (first, last) = (min(a, b), max(a, b))
+  (from, to) = (frequency.code(first), frequency.code(last))
+  tab = open_tab("/?frequency={frequency.name}&from={from}&to={to}")
+  field = if moves_first { "From" } else { "To" }
+  var at = if moves_first { first } else { last }
+  for pick in [picks.0, picks.1, picks.2] {
+    match pick {
+      :year(year) => {
+        tab.type("{field} year", "{year}")
+        at = frequency.period(year, part: frequency.part_of(at))
+      }
+      :part(number) => {
+        if frequency == :annual { continue }
+        part = number % frequency.per_year
+        tab.type("{field} {frequency.noun}", frequency.part_name(part))
+        at = frequency.period(frequency.year_of(at), part: part)
+      }
+    }
+
+    expected = if moves_first {
+      Span { first: at, last: max(at, last) }
+    } else {
+      Span { first: min(first, at), last: at }
+    }
+
+    expect heading(tab) == "Construction output, {frequency.span_label(expected)}"
+  }
+}
