@@ -15,7 +15,8 @@ only been tried in Chromium. It needs Node 22.15 or later to build.
 ## Using it
 
 - **Search** with the form, or try one of the examples under it. The search is kept in the address,
-  so Back undoes a change and a link shares it.
+  so Back undoes a change and a link shares it. If you move one end of the period past the other, it
+  takes that one along, and lets it go back if you return before changing anything else.
 - **Pick a finalist,** and see it linked, as published, or as growth. Point at the chart, or use the
   arrow keys on it, to read a figure.
 - **Check the seams.** Each shows the two editions over their overlap, and how well they agree.

@@ -5,7 +5,7 @@ import ./periods { Frequency, Period }
 import ./queries { overlap_choices, with_first, with_frequency, with_last, with_subject }
 import ./search { Query, join_limit }
 import ./series { Basis, Subject }
-import ./state { ask }
+import ./state { ask, move_end }
 
 pub view SearchForm(query: Query) {
   <form class="search" aria-label="Search" on.submit={}>
@@ -45,13 +45,13 @@ pub view SearchForm(query: Query) {
         label="From"
         frequency={query.frequency}
         period={query.span.first}
-        on.pick={ask(with_first(query, value))}
+        on.pick={move_end(:first, value)}
       />
       <PeriodField
         label="To"
         frequency={query.frequency}
         period={query.span.last}
-        on.pick={ask(with_last(query, value))}
+        on.pick={move_end(:last, value)}
       />
       <YearSlider query={query}/>
     </div>

@@ -48,3 +48,28 @@ test "the period depends on where an end is put, and not on what it passed on th
     expect heading(tab) == "Construction output, {frequency.span_label(expected)}"
   }
 }
+
+test "an end that was pushed stays there once something else has changed" {
+  tab = open_tab("/?frequency=annual")
+  tab.type("To year", "1990")
+  tab.type("First year", "1980")
+  tab.type("First year", "1990")
+  tab.type("To year", "2020")
+  expect heading(tab) == "Construction output, 1990 – 2020"
+
+  // Back is a change too.
+  tab.click("Thirty years of building")
+  tab.type("To year", "2010")
+  tab.back()
+  tab.back()
+  tab.type("To year", "2015")
+  expect heading(tab) == "Construction output, 1990 – 2015"
+}
+
+test "an end that was pushed comes back" {
+  tab = open_tab("/?frequency=monthly&from=2018-02&to=2019-01")
+  tab.type("To year", "2018")
+  expect heading(tab) == "Construction output, Jan 2018"
+  tab.type("To year", "2019")
+  expect heading(tab) == "Construction output, Feb 2018 – Jan 2019"
+}

@@ -2,8 +2,16 @@
 import router
 import ./catalog { catalog }
 import ./chain { Chain }
-import ./queries { address, read_codes, read_query }
+import ./periods { Period }
+import ./queries { address, read_codes, read_query, with_first, with_last }
 import ./search { Query, furthest, search }
+
+pub type End = first | last
+
+// Some picks in a row at one end of the period, with the query before and after them.
+data Picks { end: End, before: Query, after: Query }
+
+var picks: Picks? = none
 
 pub live query = read_query(name => router.query(name) else "")
 pub live finalists = search(catalog, @query)
@@ -19,7 +27,26 @@ pub live traced: Chain? = if @chosen is none { furthest(catalog, @query) } else 
 
 // Changes that have the same `gesture`, such as those of one drag, are a single step for Back.
 pub fn ask(query: Query, gesture: Str = "") {
+  @picks = none
   router.step(address(query, chosen: @chosen_codes), name: gesture)
+}
+
+// A select stops at 2000 while 2020 is being typed, which may push the other end. So each pick in a
+// row starts from the period as it was before the first, and that end can come back.
+pub fn move_end(end: End, period: Period) {
+  before = if @picks is some(picks) and picks.end == end and picks.after == @query {
+    picks.before
+  } else {
+    @query
+  }
+
+  after = match end {
+    :first => with_first(before, period)
+    :last => with_last(before, period)
+  }
+
+  ask(after, gesture: "{end.name} period")
+  @picks = Picks { end, before, after }
 }
 
 pub fn choose(chain: Chain) { router.step(address(@query, chosen: chain.codes())) }
