@@ -33,6 +33,19 @@ test "leaving out the only way through is named as the reason" {
   expect tab.is_checked("Use CON-V78") and tab.count(css(".finalist")) == 4
 }
 
+test "a suggestion for another period keeps out what was unticked" {
+  tab = open_tab("/?subject=retail&from=1975-Q1&to=1980-Q4")
+  tab.click("Use RET-V88")
+  tab.click(css(".dead-end button"))
+  expect tab.texts(css(".finalist .codes")) == ["RET-V10"] and not tab.is_checked("Use RET-V88")
+}
+
+test "only the edition that's needed is brought back" {
+  tab = open_tab("/?without=CON-V00.CON-V78")
+  tab.click(css(".dead-end button.primary"))
+  expect tab.is_checked("Use CON-V78") and not tab.is_checked("Use CON-V00")
+}
+
 test "leaving out part of the open chain opens the best one that's left" {
   tab = open_tab("/")
   tab.click(css(".finalists li:nth-child(4) button"))
