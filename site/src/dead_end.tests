@@ -1,7 +1,8 @@
+import random
 import ./diagnosis { Diagnosis }
 import ./economy { first_year, last_year }
 import ./periods { Frequency, Span }
-import ./queries { first_query, with_frequency }
+import ./queries { first_query, overlap_choices, with_frequency }
 import ./search { Joins, search }
 import ./series { Basis, Subject }
 
@@ -122,4 +123,49 @@ test "no longer part of the period can be covered than the one to settle for" {
   }
 
   expect offers_seen >= 10
+}
+
+// Searches that the form can make and that find nothing, with a few editions left out, or most.
+fn random_dead_ends(count: Int) -> List<Query> {
+  var rng = random.new(1), found = List<Query>()
+  bases: List<Basis?> = [:constant, :current, none]
+  while found.size < count {
+    frequency = Frequency.all[rng.below(Frequency.all.size)]
+    (all, overlaps) = (frequency.years(first_year, last_year), overlap_choices(frequency))
+    (a, b) = (rng.between(all.first, all.last), rng.between(all.first, all.last))
+    distrust = if rng.chance(0.7) { 0.25 } else { 0.8 }
+    query = Query {
+      subject: Subject.all[rng.below(Subject.all.size)],
+      frequency,
+      span: Span { first: min(a, b), last: max(a, b) },
+      basis: bases[rng.below(bases.size)],
+      most_joins: rng.between(0, 4),
+      least_overlap: overlaps[rng.below(overlaps.size)],
+      left_out: catalog.filter(_ => rng.chance(distrust)).map(series => series.code),
+    }
+
+    if search(catalog, query).is_empty() { found.push(query) }
+  }
+
+  found
+}
+
+test "a suggestion only brings back an edition that it names, and can't do without" {
+  set_time_limit(120s)
+
+  var brought_back = 0, with_new_period = 0
+  for query in random_dead_ends(400) {
+    ways_on = remedies(catalog, query)
+    expect not ways_on.is_empty()
+    for remedy in ways_on {
+      for code in query.left_out.filter(it => not remedy.query.left_out.has(it)) {
+        without = Query { ..remedy.query, left_out: remedy.query.left_out + [code] }
+        expect remedy.label.contains(code) and search(catalog, without).is_empty()
+        brought_back += 1
+        if remedy.query.span != query.span { with_new_period += 1 }
+      }
+    }
+  }
+
+  expect brought_back >= 100 and with_new_period >= 10
 }
