@@ -20,7 +20,8 @@ only been tried in Chromium. It needs Node 22.15 or later to build.
 - **Pick a finalist,** and see it linked, as published, or as growth. Point at the chart, or use the
   arrow keys on it, to read a figure.
 - **Check the seams.** Each shows the two editions over their overlap, and how well they agree.
-- **Untick an edition** that you don't trust, and the search goes round it.
+- **Untick an edition** that you don't trust, and the search goes round it. A suggestion only
+  brings it back if it has to, and then says so.
 - **Take it away** as a CSV file, with a source note that says how it was made.
 - If nothing covers your period, the page says where it got stuck and why, and offers searches that
   work. "Browse the catalog" lists all 35 editions.

@@ -29,7 +29,7 @@ test "leaving out the only way through is named as the reason" {
   tab.click("Use CON-V78")
   expect tab.is_visible("CON-V78 goes further back, but you've left it out.")
   expect tab.attribute(css(".taken.edition-2"), "aria-label") == "Used for 2000 Q1 – 2007 Q4"
-  tab.click("Bring back what you left out")
+  tab.click("Bring back CON-V78")
   expect tab.is_checked("Use CON-V78") and tab.count(css(".finalist")) == 4
 }
 

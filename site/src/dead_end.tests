@@ -65,6 +65,13 @@ test "quarters aren't split to make months" {
   expect labels(query) == ["Use annual figures"]
 }
 
+test "what has to be brought back is named, even beside another change" {
+  query = Query { ..first_query(), left_out: catalog.map(series => series.code) }
+  expect labels(query) == ["Bring back CON-V78, CON-V00, CON-V08 and CON-V16"]
+  expect labels(Query { ..query, subject: :retail })
+    == ["Bring back RET-V88 and RET-V10, and use quarterly figures for 1988 Q1 – 2020 Q1"]
+}
+
 test "every dead end has a way on, and each one works" (
   subject: Subject,
   frequency: Frequency,

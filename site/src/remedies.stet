@@ -4,6 +4,7 @@ import ./periods { Frequency, Span }
 import ./queries { overlap_choices, with_frequency, with_last }
 import ./search { Query, answers, can_be_met, furthest, join_limit, search }
 import ./series { Basis, Series }
+import ./wording { listed }
 
 pub data Remedy { key label: Text, query: Query }
 
@@ -12,7 +13,7 @@ pub fn remedies(catalog: [Frozen<Series>], query: Query) -> List<Remedy> {
   claim every remedy in result { can_be_met(catalog, remedy.query) }
 
   kinds = [
-    nothing_left_out(query),
+    fewest_brought_back(catalog, query),
     more_joins(query),
     shorter_overlaps(query),
     shorter_span(catalog, query),
@@ -25,8 +26,17 @@ pub fn remedies(catalog: [Frozen<Series>], query: Query) -> List<Remedy> {
   if found.is_empty() { last_resort(catalog, query) } else { found }
 }
 
-fn nothing_left_out(query: Query) -> List<Remedy> {
-  [Remedy { label: "Bring back what you left out", query: Query { ..query, left_out: [] } }]
+// Brings back the editions of the chain that needs the fewest. The rest are still distrusted.
+fn fewest_brought_back(catalog: [Frozen<Series>], query: Query) -> List<Remedy> {
+  claim every remedy in result { can_be_met(catalog, remedy.query) }
+
+  chain = search(catalog, Query { ..query, left_out: [] })
+    .min_by(it => it.codes().count(code => query.left_out.has(code))) else return []
+  codes = chain.codes()
+  eased = Query { ..query, left_out: query.left_out.filter(code => not codes.has(code)) }
+  prove answers(chain, eased, catalog)
+  needed = codes.filter(code => query.left_out.has(code))
+  [Remedy { label: "Bring back {listed(needed)}", query: eased }]
 }
 
 fn more_joins(query: Query) -> List<Remedy> {
@@ -94,18 +104,30 @@ fn longest_part(catalog: [Frozen<Series>], query: Query) -> Query? {
   Query { ..query, span: try parts.max_by(part => part.length()) }
 }
 
-// When no single change is enough, this offers the most that the catalog has on the subject.
+// When no single change is enough, this offers the most that the catalog has on the subject. It only
+// brings an edition back if all that could help were left out.
 fn last_resort(catalog: [Frozen<Series>], query: Query) -> List<Remedy> {
-  everything = Query { ..query, span: query.frequency.years(first_year, last_year), left_out: [] }
-  for frequency in [query.frequency] + coarser_than(query.frequency) {
-    part = longest_part(catalog, with_frequency(everything, frequency)) else continue
-    return [
-      Remedy {
-        label: "Use {frequency.name} figures for {frequency.span_label(part.span)}",
-        query: part,
-      },
-    ]
+  if most_there_is(catalog, query) is some(part) {
+    return [Remedy { label: "Use {figures_label(part)}", query: part }]
   }
 
-  []
+  part = most_there_is(catalog, Query { ..query, left_out: [] }) else return []
+  fewest_brought_back(catalog, Query { ..part, left_out: query.left_out })
+    .map(remedy => Remedy { ..remedy, label: "{remedy.label}, and use {figures_label(part)}" })
+}
+
+// The longest stretch of any years that can be covered, at the nearest frequency that has one.
+fn most_there_is(catalog: [Frozen<Series>], query: Query) -> Query? {
+  claim if result is some(part) { can_be_met(catalog, part) }
+
+  everything = Query { ..query, span: query.frequency.years(first_year, last_year) }
+  for frequency in [query.frequency] + coarser_than(query.frequency) {
+    return longest_part(catalog, with_frequency(everything, frequency)) else continue
+  }
+
+  none
+}
+
+fn figures_label(query: Query) -> Text {
+  "{query.frequency.name} figures for {query.frequency.span_label(query.span)}"
 }

@@ -19,6 +19,12 @@ pub fn whole(value: F64) -> Text {
 
 pub fn factor(scale: F64) -> Text { "× {scale.to_fixed(4)}" }
 
+// Such as "A, B and C".
+pub fn listed(names: [Text]) -> Text {
+  if names.size <= 1 { return names.join("") }
+  "{names[..names.size - 1].join(", ")} and {names[names.size - 1]}"
+}
+
 pub fn joins_label(chain: Chain) -> Text {
   if chain.joins() == 0 { "Single series" } else { chain.joins().with_noun("join", "joins") }
 }
