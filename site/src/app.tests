@@ -52,6 +52,17 @@ test "another frequency keeps the period, in whole units" {
   expect offered(tab)[0] == "CON-V12 → CON-V16"
 }
 
+test "another frequency keeps the overlap that was insisted on" {
+  tab = open_tab("/?frequency=monthly&overlap=36")
+  tab.click("Use quarterly figures")
+
+  // The best chain of all has only 11 quarters at its second seam.
+  expect offered(tab) == ["CON-V78 → CON-V00 → CON-V09 → CON-V16"]
+  expect tab.value("Least overlap") == "12"
+  tab.click("Annual")
+  expect tab.value("Least overlap") == "3"
+}
+
 test "an end that passes the other takes it along" {
   tab = open_tab("/")
   tab.type("To year", "1990")
