@@ -176,3 +176,19 @@ test "a suggestion only brings back an edition that it names, and can't do witho
 
   expect brought_back >= 100 and with_new_period >= 10
 }
+
+test "a suggestion only accepts a shorter overlap if it says so" {
+  set_time_limit(120s)
+
+  var at_new_frequency = 0
+  for query in random_dead_ends(400) {
+    for remedy in remedies(catalog, query).filter(it => not it.label.contains("overlap")) {
+      expect overlap_in_months(remedy.query) >= overlap_in_months(query)
+      if remedy.query.frequency != query.frequency { at_new_frequency += 1 }
+    }
+  }
+
+  expect at_new_frequency >= 50
+}
+
+fn overlap_in_months(query: Query) -> Int { query.least_overlap * 12 / query.frequency.per_year }

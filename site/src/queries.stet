@@ -34,6 +34,14 @@ pub fn with_subject(query: Query, subject: Subject) -> Query {
 }
 
 pub fn with_frequency(query: Query, frequency: Frequency) -> Query {
+  // An overlap that the person chose never gets shorter, up to the three years that every frequency
+  // offers. Nor does the usual one, unless the periods do.
+  spec months = query.least_overlap * 12 / query.frequency.per_year
+  claim if query.least_overlap != usual_overlap(query.frequency)
+      or frequency.per_year <= query.frequency.per_year {
+    result.least_overlap * 12 / frequency.per_year >= min(months, 36)
+  }
+
   if frequency == query.frequency { return query }
   span = query.span.convert(query.frequency, frequency)
   Query { ..query, frequency, span, least_overlap: usual_overlap(frequency) }
