@@ -35,7 +35,8 @@ The brief leaves these open, so they're this page's own choices.
   twice, so a gap moves the seam and is never patched or estimated.
 - Two editions' *overlap* is every period that both have, even outside the ones that you asked for.
   It must be at least two periods, since one would always agree perfectly. The page starts at
-  12 months, 4 quarters or 2 years.
+  12 months, 4 quarters or 2 years. If you choose another, a change of frequency keeps it as nearly
+  as it can.
 - The older edition is multiplied by the ratio of the two totals over the overlap. So a chain is in
   the units and price year of its newest edition.
 - A seam's *mismatch* is the sum of the gaps that are left, as a share of the newer total. It's

@@ -44,7 +44,16 @@ pub fn with_frequency(query: Query, frequency: Frequency) -> Query {
 
   if frequency == query.frequency { return query }
   span = query.span.convert(query.frequency, frequency)
-  Query { ..query, frequency, span, least_overlap: usual_overlap(frequency) }
+  Query { ..query, frequency, span, least_overlap: carried_overlap(query, frequency) }
+}
+
+// The usual overlap stays the usual one, and any other becomes the nearest that's no shorter.
+fn carried_overlap(query: Query, frequency: Frequency) -> LeastOverlap {
+  if query.least_overlap == usual_overlap(query.frequency) { return usual_overlap(frequency) }
+  choices = overlap_choices(frequency)
+  months = query.least_overlap * 12 / query.frequency.per_year
+  choices.first_where(count => count * 12 / frequency.per_year >= months)
+    else choices[choices.size - 1]
 }
 
 // An end that's moved past the other one takes it along.

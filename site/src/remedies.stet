@@ -31,7 +31,8 @@ fn fewest_brought_back(catalog: [Frozen<Series>], query: Query) -> List<Remedy> 
   claim every remedy in result { can_be_met(catalog, remedy.query) }
 
   chain = search(catalog, Query { ..query, left_out: [] })
-    .min_by(it => it.codes().count(code => query.left_out.has(code))) else return []
+      .min_by(it => it.codes().count(code => query.left_out.has(code)))
+    else return []
   codes = chain.codes()
   eased = Query { ..query, left_out: query.left_out.filter(code => not codes.has(code)) }
   prove answers(chain, eased, catalog)
@@ -104,8 +105,8 @@ fn longest_part(catalog: [Frozen<Series>], query: Query) -> Query? {
   Query { ..query, span: try parts.max_by(part => part.length()) }
 }
 
-// When no single change is enough, this offers the most that the catalog has on the subject. It only
-// brings an edition back if all that could help were left out.
+// When no single change is enough, this offers the most that the catalog has on the subject. It
+// only brings an edition back if all that could help were left out.
 fn last_resort(catalog: [Frozen<Series>], query: Query) -> List<Remedy> {
   if most_there_is(catalog, query) is some(part) {
     return [Remedy { label: "Use {figures_label(part)}", query: part }]
