@@ -74,3 +74,8 @@ test "the timeline shows what's published, what's used and what's missing" {
   expect (taken.x - published.x).abs() < 1.0 and (taken.width - 8.0 * year).abs() < 1.0
   expect (gap.x - published.x - 9.6 * year).abs() < 1.0 and gap.overlaps(published)
 }
+
+test "the dates of missing figures can be read without a pointer" {
+  tab = open_tab("/?subject=tourism&frequency=monthly&basis=current&from=2017-01")
+  expect tab.has_text(css(".coverage"), "No figure for Apr 2010 or May 2010")
+}
