@@ -79,3 +79,14 @@ test "the dates of missing figures can be read without a pointer" {
   tab = open_tab("/?subject=tourism&frequency=monthly&basis=current&from=2017-01")
   expect tab.has_text(css(".coverage"), "No figure for Apr 2010 or May 2010")
 }
+
+test "every edition's row writes out just the dates that it lacks" {
+  tab = open_tab("/")
+  for series in catalog {
+    tab.type("Subject", series.subject.title)
+    row = tab.texts(css(".edition label")).first_where(text => text.starts_with(series.code))
+      else panic("every edition on the subject has a row")
+    written = row.cut_text("No figure for ").1 else ""
+    expect written == series.gaps().map(gap => series.frequency.label(gap)).join(" or ")
+  }
+}
