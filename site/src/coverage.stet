@@ -48,6 +48,7 @@ fn editions(query: Query, basis: Basis) -> List<Frozen<Series>> {
 
 view Edition(series: Frozen<Series>, query: Query, chain: Chain?) {
   is_idle = not (query.admits(series) and series.can_give(query.frequency))
+  missing = series.gaps().map(gap => series.frequency.label(gap))
 
   <div class="line edition" class.idle={is_idle}>
     <label>
@@ -60,6 +61,7 @@ view Edition(series: Frozen<Series>, query: Query, chain: Chain?) {
       <span>
         <b>{series.code}</b> " {series.title}"
         <small>"{series.frequency.title}, {series.frequency.span_label(series.span())}"</small>
+        if not missing.is_empty() { <small>"No figure for {missing.join(" or ")}"</small> }
       </span>
     </label>
     <div class="track">
