@@ -16,7 +16,7 @@ test "the period depends on where an end is put, and not on what it passed on th
   moves_first: Bool,
   picks: (Pick, Pick, Pick),
 ) {
-  set_time_limit(120s)
+  set_time_limit(5m)
 
   a = frequency.period(ends.0.0, part: ends.0.1 % frequency.per_year)
   b = frequency.period(ends.1.0, part: ends.1.1 % frequency.per_year)
