@@ -140,7 +140,8 @@ test "a long list is cut to the best four, and the one that's open" {
 }
 
 test "the page fits a phone, with results or without" {
-  for address in ["/", "/?joins=0", "/?frequency=monthly&from=2015-12"] {
+  long_advice = "/?subject=retail&without=RET-V88.RET-V10.RET-C85"
+  for address in ["/", "/?joins=0", "/?frequency=monthly&from=2015-12", long_advice] {
     tab = open_tab(address)
     tab.resize(360, 740)
     expect not tab.overflows_horizontally(css("html"))
