@@ -12,6 +12,23 @@ only been tried in Chromium. It needs Node 22.15 or later to build.
     stet prove          # proves the claims
     stet release        # writes the site to site/dist
 
+## Questions for the owner
+
+The brief doesn't settle these.
+
+- **Should a chain's other seams count in its rank?** Only the worst does. For annual construction
+  in 1975–2009, two chains share a worst seam of 2.88%, and the one whose next worst is 2.78% comes
+  before the one with 0.85%, since it ends in a newer edition. If the last edition is as new too,
+  no order is promised. The other seams could break such ties first.
+- **Should a later reconstruction be able to carry a chain back?** CON-V12 goes back to 1975, but
+  came out in 2012, so it's never put before CON-V08 or CON-V09. "Older" could go by where an
+  edition's figures start.
+- **Should an edition stay unticked for good?** Another subject, an example or a pick from the
+  catalog ticks them all again, and only Back undoes that.
+- **Should one missing month end a search?** Inflation-adjusted retail sales lack April 2020, and no
+  other edition has it, so nothing that takes in that month is offered. The page could offer a
+  chain with a marked hole, though the brief asks for every period.
+
 ## Using it
 
 - **Search** with the form, or try one of the examples under it. The search is kept in the address,
@@ -70,6 +87,7 @@ These are proved for any catalog and any search.
 | There's a seam at each change of edition, and nowhere else. | `seams` |
 | At a dead end, no chain that fits your search reaches further back from the end of your period than the one that's traced. | `furthest` |
 | Each search that's suggested at a dead end finds something. | `remedies` |
+| If you've changed "Least overlap", another frequency keeps at least as long a one, up to three years. | `with_frequency` |
 
 The proofs stop here.
 
@@ -78,7 +96,7 @@ The proofs stop here.
 - Factors, scales and linked figures are floats, so each product and ratio is rounded to about 16
   digits. The mismatch is worked out in whole numbers.
 - Finalists that tie on joins, mismatch and year come in no promised order.
-- The last three rules are only about calls that return. Outside the search and the linked series,
+- The last four rules are only about calls that return. Outside the search and the linked series,
   an index or a sum that isn't proved safe is checked at run time.
 
 The rest is only tested.
@@ -87,8 +105,9 @@ The rest is only tested.
   that the gaps are where editions.csv says. A row that can't be read stops the build.
 - **Dates and the address:** reading and writing dates, turning the form into a search, and getting
   the same search back from its address.
-- **The words at a dead end:** the reasons, that there's always some suggestion, and that it's the
-  smallest change of its kind.
+- **The rest of a dead end:** the reasons, that there's always some suggestion, and that it's the
+  smallest change of its kind. So is the rule that a suggestion never brings back an edition, or
+  accepts a shorter overlap, without saying so.
 - **Growth,** and whether a mismatch is called close, fair or poor.
 - **All that's drawn or saved.** Page tests read back the finalists, the lines, the seams, the
   table, the CSV and the source note, and compare them with figures that were worked out separately.
