@@ -99,6 +99,49 @@ test "a short chain that agrees badly can be ranked below a longer one" {
   expect offered(tab)[0] == "MAN-V75 → MAN-V93 → MAN-V09"
 }
 
+test "of two chains with the same worst seam, the one with the better second-worst comes first" {
+  tab = open_tab("/?frequency=annual&from=1975&to=2009")
+  tab.click("Show all 9")
+  expect offered(tab) == [
+    "CON-V12",
+    "CON-V78 → CON-V01",
+    "CON-V78 → CON-V00 → CON-V08",
+    "CON-V78 → CON-V00 → CON-V09",
+    "CON-V78 → CON-V01 → CON-V08",
+    "CON-V78 → CON-V01 → CON-V09",
+    "CON-V78 → CON-V00 → CON-V01",
+    "CON-V78 → CON-V00 → CON-V01 → CON-V08",
+    "CON-V78 → CON-V00 → CON-V01 → CON-V09",
+  ]
+  expect seams_of(tab, 8) == ["Close 0.43%", "Close 0.85%", "Poor 2.88%"]
+  expect seams_of(tab, 9) == ["Close 0.43%", "Poor 2.78%", "Poor 2.88%"]
+}
+
+// Opens a finalist, and reads its seams' badges, in alphabetical order.
+fn seams_of(tab: BrowserTab, rank: Int) -> List<Text> {
+  tab.click(css(".finalists li:nth-child({rank}) button"))
+  tab.texts(css(".seam-card .badge")).sorted()
+}
+
+test "the second-worst seam breaks a tie in either order, and outranks nothing else" {
+  tied: List<Text> = ["CON-V00 → CON-V01 → CON-V08", "CON-V00 → CON-V01 → CON-V09"]
+  tab = open_tab("/?from=2000-Q1&to=2018-Q4")
+  tab.click("Show all 12")
+  expect offered(tab)[6..8] == tied
+  expect seams_of(tab, 7) == ["Poor 2.51%", "Poor 3.64%"]
+  expect seams_of(tab, 8) == ["Poor 3.03%", "Poor 3.64%"]
+  tab.click("Best agreement")
+  expect offered(tab)[8..10] == tied
+  expect offered(tab)[..2] == ["CON-V00 → CON-V08", "CON-V00 → CON-V08 → CON-V16"]
+  expect seams_of(tab, 1) == ["Close 0.66%"]
+  expect seams_of(tab, 2) == ["Close 0.34%", "Close 0.66%"]
+}
+
+test "single series that came out in the same year are in the order of their codes" {
+  tab = open_tab("/?subject=farming&frequency=annual&from=1980&to=1995&basis=either")
+  expect offered(tab) == ["FAR-C75", "FAR-V75"]
+}
+
 test "the search and the chosen finalist outlast a reload, and Back undoes a change" {
   tab = open_tab("/")
   tab.type("From year", "1980")
