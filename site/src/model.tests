@@ -71,14 +71,33 @@ fn offer(newest_first: [read Edition], query: Query) -> Offer? {
   }
 }
 
-// A lower one is better.
-pub fn Offer.rank(self, query: Query) -> (Int, Int, Int) {
-  worst = @joins.map(join => join.mismatch).max() else 0
-  match query.order {
-    :joins => (@joins.size, worst, -@introduced)
-    :agreement => (worst, @joins.size, -@introduced)
+// What can set one offer above another.
+pub type Ground = joins | worst_seam | other_seam | year | code
+
+// The first thing that tells two offers apart, and whether it favors this one.
+pub fn Offer.against(self, other: Offer, query: Query) -> (Ground, Bool)? {
+  (ours, theirs) = (@seams(), other.seams())
+  (our_worst, their_worst) = (ours.last() else 0, theirs.last() else 0)
+  if query.order == :agreement and our_worst != their_worst {
+    return (:worst_seam, our_worst < their_worst)
   }
+
+  if ours.size != theirs.size { return (:joins, ours.size < theirs.size) }
+  if our_worst != their_worst { return (:worst_seam, our_worst < their_worst) }
+  for i in reverse 0..ours.size {
+    if ours[i] != theirs[i] { return (:other_seam, ours[i] < theirs[i]) }
+  }
+
+  if @introduced != other.introduced { return (:year, @introduced > other.introduced) }
+  for i, code in reverse @codes {
+    if code != other.codes[i] { return (:code, code < other.codes[i]) }
+  }
+
+  none
 }
+
+// The worst is last.
+fn Offer.seams(self) -> List<Int> { @joins.map(join => join.mismatch).sorted() }
 
 // Tries every subset of the editions that fit the query. The best offer comes first.
 pub fn offers(catalog: [Frozen<Series>], query: Query) -> List<Offer> {
@@ -97,5 +116,6 @@ pub fn offers(catalog: [Frozen<Series>], query: Query) -> List<Offer> {
     if chosen.size <= query.most_joins + 1 { found.push(offer(chosen, query) else continue) }
   }
 
-  found.sorted_by(offer => offer.rank(query))
+  found.sort_with((a, b) => a.against(b, query) is some((_, true)))
+  found
 }

@@ -241,8 +241,11 @@ pub fn search(catalog: [Frozen<Series>], query: Query) -> List<Chain> {
 
   // No chain is offered twice, so the page can tell them apart by their codes.
   claim if has_distinct_codes(catalog) { has_no_repeats(result) }
+  claim is_ranked(result, query.order)
+
+  // Whatever the order, nobody is led to a chain when a later one is plainly better.
   claim every later, chain in result {
-    every earlier in 0..later { not is_better(chain, result[earlier], query.order) }
+    every earlier in 0..later { not beats_seam_for_seam(chain, result[earlier]) }
   }
 
   attempts(catalog, query)
@@ -250,15 +253,53 @@ pub fn search(catalog: [Frozen<Series>], query: Query) -> List<Chain> {
     .sorted_by(chain => (rank(chain, query.order), -chain.newest().introduced))
 }
 
+spec fn is_ranked(chains: [Chain], order: Order) -> Bool {
+  every later, chain in chains {
+    every earlier in 0..later { not is_better(chain, chains[earlier], order) }
+  }
+}
+
 spec fn is_better(a: Chain, b: Chain, order: Order) -> Bool {
   has_fewer_joins = a.joins() < b.joins()
   agrees_better = a.worst_mismatch() < b.worst_mismatch()
-  if a.joins() == b.joins() and a.worst_mismatch() == b.worst_mismatch() {
-    return a.pieces[a.links.size].series.introduced > b.pieces[b.links.size].series.introduced
-  }
+  if a.joins() == b.joins() and a.worst_mismatch() == b.worst_mismatch() { return wins_tie(a, b) }
 
   match order {
     :joins => has_fewer_joins or (a.joins() == b.joins() and agrees_better)
     :agreement => agrees_better or (a.worst_mismatch() == b.worst_mismatch() and has_fewer_joins)
   }
+}
+
+// Each seam's mismatch, from the worst to the best.
+spec fn worst_first(chain: Chain) -> [Int] {
+  claim result.size == chain.joins() and (result.first() else 0) == chain.worst_mismatch()
+
+  chain.links.map(link => link.mismatch).sorted().reversed()
+}
+
+// For two chains with as many joins. The first seam that differs decides, counting from the worst,
+// then the year of the last edition, and then the first code that differs, counting from the last.
+spec fn wins_tie(a: Chain, b: Chain) -> Bool {
+  (ours, theirs) = (worst_first(a), worst_first(b))
+  if ours != theirs {
+    return any i in 0..ours.size { ours[..i] == theirs[..i] and ours[i] < theirs[i] }
+  }
+
+  last = a.links.size
+  (our_year, their_year) = (a.pieces[last].series.introduced, b.pieces[last].series.introduced)
+  if our_year != their_year { return our_year > their_year }
+
+  any i in 0..=last {
+    a.pieces[i].series.code < b.pieces[i].series.code
+      and every j in i + 1..=last { a.pieces[j].series.code == b.pieces[j].series.code }
+  }
+}
+
+// Whether `a` has as many joins as `b`, and with their seams lined up from worst to best, is better
+// at one and worse at none.
+spec fn beats_seam_for_seam(a: Chain, b: Chain) -> Bool {
+  (ours, theirs) = (worst_first(a), worst_first(b))
+  a.joins() == b.joins()
+    and (any i in 0..a.joins() { ours[i] < theirs[i] })
+    and (every i in 0..a.joins() { ours[i] <= theirs[i] })
 }

@@ -1,7 +1,7 @@
 import random
 import ./catalog
 import ./helpers { edition }
-import ./model { Offer }
+import ./model { Ground, Offer }
 import ./series { Amount }
 
 fn query() -> Query {
@@ -56,8 +56,7 @@ test "of two chains that rank alike, the one that ends in the newer edition come
     Series { ..edition("D", 2002, [3, 4, 5, 6, 7, 8]), introduced: 4 },
   ]
   for order in Order.all {
-    ranked = found(catalog, Query { ..query(), order })
-    expect ranked[..2].sorted() == ["A D", "B D"] and ranked[2..] == ["B C"]
+    expect found(catalog, Query { ..query(), order }) == ["A D", "B D", "B C"]
   }
 }
 
@@ -69,6 +68,34 @@ test "a tie is only broken by the edition once the mismatches are equal" {
   ]
   for order in Order.all {
     expect found(catalog, Query { ..query(), order }) == ["A B", "A C"]
+  }
+}
+
+test "a full tie goes by the codes, from the last edition back" {
+  // Every link is exact, and Y and Z came out in the same year. B is older than A.
+  catalog = [
+    Series { ..edition("B", 2000, [1, 2, 3, 4, 5, 6]), introduced: 1 },
+    Series { ..edition("A", 2000, [1, 2, 3, 4, 5, 6]), introduced: 2 },
+    edition("Z", 2004, [5, 6, 7, 8]),
+    edition("Y", 2004, [5, 6, 7, 8]),
+  ]
+  for order in Order.all {
+    expect found(catalog, Query { ..query(), order }) == ["A Y", "B Y", "A Z", "B Z"]
+  }
+}
+
+test "the third-worst seam counts, before the year and the codes do" {
+  // The first two seams are shared, and are the worst. D is exact, and the newer C is 0.83% out.
+  catalog = [
+    edition("X", 2000, [10, 10, 10, 20]),
+    edition("Y", 2002, [10, 10, 10, 20]),
+    edition("Z", 2004, [50, 50, 60, 60]),
+    edition("D", 2006, [60, 60, 60]),
+    Series { ..edition("C", 2006, [60, 61, 60]), introduced: 2007 },
+  ]
+  for order in Order.all {
+    wanted = Query { ..query(), span: Span { first: 2000, last: 2008 }, order }
+    expect found(catalog, wanted) == ["X Y Z D", "X Y Z C"]
   }
 }
 
@@ -98,11 +125,11 @@ fn as_offer(chain: Chain) -> Offer {
   }
 }
 
-// Chains whose ranks are just the same may come in any order.
 fn compare_with_model(catalog: [Frozen<Series>], query: Query) -> List<Offer> {
   (offered, expected) = (search(catalog, query).map(as_offer), model.offers(catalog, query))
-  expect offered.sorted_by(offer => offer.codes) == expected.sorted_by(offer => offer.codes)
-  expect offered.map(offer => offer.rank(query)) == expected.map(offer => offer.rank(query))
+  expect offered.map(offer => offer.codes) == expected.map(offer => offer.codes)
+  expect offered == expected
+  expect search(catalog.reversed(), query).map(as_offer) == offered
   offered
 }
 
@@ -155,19 +182,20 @@ test "the search finds, links and ranks just as trying every subset does" {
   set_time_limit(120s)
 
   frequency = each(Frequency.monthly, Frequency.quarterly, Frequency.annual)
-  var joins_seen = Set<Int>(), broken_ties = 0
+  var joins_seen = Set<Int>(), decided_by = Map<Ground, Int>()
   for seed in 0..400 {
     (wanted, offers) = compare_at_random(seed, frequency)
     for index, offer in offers {
       joins_seen.add(offer.joins.size)
-      (rank, next) = (offer.rank(wanted), (offers.get(index + 1) else continue).rank(wanted))
-      is_tie = rank.0 == next.0 and rank.1 == next.1
-      if is_tie and rank.2 != next.2 and not offer.joins.is_empty() { broken_ties += 1 }
+      next = offers.get(index + 1) else continue
+      (ground, _) = offer.against(next, wanted) else panic("no two offers tie")
+      if not offer.joins.is_empty() { decided_by.get_or_insert(ground, 0) += 1 }
     }
   }
 
   // The catalogs have to reach the cases that matter.
-  expect joins_seen.size == 5 and broken_ties >= 10
+  expect joins_seen.size == 5
+  for ground in Ground.all { expect (decided_by.get(ground) else 0) >= 10 }
 }
 
 test "it does so for other random catalogs too" (seed: u32, frequency: Frequency) {
