@@ -16,10 +16,6 @@ only been tried in Chromium. It needs Node 22.15 or later to build.
 
 The brief doesn't settle these.
 
-- **Should a chain's other seams count in its rank?** Only the worst does. For annual construction
-  in 1975–2009, two chains share a worst seam of 2.88%, and the one whose next worst is 2.78% comes
-  before the one with 0.85%, since it ends in a newer edition. If the last edition is as new too,
-  no order is promised. The other seams could break such ties first.
 - **Should a later reconstruction be able to carry a chain back?** CON-V12 goes back to 1975, but
   came out in 2012, so it's never put before CON-V08 or CON-V09. "Older" could go by where an
   edition's figures start.
@@ -60,7 +56,10 @@ The brief leaves these open, so they're this page's own choices.
   rounded to a hundredth of a percent, with a half going up. Under 1% is called close, under 2.5%
   fair, and the rest poor.
 - Finalists are ranked by fewest joins and then by the mismatch at their worst seam, or the other
-  way round if you choose. A tie goes to the one that ends in the newer edition.
+  way round if you choose. Where both are equal, every other seam counts: the smaller second-worst
+  mismatch comes first, then the third-worst, and so on, as they're shown. After that comes the
+  chain that ends in the newer edition, and then the codes decide, in alphabetical order, from each
+  chain's last edition back.
 - Every subject is a flow of money, so months are added up into quarters and years. Nothing is ever
   split into shorter periods, or seasonally adjusted.
 
@@ -82,7 +81,8 @@ These are proved for any catalog and any search.
 | The linked series has one point for each period, in order. Each is its edition's figure times that edition's scale. | `Chain.points` |
 | An offered chain keeps to your subject, frequency, price basis and limit on joins, and uses nothing that you left out. | `search` |
 | Every chain that keeps these rules and fits your search is offered. None is offered twice, as long as no two editions share a code. | `search` |
-| Finalists are in order of their joins and their worst mismatch, and a tie goes to the one that ends in the newer edition. | `search` |
+| Finalists are in the order that's given above: by joins and the worst mismatch, then by the other seams, the last edition's year and the codes. | `search` |
+| Of two finalists with as many joins, one never comes after the other if, with their seams lined up from worst to best, it's better at one and worse at none. | `search` |
 | The search always ends, and never panics. | `search` |
 | There's a seam at each change of edition, and nowhere else. | `seams` |
 | At a dead end, no chain that fits your search reaches further back from the end of your period than the one that's traced. | `furthest` |
@@ -95,7 +95,6 @@ The proofs stop here.
 - They start from the search that the page passes in, and end at the values that it gets back.
 - Factors, scales and linked figures are floats, so each product and ratio is rounded to about 16
   digits. The mismatch is worked out in whole numbers.
-- Finalists that tie on joins, mismatch and year come in no promised order.
 - The last four rules are only about calls that return. Outside the search and the linked series,
   an index or a sum that isn't proved safe is checked at run time.
 
@@ -115,7 +114,7 @@ The rest is only tested.
 
 A claim can be wrong too, so model.tests has a plain search that tries every subset of editions. The
 real one has to give the same chains, seams, links, figures and order on 1,200 random catalogs and
-on the page's own. The CSV is compared with it line by line.
+on the page's own, and again with each catalog reversed. The CSV is compared with it line by line.
 
 ## The code
 

@@ -216,16 +216,22 @@ pub fn furthest(catalog: [Frozen<Series>], query: Query) -> Chain? {
   attempts(catalog, query).min_by(chain => (chain.span.first, chain.joins()))
 }
 
+// Joins and the worst mismatch in the chosen order, then every mismatch from the worst, then the
+// last edition's year, and then the codes from the last. So nothing is left to the catalog's order.
+type Rank = ((Int, Int), List<Int>, Int, List<Text>)
+
 // A lower rank is better.
-fn rank(chain: Chain, order: Order) -> (Int, Int) {
-  match order {
+fn rank(chain: Chain, order: Order) -> Rank {
+  chosen = match order {
     :joins => (chain.joins(), chain.worst_mismatch())
     :agreement => (chain.worst_mismatch(), chain.joins())
   }
+
+  seams = chain.links.map(link => link.mismatch).sorted().reversed()
+  (chosen, seams, -chain.newest().introduced, chain.codes().reversed())
 }
 
-// The chains that are offered, best first. Of two that rank alike, the one that ends in the newer
-// edition comes first.
+// The chains that are offered, best first.
 pub fn search(catalog: [Frozen<Series>], query: Query) -> List<Chain> {
   claim never panics
   claim terminates
@@ -248,9 +254,31 @@ pub fn search(catalog: [Frozen<Series>], query: Query) -> List<Chain> {
     every earlier in 0..later { not beats_seam_for_seam(chain, result[earlier]) }
   }
 
-  attempts(catalog, query)
-    .filter(chain => chain.span == query.span)
-    .sorted_by(chain => (rank(chain, query.order), -chain.newest().introduced))
+  best_first(attempts(catalog, query).filter(chain => chain.span == query.span), query.order)
+}
+
+fn best_first(take chains: List<Chain>, order: Order) -> List<Chain> {
+  claim is_permutation(result, chains)
+  claim every later, chain in result {
+    every earlier in 0..later { not (rank(chain, order) < rank(result[earlier], order)) }
+  }
+
+  // A sort is only known to work if its keys are in a consistent order.
+  prove is_strict_weak_order(chains, (a, b) => rank(a, order) < rank(b, order)) by {
+    prove every a in chains {
+      every b in chains {
+        every c in chains {
+          not (rank(a, order) < rank(c, order))
+            or rank(a, order) < rank(b, order)
+            or rank(b, order) < rank(c, order)
+        }
+      }
+    } by {
+      ranks_are_ordered(rank(a, order), rank(b, order), rank(c, order))
+    }
+  }
+
+  chains.sorted_by(chain => rank(chain, order))
 }
 
 spec fn is_ranked(chains: [Chain], order: Order) -> Bool {
@@ -302,4 +330,32 @@ spec fn beats_seam_for_seam(a: Chain, b: Chain) -> Bool {
   a.joins() == b.joins()
     and (any i in 0..a.joins() { ours[i] < theirs[i] })
     and (every i in 0..a.joins() { ours[i] <= theirs[i] })
+}
+
+// These two carry the order of the ranks over to the claims of `search`.
+proof fn better_ranks_lower(a: Chain, b: Chain, order: Order) {
+  about is_better(a, b, order)
+  claim if is_better(a, b, order) { rank(a, order) < rank(b, order) }
+
+  if a.joins() == b.joins() and wins_tie(a, b) {
+    prove (worst_first(a), -a.newest().introduced, a.codes().reversed())
+      < (worst_first(b), -b.newest().introduced, b.codes().reversed())
+  }
+}
+
+proof fn beating_ranks_lower(a: Chain, b: Chain, order: Order) {
+  about beats_seam_for_seam(a, b), rank(a, order)
+  claim if beats_seam_for_seam(a, b) { rank(a, order) < rank(b, order) }
+
+  if beats_seam_for_seam(a, b) { nowhere_higher_is_lower(worst_first(a), worst_first(b)) }
+}
+
+proof fn nowhere_higher_is_lower(a: [Int], b: [Int]) {
+  require a.size == b.size, a != b, every i in 0..a.size { a[i] <= b[i] }
+  claim a < b
+}
+
+proof fn ranks_are_ordered(a: Rank, b: Rank, c: Rank) {
+  claim not (a < b and b < a)
+  claim not (a < c) or a < b or b < c
 }
