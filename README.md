@@ -83,6 +83,7 @@ These are proved for any catalog and any search.
 | Every chain that keeps these rules and fits your search is offered. None is offered twice, as long as no two editions share a code. | `search` |
 | Finalists are in the order that's given above: by joins and the worst mismatch, then by the other seams, the last edition's year and the codes. | `search` |
 | Of two finalists with as many joins, one never comes after the other if, with their seams lined up from worst to best, it's better at one and worse at none. | `search` |
+| The order of the finalists never depends on the order in which the catalog lists its editions, as long as no two share a code. | ties.stet |
 | The search always ends, and never panics. | `search` |
 | There's a seam at each change of edition, and nowhere else. | `seams` |
 | At a dead end, no chain that fits your search reaches further back from the end of your period than the one that's traced. | `furthest` |
@@ -122,7 +123,7 @@ It's all in site/src, where each file's tests and styles are beside it.
 
 | | Files |
 |-|-|
-| The rules | periods, series, link, chain, search |
+| The rules | periods, series, link, chain, search, ties |
 | The catalog, which is made up as the page is built | editions.csv, economy, catalog |
 | Plain functions for the page | queries, diagnosis, remedies, plot, traces, wording, report |
 | The state, which is the address | state |

@@ -54,16 +54,16 @@ pub spec fn can_be_met(catalog: [Frozen<Series>], query: Query) -> Bool {
   any chain: Chain { answers(chain, query, catalog) }
 }
 
-spec fn has_distinct_codes(catalog: [Frozen<Series>]) -> Bool {
+pub spec fn has_distinct_codes(catalog: [Frozen<Series>]) -> Bool {
   catalog.all_distinct(series => series.code)
 }
 
-spec fn has_same_codes(a: Chain, b: Chain) -> Bool {
+pub spec fn has_same_codes(a: Chain, b: Chain) -> Bool {
   a.pieces.size == b.pieces.size
     and every i, piece in a.pieces { piece.series.code == b.pieces[i].series.code }
 }
 
-spec fn has_no_repeats(chains: [Chain]) -> Bool {
+pub spec fn has_no_repeats(chains: [Chain]) -> Bool {
   every later, chain in chains {
     every earlier in 0..later { not has_same_codes(chains[earlier], chain) }
   }
@@ -281,13 +281,13 @@ fn best_first(take chains: List<Chain>, order: Order) -> List<Chain> {
   chains.sorted_by(chain => rank(chain, order))
 }
 
-spec fn is_ranked(chains: [Chain], order: Order) -> Bool {
+pub spec fn is_ranked(chains: [Chain], order: Order) -> Bool {
   every later, chain in chains {
     every earlier in 0..later { not is_better(chain, chains[earlier], order) }
   }
 }
 
-spec fn is_better(a: Chain, b: Chain, order: Order) -> Bool {
+pub spec fn is_better(a: Chain, b: Chain, order: Order) -> Bool {
   has_fewer_joins = a.joins() < b.joins()
   agrees_better = a.worst_mismatch() < b.worst_mismatch()
   if a.joins() == b.joins() and a.worst_mismatch() == b.worst_mismatch() { return wins_tie(a, b) }
@@ -299,7 +299,7 @@ spec fn is_better(a: Chain, b: Chain, order: Order) -> Bool {
 }
 
 // Each seam's mismatch, from the worst to the best.
-spec fn worst_first(chain: Chain) -> [Int] {
+pub spec fn worst_first(chain: Chain) -> [Int] {
   claim result.size == chain.joins() and (result.first() else 0) == chain.worst_mismatch()
 
   chain.links.map(link => link.mismatch).sorted().reversed()
