@@ -26,3 +26,22 @@ test "closing the catalog leaves the search as it was" with test_tabs {
   expect tab.count(css("dialog")) == 0
   expect tab.texts(css("#results-title")) == ["Construction output, 2004 Q2 – 2025 Q4"]
 }
+
+test "a pick only brings back the edition that's picked, and says so" with test_tabs {
+  tab = open_tab("/")
+  tab.click("Use CON-V08")
+  tab.click("Use CON-V01")
+  tab.click("Browse the catalog")
+  tab.click("Plot CON-V16")
+  expect not tab.is_checked("Use CON-V08") and not tab.is_checked("Use CON-V01")
+  expect tab.count(css(".toast")) == 0
+
+  tab.click("Browse the catalog")
+  tab.click("Plot CON-V08")
+  expect tab.texts(css(".ribbon li")) == ["CON-V08"]
+  expect tab.is_checked("Use CON-V08") and not tab.is_checked("Use CON-V01")
+  expect tab.is_visible("CON-V08 was brought back.")
+
+  tab.back()
+  expect not tab.is_checked("Use CON-V08") and not tab.is_checked("Use CON-V01")
+}

@@ -16,12 +16,13 @@ test "an edition that's unticked is left out until it's ticked again" {
   expect tab.is_checked("Use CON-V00") and not tab.is_checked("Use CON-V08")
 }
 
-test "another subject starts with nothing left out" {
+test "an edition stays out through a change of subject" {
   tab = open_tab("/")
   tab.click("Use CON-V00")
   tab.type("Subject", "Retail sales")
   tab.type("Subject", "Construction output")
-  expect tab.is_checked("Use CON-V00")
+  expect not tab.is_checked("Use CON-V00")
+  expect best(tab) == "CON-V78 → CON-V01 → CON-V08 → CON-V16"
 }
 
 test "leaving out the only way through is named as the reason" {

@@ -30,3 +30,18 @@ test "an example opens on its best finalist, whichever was chosen before" {
   tab.click("Thirty years of building")
   expect tab.texts(css(".finalist[aria-pressed=true] .rank")) == ["1"]
 }
+
+test "an edition stays out through the examples" {
+  tab = open_tab("/")
+  tab.click("Use CON-V08")
+  tab.click("A tempting shortcut")
+  expect tab.texts(css(".examples [aria-pressed=true] b")) == ["A tempting shortcut"]
+  tab.click("Thirty years of building")
+  tab.reload()
+  expect tab.texts(css(".finalist .codes"))
+    == ["CON-V78 → CON-V00 → CON-V09 → CON-V16", "CON-V78 → CON-V01 → CON-V09 → CON-V16"]
+  expect tab.texts(css(".finalist .badge")) == ["Fair 1.45%", "Poor 3.03%"]
+
+  // Without one of its own subject's editions, it's no longer the example.
+  expect tab.count(css(".examples [aria-pressed=true]")) == 0
+}
