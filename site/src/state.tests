@@ -1,0 +1,84 @@
+// Goes through the page's controls, and checks that none brings an edition back without naming it.
+import test_tabs { BrowserTab, css, open_tab, wait }
+import ./series { Subject }
+
+with test_tabs
+
+// Editions of three subjects and both price bases.
+const distrusted = "CON-V08.CON-V01.CON-C04.MAN-V86.RET-V88"
+
+// Finalists, a dead end that an edition would mend, one that takes more, and nothing of its own
+// out.
+const starts: List<Text> = [
+  "/?joins=4&without={distrusted}",
+  "/?without=CON-V78.{distrusted}",
+  "/?subject=retail&from=1975-Q1&to=1980-Q4&without=RET-V10.{distrusted}",
+  "/?subject=farming&basis=either&without={distrusted}",
+]
+
+fn left_out(tab: BrowserTab) -> List<Text> {
+  (_, rest) = tab.address().cut_text("without=")
+  read_codes((rest else "").cut('&').0)
+}
+
+// Takes a step from `start`, which may only tick or untick editions that are in `words`.
+fn check_step(tab: BrowserTab, start: Str, words: Str, step: fn()) {
+  tab.visit(start)
+  before = left_out(tab)
+  step()
+  after = left_out(tab)
+  changed = (before + after).filter(code => before.has(code) != after.has(code))
+  expect (words, changed.filter(code => not words.contains(code))) == (words, [])
+}
+
+test "no button changes an edition that it doesn't name" {
+  set_time_limit(120s)
+
+  start = starts[each(0..starts.size)]
+  tab = open_tab(start)
+  labels = tab.texts(css("button:enabled")).filter(label => not label.is_empty())
+  expect labels.size >= 10
+  for label in labels {
+    check_step(tab, start, label, () => tab.click(css("button", text: label)))
+  }
+}
+
+test "no field changes an edition that it doesn't name" {
+  set_time_limit(120s)
+
+  start = starts[each(0..starts.size)]
+  tab = open_tab(start)
+  entries: List<(Text, Text)> = [
+    ("Price basis", "Current prices"),
+    ("From year", "2001"),
+    ("To year", "1990"),
+    ("First year", "1978"),
+    ("Last year", "2020"),
+    ("Most joins", "1"),
+    ("Least overlap", "12"),
+  ]
+  for (field, value) in entries + Subject.all.map(subject => ("Subject", subject.title)) {
+    check_step(tab, start, field, () => tab.type(field, value))
+  }
+
+  tab.visit(start)
+  for code in tab.texts(css(".edition label b")) {
+    check_step(tab, start, code, () => tab.click("Use {code}"))
+  }
+}
+
+test "no pick from the catalog changes another edition" {
+  set_time_limit(120s)
+
+  tab = open_tab(starts[0])
+  for series in catalog {
+    check_step(tab, starts[0], series.code, () => {
+      tab.click("Browse the catalog")
+      tab.type(css("dialog input[type=search]"), series.code)
+      wait(1s)
+      tab.click("Plot {series.code}")
+    })
+
+    expect tab.texts(css(".ribbon li")) == [series.code]
+  }
+}
