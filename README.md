@@ -19,8 +19,6 @@ The brief doesn't settle these.
 - **Should a later reconstruction be able to carry a chain back?** CON-V12 goes back to 1975, but
   came out in 2012, so it's never put before CON-V08 or CON-V09. "Older" could go by where an
   edition's figures start.
-- **Should an edition stay unticked for good?** Another subject, an example or a pick from the
-  catalog ticks them all again, and only Back undoes that.
 - **Should one missing month end a search?** Inflation-adjusted retail sales lack April 2020, and no
   other edition has it, so nothing that takes in that month is offered. The page could offer a
   chain with a marked hole, though the brief asks for every period.
@@ -33,8 +31,7 @@ The brief doesn't settle these.
 - **Pick a finalist,** and see it linked, as published, or as growth. Point at the chart, or use the
   arrow keys on it, to read a figure.
 - **Check the seams.** Each shows the two editions over their overlap, and how well they agree.
-- **Untick an edition** that you don't trust, and the search goes round it. A suggestion only
-  brings it back if it has to, and then says so.
+- **Untick an edition** that you don't trust, and the search goes round it.
 - **Take it away** as a CSV file, with a source note that says how it was made.
 - If nothing covers your period, the page says where it got stuck and why, and offers searches that
   work. "Browse the catalog" lists all 35 editions.
@@ -62,6 +59,20 @@ The brief leaves these open, so they're this page's own choices.
   chain's last edition back.
 - Every subject is a flow of money, so months are added up into quarters and years. Nothing is ever
   split into shorter periods, or seasonally adjusted.
+
+## Editions that you untick
+
+An unticked edition only comes back when you tick it, press something that names it, go Back, or
+open another address.
+
+- It stays out through a change of subject, an example and a pick from the catalog. It's kept in the
+  address, so a reload, a shared link and Back all agree.
+- An example counts as the current search whatever is unticked in other subjects, but not while an
+  edition of its own subject is.
+- Picking an unticked edition from the catalog ticks that one alone, plots it, and says that it was
+  brought back.
+- A suggestion at a dead end only brings an edition back if it has to, and then names it. It leaves
+  other subjects' editions as they are.
 
 ## The rules, and what's proved
 

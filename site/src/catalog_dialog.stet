@@ -3,6 +3,7 @@ import fields
 import icons { Icon }
 import extra/data_table { DataTable }
 import widgets/dialog
+import widgets/toasts
 import ./catalog { catalog }
 import ./queries { first_query, with_frequency }
 import ./search { Query }
@@ -41,12 +42,13 @@ fn entries() -> List<Entry> {
 }
 
 // Asks for an edition's longest run without a gap, so that it's sure to be among the finalists.
-fn query_for(series: Series) -> Query {
+fn query_for(series: Series, left_out: [Text]) -> Query {
   Query {
     ..with_frequency(first_query(), series.frequency),
     subject: series.subject,
     basis: series.basis,
     span: series.longest_run() else panic("every edition has some figures"),
+    left_out: left_out.filter(code => code != series.code),
   }
 }
 
@@ -56,7 +58,8 @@ pub view CatalogButton() {
   fn plot(code: Str) {
     series = catalog.first_where(it => it.code == code) else panic("the row came from the catalog")
     @is_open = false
-    show(query_for(series), chosen: [series.code])
+    if state.query.left_out.has(code) { toasts.show("{code} was brought back.") }
+    show(query_for(series, state.query.left_out), chosen: [series.code])
   }
 
   <button on.click={@is_open = true}><Icon name={icons.library}/>"Browse the catalog"</button>

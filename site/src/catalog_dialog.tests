@@ -3,7 +3,10 @@ import ./search { search }
 
 test "any edition that's picked is offered as a single series" {
   for series in catalog {
-    expect search(catalog, query_for(series)).any(chain => chain.codes() == [series.code])
+    for left_out in [List<Text>(), catalog.map(it => it.code)] {
+      expect search(catalog, query_for(series, left_out))
+        .any(chain => chain.codes() == [series.code])
+    }
   }
 }
 

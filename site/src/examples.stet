@@ -1,13 +1,14 @@
 // Searches to start from, each of which shows one of the rules at work.
+import ./catalog { catalog }
 import ./periods { Frequency }
-import ./queries { first_query, with_frequency }
+import ./queries { first_query, unticked, with_frequency }
 import ./search { Query }
 import ./state { show }
 
 data Example { key title: Text, moral: Text, query: Query }
 
-fn examples() -> List<Example> {
-  usual = first_query()
+fn examples(left_out: [Text]) -> List<Example> {
+  usual = Query { ..first_query(), left_out }
   [
     Example {
       title: "Thirty years of building",
@@ -49,11 +50,11 @@ fn examples() -> List<Example> {
 pub view Examples(query: Query) {
   <nav class="examples" aria-labelledby="examples-title">
     <h2 id="examples-title">"Try a search"</h2>
-    for example in examples() {
+    for example in examples(query.left_out) {
       <button
         class="plain"
         aria-label={example.title}
-        aria-pressed={example.query == query}
+        aria-pressed={example.query == query and unticked(catalog, query).is_empty()}
         on.click={show(example.query)}
       >
         <b>{example.title}</b>

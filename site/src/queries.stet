@@ -4,7 +4,7 @@ import ./chain { LeastOverlap }
 import ./economy { first_year, last_year }
 import ./periods { Frequency, Period, Span }
 import ./search { Joins, Order, Query }
-import ./series { Basis, Subject }
+import ./series { Basis, Series, Subject }
 
 pub fn first_query() -> Query {
   Query {
@@ -27,10 +27,6 @@ pub fn overlap_choices(frequency: Frequency) -> List<LeastOverlap> {
     :quarterly => [2, 4, 8, 12]
     :annual => [2, 3, 4, 5]
   }
-}
-
-pub fn with_subject(query: Query, subject: Subject) -> Query {
-  Query { ..query, subject, left_out: [] }
 }
 
 pub fn with_frequency(query: Query, frequency: Frequency) -> Query {
@@ -69,6 +65,19 @@ pub fn with_edition(query: Query, code: Str, is_allowed: Bool) -> Query {
   var left_out = query.left_out.filter(other => other != code)
   if not is_allowed { left_out.push(code) }
   Query { ..query, left_out }
+}
+
+// The codes of the editions on the query's own subject that it leaves out, on either price basis.
+pub fn unticked(catalog: [Frozen<Series>], query: Query) -> List<Text> {
+  claim every code: Text {
+    result.has(code)
+      == (query.left_out.has(code)
+        and any series in catalog { series.code == code and series.subject == query.subject })
+  }
+
+  catalog
+    .filter(series => series.subject == query.subject and query.left_out.has(series.code))
+    .map(series => series.code)
 }
 
 // `chosen` has the codes of the finalist that's open, and is empty for whichever is best.

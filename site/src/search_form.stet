@@ -2,7 +2,7 @@
 import widgets/range_slider { Range }
 import ./economy { first_year, last_year }
 import ./periods { Frequency, Period }
-import ./queries { overlap_choices, with_first, with_frequency, with_last, with_subject }
+import ./queries { overlap_choices, with_first, with_frequency, with_last }
 import ./search { Query, join_limit }
 import ./series { Basis, Subject }
 import ./state { ask, move_end }
@@ -11,7 +11,7 @@ pub view SearchForm(query: Query) {
   <form class="search" aria-label="Search" on.submit={}>
     <label>
       "Subject"
-      <select value={query.subject} on.change={ask(with_subject(query, value))}>
+      <select value={query.subject} on.change={ask(Query { ..query, subject: value })}>
         for subject in Subject.all {
           <option value={subject.name}>{subject.title}</option>
         }

@@ -32,19 +32,26 @@ fn check_step(tab: BrowserTab, start: Str, words: Str, step: fn()) {
 }
 
 test "no button changes an edition that it doesn't name" {
-  set_time_limit(120s)
+  set_time_limit(5m)
 
   start = starts[each(0..starts.size)]
   tab = open_tab(start)
-  labels = tab.texts(css("button:enabled")).filter(label => not label.is_empty())
-  expect labels.size >= 10
-  for label in labels {
-    check_step(tab, start, label, () => tab.click(css("button", text: label)))
+  var pressed = 0
+
+  // The chart and the table each have a button called "Linked".
+  for buttons in ["button:enabled:not(th *)", "th button"] {
+    tab.visit(start)
+    for label in tab.texts(css(buttons)).filter(text => not text.is_empty()) {
+      check_step(tab, start, label, () => tab.click(css(buttons, text: label)))
+      pressed += 1
+    }
   }
+
+  expect pressed >= 10
 }
 
 test "no field changes an edition that it doesn't name" {
-  set_time_limit(120s)
+  set_time_limit(5m)
 
   start = starts[each(0..starts.size)]
   tab = open_tab(start)
@@ -68,7 +75,7 @@ test "no field changes an edition that it doesn't name" {
 }
 
 test "no pick from the catalog changes another edition" {
-  set_time_limit(120s)
+  set_time_limit(5m)
 
   tab = open_tab(starts[0])
   for series in catalog {
