@@ -62,11 +62,13 @@ The brief leaves these open, so they're this page's own choices.
 
 ## Editions that you untick
 
-An unticked edition only comes back when you tick it, press something that names it, go Back, or
-open another address.
+An unticked edition only comes back when you tick it, press something that names it or sits beside
+its name, go Back, or open another address.
 
 - It stays out through a change of subject, an example and a pick from the catalog. It's kept in the
   address, so a reload, a shared link and Back all agree.
+- A line above the finalists or the dead end names the unticked editions of the subject that you're
+  on, on either price basis. The button beside it ticks just those. With none, there's no line.
 - An example counts as the current search whatever is unticked in other subjects, but not while an
   edition of its own subject is.
 - Picking an unticked edition from the catalog ticks that one alone, plots it, and says that it was
@@ -138,7 +140,7 @@ It's all in site/src, where each file's tests and styles are beside it.
 | The catalog, which is made up as the page is built | editions.csv, economy, catalog |
 | Plain functions for the page | queries, diagnosis, remedies, plot, traces, wording, report |
 | The state, which is the address | state |
-| The views | app, search_form, examples, finalists, chart, seam_cards, dead_end, coverage, figures, catalog_dialog |
+| The views | app, search_form, examples, reminder, finalists, chart, seam_cards, dead_end, coverage, figures, catalog_dialog |
 
 The page uses Stet's look, icons, data table, dialog, range slider, toasts and tooltips. It leaves
 out three parts that might have fitted.

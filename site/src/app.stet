@@ -8,6 +8,7 @@ import ./dead_end { DeadEnd }
 import ./examples { Examples }
 import ./figures { Figures }
 import ./finalists { Finalists, OrderButtons }
+import ./reminder { Reminder }
 import ./seam_cards { SeamCards }
 import ./search_form { SearchForm }
 import ./state
@@ -59,6 +60,7 @@ view Results() {
       </hgroup>
       if state.finalists.size > 1 { <OrderButtons query={query}/> }
     </header>
+    <Reminder query={query}/>
     if state.chosen is some(chain) {
       <Finalists
         chains={state.finalists}

@@ -70,14 +70,27 @@ pub fn with_edition(query: Query, code: Str, is_allowed: Bool) -> Query {
 // The codes of the editions on the query's own subject that it leaves out, on either price basis.
 pub fn unticked(catalog: [Frozen<Series>], query: Query) -> List<Text> {
   claim every code: Text {
-    result.has(code)
-      == (query.left_out.has(code)
-        and any series in catalog { series.code == code and series.subject == query.subject })
+    result.has(code) == (query.left_out.has(code) and is_on_subject(code, catalog, query))
   }
 
   catalog
     .filter(series => series.subject == query.subject and query.left_out.has(series.code))
     .map(series => series.code)
+}
+
+pub fn with_subject_ticked(catalog: [Frozen<Series>], query: Query) -> Query {
+  claim identical(result, Query { ..query, left_out: result.left_out })
+  claim every code: Text {
+    result.left_out.has(code)
+      == (query.left_out.has(code) and not is_on_subject(code, catalog, query))
+  }
+
+  codes = unticked(catalog, query)
+  Query { ..query, left_out: query.left_out.filter(code => not codes.has(code)) }
+}
+
+pub spec fn is_on_subject(code: Text, catalog: [Frozen<Series>], query: Query) -> Bool {
+  any series in catalog { series.code == code and series.subject == query.subject }
 }
 
 // `chosen` has the codes of the finalist that's open, and is empty for whichever is best.

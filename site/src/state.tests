@@ -38,11 +38,15 @@ test "no button changes an edition that it doesn't name" {
   tab = open_tab(start)
   var pressed = 0
 
+  // The reminder's button has the names beside it.
+  line = tab.texts(css(".reminder"))
+
   // The chart and the table each have a button called "Linked".
   for buttons in ["button:enabled:not(th *)", "th button"] {
     tab.visit(start)
     for label in tab.texts(css(buttons)).filter(text => not text.is_empty()) {
-      check_step(tab, start, label, () => tab.click(css(buttons, text: label)))
+      words = line.first_where(text => text.ends_with(label)) else label
+      check_step(tab, start, words, () => tab.click(css(buttons, text: label)))
       pressed += 1
     }
   }
