@@ -1,7 +1,7 @@
 // When nothing is found, the nearby searches that would work.
 import ./economy { first_year, last_year }
 import ./periods { Frequency, Span }
-import ./queries { overlap_choices, with_frequency, with_last }
+import ./queries { is_on_subject, overlap_choices, with_frequency, with_last }
 import ./search { Query, answers, can_be_met, furthest, join_limit, search }
 import ./series { Basis, Series }
 import ./wording { listed }
@@ -11,6 +11,7 @@ pub data Remedy { key label: Text, query: Query }
 // Each is the smallest change of its kind that finds something.
 pub fn remedies(catalog: [Frozen<Series>], query: Query) -> List<Remedy> {
   claim every remedy in result { can_be_met(catalog, remedy.query) }
+  claim every remedy in result { spares_other_subjects(remedy.query, query, catalog) }
 
   kinds = [
     fewest_brought_back(catalog, query),
@@ -26,9 +27,17 @@ pub fn remedies(catalog: [Frozen<Series>], query: Query) -> List<Remedy> {
   if found.is_empty() { last_resort(catalog, query) } else { found }
 }
 
+// Whether `eased` leaves out just what `query` does, apart from editions of the query's subject.
+spec fn spares_other_subjects(eased: Query, query: Query, catalog: [Frozen<Series>]) -> Bool {
+  every code: Text {
+    is_on_subject(code, catalog, query) or eased.left_out.has(code) == query.left_out.has(code)
+  }
+}
+
 // Brings back the editions of the chain that needs the fewest. The rest are still distrusted.
 fn fewest_brought_back(catalog: [Frozen<Series>], query: Query) -> List<Remedy> {
   claim every remedy in result { can_be_met(catalog, remedy.query) }
+  claim every remedy in result { spares_other_subjects(remedy.query, query, catalog) }
 
   chain = search(catalog, Query { ..query, left_out: [] })
       .min_by(it => it.codes().count(code => query.left_out.has(code)))
@@ -85,6 +94,9 @@ fn coarser_than(frequency: Frequency) -> List<Frequency> {
 // span does, or where some edition's figures stop.
 fn longest_part(catalog: [Frozen<Series>], query: Query) -> Query? {
   claim if result is some(part) { can_be_met(catalog, part) }
+  claim if result is some(part) {
+    part.subject == query.subject and part.left_out == query.left_out
+  }
 
   editions = catalog.filter(series => query.admits(series))
   var parts = List<Span>()
@@ -120,6 +132,9 @@ fn last_resort(catalog: [Frozen<Series>], query: Query) -> List<Remedy> {
 // The longest stretch of any years that can be covered, at the nearest frequency that has one.
 fn most_there_is(catalog: [Frozen<Series>], query: Query) -> Query? {
   claim if result is some(part) { can_be_met(catalog, part) }
+  claim if result is some(part) {
+    part.subject == query.subject and part.left_out == query.left_out
+  }
 
   everything = Query { ..query, span: query.frequency.years(first_year, last_year) }
   for frequency in [query.frequency] + coarser_than(query.frequency) {
