@@ -346,13 +346,6 @@ proof fn better_ranks_lower(a: Chain, b: Chain, order: Order) {
 proof fn beating_ranks_lower(a: Chain, b: Chain, order: Order) {
   about beats_seam_for_seam(a, b), rank(a, order)
   claim if beats_seam_for_seam(a, b) { rank(a, order) < rank(b, order) }
-
-  if beats_seam_for_seam(a, b) { nowhere_higher_is_lower(worst_first(a), worst_first(b)) }
-}
-
-proof fn nowhere_higher_is_lower(a: [Int], b: [Int]) {
-  require a.size == b.size, a != b, every i in 0..a.size { a[i] <= b[i] }
-  claim a < b
 }
 
 proof fn ranks_are_ordered(a: Rank, b: Rank, c: Rank) {

@@ -63,11 +63,9 @@ proof fn next_is_no_better(ours: [Chain], theirs: [Chain], order: Order, at: Int
     every i in 0..at { has_same_codes(ours[i], theirs[i]) }
   claim at < theirs.size and not is_better(ours[at], theirs[at], order)
 
-  prove any i in at..theirs.size { is_twin(ours[at], theirs[i]) }
   prove every i in at..theirs.size {
     if is_twin(ours[at], theirs[i]) { not is_better(ours[at], theirs[at], order) }
   } by {
-    prove not is_better(theirs[i], theirs[at], order)
     twins_rank_alike(ours[at], theirs[i], theirs[at], order)
   }
 }
@@ -103,11 +101,7 @@ proof fn first_difference(a: [Int], b: [Int]) {
   claim any i in 0..a.size { a[..i] == b[..i] and a[i] != b[i] }
 
   spec last = a.size - 1
-  if a[..last] != b[..last] {
-    first_difference(a[..last], b[..last])
-  } else {
-    prove a[last] != b[last]
-  }
+  if a[..last] != b[..last] { first_difference(a[..last], b[..last]) }
 }
 
 proof fn last_difference(a: Chain, b: Chain, from: Int) {
