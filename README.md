@@ -12,17 +12,6 @@ only been tried in Chromium. It needs Node 22.15 or later to build.
     stet prove          # proves the claims
     stet release        # writes the site to site/dist
 
-## Questions for the owner
-
-The brief doesn't settle these.
-
-- **Should a later reconstruction be able to carry a chain back?** CON-V12 goes back to 1975, but
-  came out in 2012, so it's never put before CON-V08 or CON-V09. "Older" could go by where an
-  edition's figures start.
-- **Should one missing month end a search?** Inflation-adjusted retail sales lack April 2020, and no
-  other edition has it, so nothing that takes in that month is offered. The page could offer a
-  chain with a marked hole, though the brief asks for every period.
-
 ## Using it
 
 - **Search** with the form, or try one of the examples under it. The search is kept in the address,
@@ -38,11 +27,15 @@ The brief doesn't settle these.
 
 ## How editions are linked
 
-The brief leaves these open, so they're this page's own choices.
+The brief leaves these open, so they're the owner's or this page's own choices.
 
 - A chain uses its newest edition as far back as that goes without a gap, then an older one, and so
-  on, with up to four joins. "Older" means that it came out in an earlier year. No edition is used
-  twice, so a gap moves the seam and is never patched or estimated.
+  on, with up to four joins. No edition is used twice, so a gap moves the seam and is never patched
+  or estimated.
+- "Older" means that it came out in an earlier year, so a later reconstruction doesn't carry a chain
+  back. CON-V12 goes back to 1975, but came out in 2012, and is never put before CON-V08 or CON-V09.
+- A chain has no holes, so a missing month rules out any that needs it. Inflation-adjusted retail
+  sales lack April 2020, and no other edition has it, so nothing that takes it in is offered.
 - Two editions' *overlap* is every period that both have, even outside the ones that you asked for.
   It must be at least two periods, since one would always agree perfectly. The page starts at
   12 months, 4 quarters or 2 years. If you choose another, a change of frequency keeps it as nearly
@@ -100,7 +93,8 @@ These are proved for any catalog and any search.
 | The search always ends, and never panics. | `search` |
 | There's a seam at each change of edition, and nowhere else. | `seams` |
 | At a dead end, no chain that fits your search reaches further back from the end of your period than the one that's traced. | `furthest` |
-| Each search that's suggested at a dead end finds something. | `remedies` |
+| Each search that's suggested at a dead end finds something, and leaves other subjects' editions ticked or unticked as they were. | `remedies` |
+| The list for the line above the results has just the unticked editions of your subject. The search for its button ticks those, and changes nothing else. | `unticked`, `with_subject_ticked` |
 | If you've changed "Least overlap", another frequency keeps at least as long a one, up to three years. | `with_frequency` |
 
 The proofs stop here.
@@ -109,7 +103,7 @@ The proofs stop here.
 - They start from the search that the page passes in, and end at the values that it gets back.
 - Factors, scales and linked figures are floats, so each product and ratio is rounded to about 16
   digits. The mismatch is worked out in whole numbers.
-- The last four rules are only about calls that return. Outside the search and the linked series,
+- The last five rules are only about calls that return. Outside the search and the linked series,
   an index or a sum that isn't proved safe is checked at run time.
 
 The rest is only tested.
@@ -118,6 +112,10 @@ The rest is only tested.
   that the gaps are where editions.csv says. A row that can't be read stops the build.
 - **Dates and the address:** reading and writing dates, turning the form into a search, and getting
   the same search back from its address.
+- **That an unticked edition stays out** as you use the page. From four searches, tests press every
+  button that has words on it, and change the subject, the price basis, the years, the limits and
+  each tick. They also pick every edition from the catalog. No step may tick or untick an edition
+  that it doesn't name or sit beside.
 - **The rest of a dead end:** the reasons, that there's always some suggestion, and that it's the
   smallest change of its kind. So is the rule that a suggestion never brings back an edition, or
   accepts a shorter overlap, without saying so.
