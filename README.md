@@ -19,11 +19,15 @@ only been tried in Chromium. It needs Node 22.15 or later to build.
   takes that one along, and lets it go back if you return before changing anything else.
 - **Pick a finalist,** and see it linked, as published, or as growth. Point at the chart, or use the
   arrow keys on it, to read a figure.
-- **Check the seams.** Each shows the two editions over their overlap, and how well they agree.
+- **Check the seams.** Each shows the two editions over their overlap, how well they agree, and the
+  growth that the seam makes up.
+- **Relink them,** by choosing a method under "Link by", or by moving a seam on its card.
 - **Untick an edition** that you don't trust, and the search goes round it.
 - **Take it away** as a CSV file, with a source note that says how it was made.
 - If nothing covers your period, the page says where it got stuck and why, and offers searches that
-  work. "Browse the catalog" lists all 35 editions.
+  work. It traces the chain that goes furthest back from the end of your period with the fewest
+  joins, and of several, the one that would rank first.
+- "Browse the catalog" lists all 35 editions.
 
 ## How editions are linked
 
@@ -31,7 +35,7 @@ The brief leaves these open, so they're the owner's or this page's own choices.
 
 - A chain uses its newest edition as far back as that goes without a gap, then an older one, and so
   on, with up to four joins. No edition is used twice, so a gap moves the seam and is never patched
-  or estimated.
+  or estimated. That's a seam's *usual* place, from which you can move it.
 - "Older" means that it came out in an earlier year, so a later reconstruction doesn't carry a chain
   back. CON-V12 goes back to 1975, but came out in 2012, and is never put before CON-V08 or CON-V09.
 - A chain has no holes, so a missing month rules out any that needs it. Inflation-adjusted retail
@@ -40,11 +44,12 @@ The brief leaves these open, so they're the owner's or this page's own choices.
   It must be at least two periods, since one would always agree perfectly. The page starts at
   12 months, 4 quarters or 2 years. If you choose another, a change of frequency keeps it as nearly
   as it can.
-- The older edition is multiplied by the ratio of the two totals over the overlap. So a chain is in
-  the units and price year of its newest edition.
-- A seam's *mismatch* is the sum of the gaps that are left, as a share of the newer total. It's
-  rounded to a hundredth of a percent, with a half going up. Under 1% is called close, under 2.5%
-  fair, and the rest poor.
+- The older edition is multiplied by a *factor,* the ratio of the two totals over the overlap, or
+  over the part of it that "Link by" picks. So a chain is in the units and price year of its newest
+  edition. Its chart is titled by its subject, while a single series keeps its own title.
+- A seam's *mismatch* is the sum of the gaps that the whole overlap's factor leaves, as a share of
+  the newer total. It's rounded to a hundredth of a percent, with a half going up. Under 1% is
+  called close, under 2.5% fair, and the rest poor.
 - Finalists are ranked by fewest joins and then by the mismatch at their worst seam, or the other
   way round if you choose. Where both are equal, every other seam counts: the smaller second-worst
   mismatch comes first, then the third-worst, and so on, as they're shown. After that comes the
@@ -52,6 +57,39 @@ The brief leaves these open, so they're the owner's or this page's own choices.
   chain's last edition back.
 - Every subject is a flow of money, so months are added up into quarters and years. Nothing is ever
   split into shorter periods, or seasonally adjusted.
+
+## Steps, methods and moves
+
+A seam's *step* is the linked series' change on the period before, less the older edition's own
+change, in points. It's unknown if the older edition lacks the seam's period.
+
+- Changes and steps are rounded only at the end, with a half going away from zero. So a step may be
+  a tenth off the difference of the two changes that are shown.
+- A finalist shows its largest known step, up or down, if that rounds to 1.0 or more.
+- The table and the CSV give each change on the period before, apart from the first row's.
+
+"Link by" picks the periods that every factor rests on. They may be outside your period.
+
+- *Whole overlap* is the default.
+- *One year* is the unbroken run of 12 months, 4 quarters or one year in the overlap that starts
+  nearest the seam, or the later of two. With none, the whole overlap is used, and the card and the
+  source note say so.
+- *One period* is the shared period that's nearest the seam, or the later of two.
+
+A seam can be moved to any later period that the older edition reaches without a gap, that period
+included. It stays inside your period, and short of the seams on either side.
+
+- A move belongs to its pair of editions, in any finalist that joins them, and in the chain that's
+  traced at a dead end. Picking the usual period drops it, and "Put the seams back" drops all of the
+  open finalist's, whether or not they fit.
+- A change of frequency carries a move to the period in which it starts. So 2002 Q3 becomes 2002,
+  and then 2002 Q1.
+- Moves are settled from the last seam back. If one doesn't fit, the seam takes its usual place, and
+  the card and the source note say so. The move is remembered, and applies again when it fits. The
+  list already shows the usual period then, so the card has a button to forget the move.
+
+The method and the moves are kept in the address, and stay through any change of search. They never
+change which finalists are offered, their mismatches, their order, or which example is current.
 
 ## Editions that you untick
 
