@@ -14,7 +14,9 @@ pub view Chart(chain: Chain) {
   <figure class="chart">
     <figcaption>
       <hgroup>
-        <h3>{chain.newest().title}</h3>
+        <h3>
+          if chain.joins() > 0 { {chain.newest().subject.title} } else { {chain.newest().title} }
+        </h3>
         <p class="unit">
           match @mode {
             :linked => "{chain.frequency.title}, in {chain.newest().unit}"

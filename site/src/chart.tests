@@ -123,3 +123,10 @@ test "the growth line compares with a year before, for months and for years" {
   tab.click("Annual")
   expect line(tab, ".plot .used").count(",") == 3 - 1
 }
+
+test "a chain is titled by its subject, and a single series by its own name" {
+  tab = open_tab("/?subject=exports&basis=current&from=1980-Q1")
+  expect tab.texts(css(".chart h3")) == ["Exports cleared by customs"]
+  tab.click(css(".finalist .codes", text: "EXP-C75 → EXP-C95"))
+  expect tab.texts(css(".chart h3")) == ["Exports of goods"]
+}
