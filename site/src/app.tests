@@ -165,7 +165,8 @@ test "a dead end says where it stopped, and its advice leads somewhere" {
   tab = open_tab("/")
   tab.type("Price basis", "Current prices")
   expect tab.is_visible(
-    "The furthest that anything reaches back is 2004 Q1, with CON-C04 → CON-C14."
+    "The furthest that anything reaches back from the end of your period is 2004 Q1, "
+      + "with CON-C04 → CON-C14."
   )
   expect tab.count(css(".chart")) == 0
   tab.click("Settle for 2004 Q1 – 2025 Q4")

@@ -1,9 +1,10 @@
 import random
 import ./diagnosis { Diagnosis }
 import ./economy { first_year, last_year }
+import ./model
 import ./periods { Frequency, Span }
 import ./queries { first_query, overlap_choices, with_frequency }
-import ./search { Joins, search }
+import ./search { Joins, furthest, search }
 import ./series { Basis, Subject }
 
 type Year = Int where first_year <= it <= last_year
@@ -13,7 +14,8 @@ fn labels(query: Query) -> List<Text> { remedies(catalog, query).map(remedy => r
 test "editions that only touch are named as the reason" {
   query = Query { ..first_query(), basis: :current }
   expect diagnose(catalog, query) == Diagnosis {
-    summary: "The furthest that anything reaches back is 2004 Q1, with CON-C04 → CON-C14.",
+    summary: "The furthest that anything reaches back from the end of your period is 2004 Q1, "
+      + "with CON-C04 → CON-C14.",
     reasons: [
       "CON-C80 goes further back, but it has no quarter in common with CON-C04, so there's nothing to rescale it by.",
       "CON-V00 goes further back, but it's inflation-adjusted, and CON-C04 is in current prices.",
@@ -155,6 +157,21 @@ fn random_dead_ends(count: Int) -> List<Query> {
   }
 
   found
+}
+
+test "of the chains that get furthest with as many joins, the traced one would rank first" {
+  set_time_limit(120s)
+
+  var ties = 0
+  for query in random_dead_ends(400) {
+    traced = furthest(catalog, query) else continue
+    rivals = model.offers(catalog, Query { ..query, span: traced.span, order: :joins })
+    expect traced.codes() == rivals[0].codes
+    expect furthest(catalog.reversed(), query)?.codes() == rivals[0].codes
+    if rivals.count(rival => rival.joins.size == traced.joins()) > 1 { ties += 1 }
+  }
+
+  expect ties >= 3
 }
 
 test "a suggestion only brings back an edition that it names, and can't do without" {

@@ -26,7 +26,8 @@ pub fn diagnose(catalog: [Frozen<Series>], query: Query) -> Diagnosis {
 
   (start, route) = (frequency.label(chain.span.first), chain.codes().join(" → "))
   Diagnosis {
-    summary: "The furthest that anything reaches back is {start}, with {route}.",
+    summary: "The furthest that anything reaches back from the end of your period is {start}, "
+      + "with {route}.",
     reasons,
   }
 }

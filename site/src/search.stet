@@ -201,7 +201,7 @@ fn extensions(chain: Chain, catalog: [Frozen<Series>], query: Query) -> List<Cha
   found
 }
 
-// The attempt that reaches furthest back, with as few joins as it can.
+// The attempt that reaches furthest back, with as few joins as it can, and then ranks first.
 pub fn furthest(catalog: [Frozen<Series>], query: Query) -> Chain? {
   claim if result is some(chain) {
     keeps_to(chain, query, catalog) and chain.joins() <= query.most_joins
@@ -213,7 +213,8 @@ pub fn furthest(catalog: [Frozen<Series>], query: Query) -> Chain? {
     }
   }
 
-  attempts(catalog, query).min_by(chain => (chain.span.first, chain.joins()))
+  best_first(attempts(catalog, query), query.order)
+    .min_by(chain => (chain.span.first, chain.joins()))
 }
 
 // Joins and the worst mismatch in the chosen order, then every mismatch from the worst, then the

@@ -220,3 +220,18 @@ test "it does so for the page's own catalog" {
 
   expect most_seen >= 6
 }
+
+test "at a dead end, the better of two chains that get as far is traced" {
+  // Nothing has 1999. B is exact, and C, which is newer, is not.
+  catalog = [
+    edition("A", 2000, [10, 20, 30, 40, 50, 60]),
+    Series { ..edition("C", 2004, [50, 61, 70, 80]), introduced: 2005 },
+    edition("B", 2004, [50, 60, 70, 80]),
+  ].map(series => Frozen.of(series))
+  for order in Order.all {
+    wanted = Query { ..query(), span: Span { first: 1999, last: 2007 }, order }
+    for listed in [catalog, catalog.reversed()] {
+      expect furthest(listed, wanted)?.codes().join(" ") == "A B"
+    }
+  }
+}
