@@ -135,6 +135,9 @@ pub fn Chain.joins(self) -> Int {
   @links.size
 }
 
+// The period in which the newer edition takes over at a link.
+pub fn Chain.seam(self, index: Int) -> Period { @pieces[index + 1].span.first }
+
 // A chain is only as good as its weakest seam.
 pub fn Chain.worst_mismatch(self) -> Mismatch {
   claim every link in @links { link.mismatch <= result }

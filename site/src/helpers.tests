@@ -1,4 +1,5 @@
-import ./periods { Frequency }
+import ./chain { Chain }
+import ./periods { Frequency, Span }
 import ./series { Amount, Basis, Series }
 
 // A small edition of construction output that starts with the year `from`.
@@ -11,4 +12,16 @@ pub fn edition(
 ) -> Series {
   first = frequency.period(from)
   Series { code, subject: :construction, basis, frequency, introduced: from, first, figures }
+}
+
+// The chain of these editions, oldest first, from the first one's start to the last one's end.
+pub fn joined(editions: [Series]) -> Chain {
+  newest = editions[editions.size - 1]
+  span = Span { first: editions[0].first, last: newest.span().last }
+  var chain = Chain.start(Frozen.of(newest), newest.frequency, span, 2) else panic("it has the end")
+  for older in reverse editions[..editions.size - 1] {
+    chain = chain.extend(Frozen.of(older), span.first) catch obstacle { panic("{obstacle}") }
+  }
+
+  chain
 }

@@ -5,6 +5,9 @@ import ./series { Series, Total, largest_total }
 // A period for which both editions have a figure.
 pub data Shared { period: Period, older: Total, newer: Total }
 
+// What each edition adds up to over some shared periods.
+pub data Totals { older: Int, newer: Int } where older > 0 and newer > 0
+
 // Hundredths of a percent, which is all that the page shows, so two that look equal rank as equal.
 pub type Mismatch = Int
 
@@ -22,12 +25,15 @@ pub table agreement(mismatch: Mismatch) -> Agreement {
 
 pub type Link {
   pub readonly overlap: List<Shared>,
+  // The factor as an exact fraction.
+  pub readonly totals: Totals,
   // Multiplying the older edition by this makes the two add up to the same over the overlap.
   pub readonly factor: F64,
   // The gaps that are left between them, as a share of the newer edition's total.
   pub readonly mismatch: Mismatch,
 }
   claim 0 < @overlap.size <= last_period + 1
+  claim @totals.older == older_total(@overlap) and @totals.newer == newer_total(@overlap)
   claim identical(@factor, F64(newer_total(@overlap)) / F64(older_total(@overlap)))
   claim is_mismatch(@mismatch, @overlap)
 
@@ -78,7 +84,12 @@ pub fn Link.new(take overlap: List<Shared>) -> Link {
 
   whole = i128(newer) * older
   mismatch = (2 * 10_000 * gaps + whole) / (2 * whole)
-  Link { overlap, factor: F64(newer) / F64(older), mismatch: Int(mismatch) }
+  Link {
+    overlap,
+    totals: Totals { older, newer },
+    factor: F64(newer) / F64(older),
+    mismatch: Int(mismatch),
+  }
 }
 
 // Rescaling never flips or flattens an edition, and leaves no step in the level over the overlap.

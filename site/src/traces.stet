@@ -80,7 +80,7 @@ pub fn seams(chain: Chain) -> List<Seam> {
 
     Seam {
       letter: "{Char(u8('A' + index))}",
-      period: chain.pieces[index + 1].span.first,
+      period: chain.seam(index),
       overlap: Span { first: shared[0].period, last: shared[shared.size - 1].period },
     }
   })

@@ -1,0 +1,102 @@
+// Changes on the period before, and the step that a seam makes up. They're exact fractions, since
+// floats could round a half either way, and so show two equal changes a tenth apart.
+import ./chain { Chain }
+import ./periods { Period }
+
+// The fraction `gain / per`, so a rise of 3% is 3 per 100.
+pub data Change { gain: i128, per: i128 } where per > 0
+
+// A finalist only shows a step of at least this many tenths of a point.
+const notable_tenths = 10
+
+// How many of `parts` to the whole it comes to, with a half going away from zero.
+fn Change.rounded(self, parts: Int) -> i128 {
+  require parts > 0
+  claim (2 * result.abs() - 1) * @per <= 2 * parts * @gain.abs() < (2 * result.abs() + 1) * @per
+  claim result == 0 or (result < 0) == (@gain < 0)
+
+  size = (2 * parts * @gain.abs() + @per) / (2 * @per)
+  if @gain < 0 { -size } else { size }
+}
+
+// Tenths and hundredths of a percent, or of a point.
+pub fn Change.tenths(self) -> i128 { @rounded(1000) }
+
+pub fn Change.hundredths(self) -> i128 { @rounded(10_000) }
+
+// Near enough to sort by.
+pub fn Change.share(self) -> F64 { F64(@gain) / F64(@per) }
+
+fn between(before: i128, after: i128) -> Change { Change { gain: after - before, per: before } }
+
+// A piece's own figure, for a period that the chain takes from it.
+fn supplied(chain: Chain, piece: Int, period: Period) -> i128 {
+  require chain.pieces[piece].span.has(period)
+
+  chain.pieces[piece].series.figure(chain.frequency, period)
+    else panic("a piece has all its figures")
+}
+
+// The linked series' change on the period before. It's none unless the chain has both.
+pub fn linked_change(chain: Chain, period: Period) -> Change? {
+  if period == chain.span.first { return none }
+  piece = try chain.pieces.find_where(it => it.span.has(period))
+  if period == chain.pieces[piece].span.first { return seam_change(chain, piece - 1) }
+  between(supplied(chain, piece, period - 1), supplied(chain, piece, period))
+}
+
+// The linked series' change at a seam. Later factors rescale both sides alike, so they drop out.
+pub fn seam_change(chain: Chain, seam: Int) -> Change {
+  require 0 <= seam < chain.joins()
+
+  (period, totals) = (chain.seam(seam), chain.links[seam].totals)
+  between(
+    supplied(chain, seam, period - 1) * totals.newer,
+    supplied(chain, seam + 1, period) * totals.older,
+  )
+}
+
+// The older edition's own change at a seam. It's none if that edition lacks the seam's period.
+pub fn older_change(chain: Chain, seam: Int) -> Change? {
+  require 0 <= seam < chain.joins()
+
+  period = chain.seam(seam)
+  after = try chain.pieces[seam].series.figure(chain.frequency, period)
+  between(supplied(chain, seam, period - 1), after)
+}
+
+// The linked series' change at a seam, less the older edition's own.
+pub fn step(chain: Chain, seam: Int) -> Change? {
+  require 0 <= seam < chain.joins()
+  claim (result is none)
+    == not chain.pieces[seam].series.has_figure(chain.frequency, chain.seam(seam))
+  claim if result is some(size) {
+    older_change(chain, seam) is some(own) and is_difference(size, seam_change(chain, seam), own)
+  }
+
+  (linked, own) = (seam_change(chain, seam), try older_change(chain, seam))
+  Change { gain: linked.gain - own.gain * chain.links[seam].totals.newer, per: linked.per }
+}
+
+// Whether `rest` is exactly `a` less `b`.
+spec fn is_difference(rest: Change, a: Change, b: Change) -> Bool {
+  rest.gain * a.per * b.per == (a.gain * b.per - b.gain * a.per) * rest.per
+}
+
+// The largest known step, up or down, if it rounds to a point or more.
+pub fn notable_step(chain: Chain) -> Change? {
+  claim if result is some(shown) {
+    shown.tenths().abs() >= 10 and any seam in 0..chain.joins() { step(chain, seam) == shown }
+  }
+
+  claim every seam in 0..chain.joins() {
+    if step(chain, seam) is some(size) and size.tenths().abs() >= 10 {
+      result is some(shown) and shown.tenths().abs() >= size.tenths().abs()
+    }
+  }
+
+  known = List.filled_by(chain.joins(), seam => step(chain, seam)).filter_map(size => size)
+  most = try known.map(size => size.tenths().abs()).max()
+  if most < notable_tenths { return none }
+  known.filter(size => size.tenths().abs() == most).max_by(size => size.share().abs())
+}
