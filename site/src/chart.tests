@@ -26,7 +26,7 @@ test "the seams are marked for months and for years too" {
 
   tab.visit("/?subject=farming&frequency=annual&from=1975")
   expect tab.texts(css(".flag")) == ["A 1997", "B 2014"]
-  expect tab.texts(css(".seam-card dd")) == ["4 years", "× 2.1737", "5 years", "× 1.5741"]
+  expect tab.texts(css(".seam-card .linking dd")) == ["4 years", "× 2.1737", "5 years", "× 1.5741"]
   expect tab.texts(css(".seam-card .badge")) == ["Close 0.72%", "Close 0.81%"]
   tab.press_in(css(".plot"), "end")
   expect readout(tab) == ["2025", "FAR-V14", "18,653", "× 1.0000", "18,653", "−0.7%"]

@@ -47,6 +47,7 @@
 [aria-pressed="true"] .rank { background: var(--primary); color: var(--primary-foreground) }
 
 .basis { font-size: 0.8rem }
+.step { color: var(--warning); font-size: 0.8rem; font-weight: 600 }
 .codes { color: var(--muted-foreground); font-size: 0.75rem }
 
 .more { justify-self: start }

@@ -1,10 +1,11 @@
 // The ranked list of what was found.
 import ./chain { Chain }
+import ./changes { notable_step }
 import ./chart { Sparkline }
 import ./link { Mismatch, agreement }
 import ./search { Order, Query }
 import ./state { ask, choose }
-import ./wording { joins_label, percent }
+import ./wording { joins_label, percent, step_label }
 
 const shortlist = 4
 
@@ -38,6 +39,9 @@ pub view Finalists(chains: List<Chain>, chosen_index: Int, shows_basis: Bool) {
           if shows_basis { <span class="basis">{chain.newest().basis.title}</span> }
           <Sparkline chain={chain}/>
           <span class="codes">{chain.codes().join(" → ")}</span>
+          if notable_step(chain) is some(step) {
+            <span class="step">"Largest step {step_label(step)}"</span>
+          }
         </button>
       </li>
     }

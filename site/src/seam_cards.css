@@ -58,6 +58,7 @@ path.older { stroke-dasharray: 4 4 }
 }
 
 dl { display: grid; grid-template-columns: 1fr 1fr; margin: 0 }
+dl.growth { grid-template-columns: repeat(3, auto) }
 dl div { display: block }
 dt { color: var(--muted-foreground); font-size: 0.75rem }
 dd { margin: 0; font-size: 0.95rem; font-weight: 600 }

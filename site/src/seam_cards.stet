@@ -1,11 +1,12 @@
 // A close look at each seam: what changed there, and the overlap that the join rests on.
 import ./chain { Chain }
+import ./changes { older_change, seam_change, step }
 import ./finalists { MismatchBadge }
 import ./link { Link }
 import ./periods { Span }
 import ./plot { Frame, Mark }
 import ./traces { Seam, hue, seams }
-import ./wording { factor, gap_note }
+import ./wording { change_label, factor, gap_note, step_label }
 
 pub view SeamCards(chain: Chain) {
   <section aria-labelledby="seams-title">
@@ -13,7 +14,9 @@ pub view SeamCards(chain: Chain) {
       <h2 id="seams-title">"The seams"</h2>
       <p>
         "The older edition is rescaled until both add up to the same over their overlap. "
-        "The mismatch is how far apart they still are, on average."
+        "The mismatch is how far apart they still are, on average. "
+        "The step is the growth that the seam makes up: the linked series' change on the period "
+        "before, less the older edition's own."
       </p>
     </hgroup>
     <div class="seam-cards">
@@ -43,9 +46,17 @@ view SeamCard(chain: Chain, index: Int, seam: Seam) {
       <span>{frequency.label(seam.overlap.first)}</span>
       <span>{frequency.label(seam.overlap.last)}</span>
     </p>
-    <dl>
+    <dl class="linking">
       <div><dt>"Overlap"</dt><dd>{frequency.count_label(join.overlap.size)}</dd></div>
       <div><dt>"Link factor"</dt><dd>{factor(join.factor)}</dd></div>
+    </dl>
+    <dl class="growth">
+      <div><dt>"Linked change"</dt><dd>{change_label(seam_change(chain, index))}</dd></div>
+      <div>
+        <dt>"{older.code}'s own"</dt>
+        <dd>{older_change(chain, index).map(change_label) else "unknown"}</dd>
+      </div>
+      <div><dt>"Step"</dt><dd>{step_label(step(chain, index))}</dd></div>
     </dl>
     <p class="change"><b>"{newer.code}: "</b>{newer.definition}</p>
     for series in [older, newer] key series.code {

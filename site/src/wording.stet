@@ -1,5 +1,6 @@
 // How the page writes its numbers and names.
 import ./chain { Chain }
+import ./changes { Change }
 import ./link { Mismatch }
 import ./periods { Frequency, Span }
 import ./search { Query }
@@ -7,10 +8,19 @@ import ./series { Series }
 
 pub fn percent(mismatch: Mismatch) -> Text { "{mismatch / 100}.{(mismatch % 100).zero_pad(2)}%" }
 
-pub fn signed_percent(change: F64) -> Text {
-  digits = change.abs().to_fixed(1)
-  sign = if digits == "0.0" { "" } else if change < 0.0 { "−" } else { "+" }
-  "{sign}{digits}%"
+fn signed(value: F64) -> Text {
+  digits = value.abs().to_fixed(1)
+  sign = if digits == "0.0" { "" } else if value < 0.0 { "−" } else { "+" }
+  "{sign}{digits}"
+}
+
+pub fn signed_percent(change: F64) -> Text { "{signed(change)}%" }
+
+pub fn change_label(change: Change) -> Text { signed_percent(F64(change.tenths()) / 10.0) }
+
+pub fn step_label(step: Change?) -> Text {
+  size = step else return "unknown"
+  "{signed(F64(size.tenths()) / 10.0)} points"
 }
 
 pub fn whole(value: F64) -> Text {
