@@ -19,13 +19,17 @@ fn Change.rounded(self, parts: Int) -> i128 {
   if @gain < 0 { -size } else { size }
 }
 
-// Tenths and hundredths of a percent, or of a point.
+// In tenths of a percent, or of a point.
 pub fn Change.tenths(self) -> i128 { @rounded(1000) }
 
-pub fn Change.hundredths(self) -> i128 { @rounded(10_000) }
+// In percent or in points, rounded so that it can be printed with this many decimals.
+pub fn Change.percent(self, decimals: Int) -> F64 {
+  parts = 10.pow(decimals)
+  F64(@rounded(100 * parts)) / F64(parts)
+}
 
 // Near enough to sort by.
-pub fn Change.share(self) -> F64 { F64(@gain) / F64(@per) }
+fn Change.share(self) -> F64 { F64(@gain) / F64(@per) }
 
 fn between(before: i128, after: i128) -> Change { Change { gain: after - before, per: before } }
 

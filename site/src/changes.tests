@@ -17,8 +17,8 @@ test "the step is the linked change less the older edition's own" {
 }
 
 test "each period but the first has a change" {
-  changes = List.filled_by(6, i => linked_change(doubled(840), 2000 + i)?.hundredths())
-  expect changes == [none, 2500, 500, 3810, 345, none]
+  changes = List.filled_by(6, i => linked_change(doubled(840), 2000 + i)?.percent(2))
+  expect changes == [none, 25.0, 5.0, 38.1, 3.45, none]
 }
 
 test "a half is rounded away from zero, and only at the end" {
@@ -62,5 +62,5 @@ test "the step is unknown if the older edition lacks the seam's period" {
 test "the largest figures don't overflow" {
   (small, large) = (1, 1_000_000_000)
   chain = joined([edition("A", 2000, [small, large, large]), edition("B", 2001, [large, small])])
-  expect seam_change(chain, 0).hundredths() == 19_999_999_970_000
+  expect seam_change(chain, 0).percent(2) == 199_999_999_700.0
 }

@@ -5,6 +5,7 @@ import icons { Icon }
 import extra/data_table
 import widgets/toasts
 import ./chain { Chain }
+import ./changes { linked_change }
 import ./report { as_csv, file_name, source_note }
 import ./traces { growth, seams }
 import ./wording { factor, signed_percent, whole }
@@ -15,6 +16,8 @@ data Figure {
   // The seam's letter, if this is the first period after one.
   seam: Text?,
   linked: F64,
+  // In percent, and already rounded, so that it's the same as on a seam's card.
+  change: F64?,
   growth: F64?,
   edition: Text,
   published: Int,
@@ -32,6 +35,7 @@ fn figures(chain: Chain) -> List<Figure> {
       label: chain.frequency.label(point.period),
       seam: joins.first_where(seam => seam.period == point.period)?.letter,
       linked: point.linked,
+      change: linked_change(chain, point.period).map(change => change.percent(1)),
       growth: growth(points, index, chain.frequency.per_year),
       edition: chain.pieces[point.piece].series.code,
       published: point.published,
@@ -86,6 +90,7 @@ view FigureTable(chain: Chain) {
   live columns = [
     data_table.column("period", "Period"),
     data_table.column("linked", "Linked"),
+    data_table.column("change", "On period before"),
     data_table.column("growth", "Yearly change"),
     data_table.column("edition", "Edition"),
     data_table.column("published", "Published"),
@@ -109,6 +114,7 @@ view FigureTable(chain: Chain) {
             <span>{figure.label}</span>
           </span>
           "linked" => <b>{whole(figure.linked)}</b>
+          "change" => "{figure.change.map(signed_percent) else "–"}"
           "growth" => "{figure.growth.map(signed_percent) else "–"}"
           "published" => "{figure.published.with_commas()}"
           "scale" => "{factor(figure.scale)}"

@@ -18,8 +18,8 @@ fn download(tab: BrowserTab) -> (Text, List<Text>) {
 test "the table has a row for each period, and marks the seam" {
   tab = open_tab("/?from=1999-Q4&to=2000-Q1&chain=CON-V78.CON-V00")
   expect table_cells(tab) == [
-    "1999 Q4", "6,623", "–", "CON-V78", "4,015", "× 1.6495",
-    "Seam A 2000 Q1", "6,668", "–", "CON-V00", "6,668", "× 1.0000",
+    "1999 Q4", "6,623", "–", "–", "CON-V78", "4,015", "× 1.6495",
+    "Seam A 2000 Q1", "6,668", "+0.7%", "–", "CON-V00", "6,668", "× 1.0000",
   ]
   expect tab.is_visible("Linked figures are in million crowns at 2000 prices.")
 }
@@ -27,7 +27,7 @@ test "the table has a row for each period, and marks the seam" {
 test "the table sorts by a figure's value" {
   tab = open_tab("/")
   tab.click(css(".figure-table th button", text: "Yearly change"))
-  expect table_cells(tab)[2] == "−16.0%"
+  expect table_cells(tab)[3] == "−16.0%"
 }
 
 test "the download has every quarter once" {
@@ -37,15 +37,18 @@ test "the download has every quarter once" {
   text = file.text()
   lines = text.lines()
   expect file.name == "construction_constant_1996-Q1_2025-Q4.csv"
-  expect lines.size == 121 and lines[0] == "period,linked,unit,edition,published,rescaled_by"
+  expect lines.size == 121
+    and lines[0] == "period,linked,unit,edition,published,rescaled_by,change,seam"
   for index in 0..120 {
     expect lines[index + 1].starts_with("{1996 + index / 4}-Q{index % 4 + 1},")
   }
 
-  expect lines[16] == "1999-Q4,11244.68,million crowns at 2020 prices,CON-V78,4015,2.80066677"
+  expect lines[16]
+    == "1999-Q4,11244.68,million crowns at 2020 prices,CON-V78,4015,2.80066677,-1.81,"
 
   // January, February and March were 2,194, 2,227 and 2,247.
-  expect lines[17] == "2000-Q1,11321.67,million crowns at 2020 prices,CON-V00,6668,1.69791060"
+  expect lines[17]
+    == "2000-Q1,11321.67,million crowns at 2020 prices,CON-V00,6668,1.69791060,0.68,A"
 }
 
 test "the download follows the finalist that's open" {
@@ -63,7 +66,9 @@ test "the source note says how each piece was made, and can be copied" {
       + "Its months are added up into quarters. "
       + "It's linked to CON-V08 over 11 quarters in 2008 Q1 – 2010 Q4, with a mismatch of 0.66%, "
       + "and rescaled × 1.3534 in all. "
-      + "CON-V00 has no figure for Aug 2009, so 2009 Q3 counts as missing.",
+      + "CON-V00 has no figure for Aug 2009, so 2009 Q3 counts as missing. "
+      + "In 2008 Q1 the linked series changes by −2.9% and CON-V00 by −2.4%, "
+      + "so the step is −0.5 points.",
     "2008 Q1 – 2015 Q4: Construction production (CON-V08, Statistics Ardmark).",
   ]
   tab.click("Copy source note")
@@ -73,12 +78,12 @@ test "the source note says how each piece was made, and can be copied" {
 test "a monthly table in current prices measures change on twelve months before" {
   tab = open_tab("/?subject=tourism&frequency=monthly&basis=current&from=2016-01&to=2017-02")
   tab.click(css(".finalist .codes", text: "TOU-C02 → TOU-C17"))
-  expect table_cells(tab)[..6] == ["Jan 2016", "1,408", "–", "TOU-C02", "1,285", "× 1.0961"]
+  expect table_cells(tab)[..7] == ["Jan 2016", "1,408", "–", "–", "TOU-C02", "1,285", "× 1.0961"]
   tab.click(css(".figure-table th button", text: "Period"))
-  expect table_cells(tab)[..18] == [
-    "Feb 2017", "1,508", "+3.1%", "TOU-C17", "1,508", "× 1.0000",
-    "Seam A Jan 2017", "1,493", "+6.0%", "TOU-C17", "1,493", "× 1.0000",
-    "Dec 2016", "1,548", "–", "TOU-C02", "1,412", "× 1.0961",
+  expect table_cells(tab)[..21] == [
+    "Feb 2017", "1,508", "+1.0%", "+3.1%", "TOU-C17", "1,508", "× 1.0000",
+    "Seam A Jan 2017", "1,493", "−3.5%", "+6.0%", "TOU-C17", "1,493", "× 1.0000",
+    "Dec 2016", "1,548", "−6.3%", "–", "TOU-C02", "1,412", "× 1.0961",
   ]
   expect tab.is_visible("Linked figures are in million crowns at current prices.")
 }
@@ -92,12 +97,12 @@ test "a monthly download and note have every month once, and name both editions'
   }
 
   expect lines[77..79] == [
-    "2006-05,4225.23,million crowns at 2020 prices,CON-V00,2635,1.60350354",
-    "2006-06,4059.55,million crowns at 2020 prices,CON-V09,4336,0.93624278",
+    "2006-05,4225.23,million crowns at 2020 prices,CON-V00,2635,1.60350354,1.07,",
+    "2006-06,4059.55,million crowns at 2020 prices,CON-V09,4336,0.93624278,-3.92,A",
   ]
   expect lines[192..194] == [
-    "2015-12,4390.04,million crowns at 2020 prices,CON-V09,4689,0.93624278",
-    "2016-01,4566.00,million crowns at 2020 prices,CON-V16,4566,1.00000000",
+    "2015-12,4390.04,million crowns at 2020 prices,CON-V09,4689,0.93624278,-4.23,",
+    "2016-01,4566.00,million crowns at 2020 prices,CON-V16,4566,1.00000000,4.01,B",
   ]
 
   // The first link's own factor is 1.7127, so the note has to take in the second as well.
@@ -106,10 +111,14 @@ test "a monthly download and note have every month once, and name both editions'
     "Jan 2000 – May 2006: Construction activity survey (CON-V00, Central Statistical Bureau). "
       + "It's linked to CON-V09 over 70 months in Jan 2005 – Dec 2010, with a mismatch of 2.46%, "
       + "and rescaled × 1.6035 in all. "
-      + "CON-V00 has no figure for Aug 2009. CON-V09 has no figure for May 2006.",
+      + "CON-V00 has no figure for Aug 2009. CON-V09 has no figure for May 2006. "
+      + "In Jun 2006 the linked series changes by −3.9% and CON-V00 by +2.3%, "
+      + "so the step is −6.2 points.",
     "Jun 2006 – Dec 2015: Construction turnover from tax returns (CON-V09, Revenue Office). "
       + "It's linked to CON-V16 over 48 months in Jan 2016 – Dec 2019, with a mismatch of 2.31%, "
-      + "and rescaled × 0.9362 in all.",
+      + "and rescaled × 0.9362 in all. "
+      + "In Jan 2016 the linked series changes by +4.0% and CON-V09 by +3.1%, "
+      + "so the step is +0.9 points.",
     "Jan 2016 – Dec 2025: Construction output (CON-V16, Statistics Ardmark).",
   ]
 }
@@ -119,18 +128,18 @@ test "an annual search in current prices takes a year with a missing month from 
 
   // The quarters of 2020 were 23,139, 20,487, 21,852 and 22,622.
   expect table_cells(tab) == [
-    "2019", "112,652", "–", "RET-C85", "93,055", "× 1.2106",
-    "2020", "106,654", "−5.3%", "RET-C85", "88,100", "× 1.2106",
-    "Seam A 2021", "122,448", "+14.8%", "RET-C15", "122,448", "× 1.0000",
-    "2022", "134,472", "+9.8%", "RET-C15", "134,472", "× 1.0000",
+    "2019", "112,652", "–", "–", "RET-C85", "93,055", "× 1.2106",
+    "2020", "106,654", "−5.3%", "−5.3%", "RET-C85", "88,100", "× 1.2106",
+    "Seam A 2021", "122,448", "+14.8%", "+14.8%", "RET-C15", "122,448", "× 1.0000",
+    "2022", "134,472", "+9.8%", "+9.8%", "RET-C15", "134,472", "× 1.0000",
   ]
   (name, lines) = download(tab)
   expect name == "retail_current_2019_2022.csv"
   expect lines[1..] == [
-    "2019,112652.42,million crowns at current prices,RET-C85,93055,1.21060043",
-    "2020,106653.90,million crowns at current prices,RET-C85,88100,1.21060043",
-    "2021,122448.00,million crowns at current prices,RET-C15,122448,1.00000000",
-    "2022,134472.00,million crowns at current prices,RET-C15,134472,1.00000000",
+    "2019,112652.42,million crowns at current prices,RET-C85,93055,1.21060043,,",
+    "2020,106653.90,million crowns at current prices,RET-C85,88100,1.21060043,-5.32,",
+    "2021,122448.00,million crowns at current prices,RET-C15,122448,1.00000000,14.81,A",
+    "2022,134472.00,million crowns at current prices,RET-C15,134472,1.00000000,9.82,",
   ]
   expect note(tab) == [
     "Retail sales, annual, 2019 – 2022, in million crowns at current prices.",
@@ -138,7 +147,9 @@ test "an annual search in current prices takes a year with a missing month from 
       + "Its quarters are added up into years. "
       + "It's linked to RET-C15 over 6 years in 2015 – 2021, with a mismatch of 0.40%, "
       + "and rescaled × 1.2106 in all. "
-      + "RET-C15 has no figure for Apr 2020, so 2020 counts as missing.",
+      + "RET-C15 has no figure for Apr 2020, so 2020 counts as missing. "
+      + "In 2021 the linked series changes by +14.8% and RET-C85 by +14.1%, "
+      + "so the step is +0.7 points.",
     "2021 – 2022: Retail turnover (RET-C15, Statistics Ardmark). "
       + "Its months are added up into years.",
   ]
@@ -155,8 +166,14 @@ test "with either basis, what's taken away has the prices of the finalist that's
   tab.click(css(".finalists li:nth-child(3) button"))
   (name, lines) = download(tab)
   expect name == "farming_constant_1975_2025.csv" and lines.size == 1 + 51
-  expect lines[1] == "1975,12649.07,million crowns at 2020 prices,FAR-V75,3697,3.42144204"
-  expect table_cells(tab)[..6] == ["1975", "12,649", "–", "FAR-V75", "3,697", "× 3.4214"]
+  expect lines[1] == "1975,12649.07,million crowns at 2020 prices,FAR-V75,3697,3.42144204,,"
+  expect table_cells(tab)[..7] == ["1975", "12,649", "–", "–", "FAR-V75", "3,697", "× 3.4214"]
   expect note(tab)[0] == "Farm output, annual, 1975 – 2025, in million crowns at 2020 prices."
   expect tab.is_visible("Linked figures are in million crowns at 2020 prices.")
+}
+
+test "a change that falls on a half is rounded away from zero" {
+  // CON-V01 rises by exactly 1.45%, which floats would round down.
+  tab = open_tab("/?from=2010-Q2&to=2010-Q3&chain=CON-V01")
+  expect table_cells(tab)[9] == "+1.5%" and download(tab).1[2].ends_with(",1.45,")
 }

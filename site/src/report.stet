@@ -1,8 +1,9 @@
 // What a person takes away: the linked figures as CSV, and a note on how they were made.
 import csv
 import ./chain { Chain }
+import ./changes { linked_change, older_change, seam_change, step }
 import ./traces { seams }
-import ./wording { factor, gap_note, percent }
+import ./wording { change_label, factor, gap_note, percent, step_label }
 
 pub fn file_name(chain: Chain) -> Text {
   (first, last) = (chain.frequency.code(chain.span.first), chain.frequency.code(chain.span.last))
@@ -11,7 +12,10 @@ pub fn file_name(chain: Chain) -> Text {
 
 pub fn as_csv(chain: Chain) -> Text {
   var out = csv.Writer.for_programs(',')
-  out.write_row(["period", "linked", "unit", "edition", "published", "rescaled_by"])
+  out.write_row([
+    "period", "linked", "unit", "edition", "published", "rescaled_by", "change", "seam",
+  ])
+  joins = seams(chain)
   for point in chain.points() {
     out.write_row([
       chain.frequency.code(point.period),
@@ -20,6 +24,8 @@ pub fn as_csv(chain: Chain) -> Text {
       chain.pieces[point.piece].series.code,
       "{point.published}",
       chain.scale(point.piece).to_fixed(8),
+      linked_change(chain, point.period)?.percent(2).to_fixed(2) else "",
+      joins.first_where(seam => seam.period == point.period)?.letter else "",
     ])
   }
 
@@ -53,5 +59,13 @@ fn link_note(chain: Chain, piece: Int) -> List<Text> {
     "{chain.frequency.count_label(link.overlap.size)} in {chain.frequency.span_label(overlap)}"
   sentence = "It's linked to {newer.code} over {shared}, with a mismatch of "
     + "{percent(link.mismatch)}, and rescaled {factor(chain.scale(piece))} in all."
-  [sentence] + [older, newer].filter_map(series => gap_note(series, chain.frequency, overlap))
+  gaps = [older, newer].filter_map(series => gap_note(series, chain.frequency, overlap))
+  [sentence] + gaps + [step_note(chain, piece)]
+}
+
+fn step_note(chain: Chain, seam: Int) -> Text {
+  (period, older) = (chain.frequency.label(chain.seam(seam)), chain.pieces[seam].series.code)
+  own = older_change(chain, seam).map(change => "by {change_label(change)}") else "has no figure"
+  "In {period} the linked series changes by {change_label(seam_change(chain, seam))} and {older} "
+    + "{own}, so the step is {step_label(step(chain, seam))}."
 }

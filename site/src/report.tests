@@ -1,4 +1,5 @@
 import ./catalog { catalog }
+import ./helpers { edition, joined }
 import ./model
 import ./periods { Frequency }
 import ./search { Query, search }
@@ -12,6 +13,20 @@ fn written_period(frequency: Frequency, period: Int) -> Text {
   }
 }
 
+// The change on the row before. The nudge takes a half away from zero, whatever the floats did.
+fn written_change(rows: [model.Row], index: Int) -> Text {
+  before = rows.get(index - 1) else return ""
+  ratio = F64(rows[index].published) * rows[index].scale / (F64(before.published) * before.scale)
+  digits = (100.0 * (ratio - 1.0).abs() + 1e-11).to_fixed(2)
+  if ratio < 1.0 and digits != "0.00" { "-{digits}" } else { digits }
+}
+
+fn written_seam(offer: model.Offer, index: Int) -> Text {
+  code = offer.rows[index].code
+  if index == 0 or offer.rows[index - 1].code == code { return "" }
+  ["A", "B", "C", "D"][(offer.codes.find(code) else 0) - 1]
+}
+
 // Returns how many files it read.
 fn read_back(query: Query) -> Int {
   chains = search(catalog, query)
@@ -20,16 +35,20 @@ fn read_back(query: Query) -> Int {
     chain = chains.first_where(chain => chain.codes() == offer.codes) else panic("it's offered")
     newest = catalog.first_where(series => series.code == offer.codes.last())
       else panic("it's in the catalog")
-    expected = offer.rows.map(
-      row => [
+    expected = List.filled_by(offer.rows.size, index => {
+      row = offer.rows[index]
+      [
         written_period(query.frequency, row.period),
         (F64(row.published) * row.scale).to_fixed(2),
         newest.unit,
         row.code,
         "{row.published}",
         row.scale.to_fixed(8),
+        written_change(offer.rows, index),
+        written_seam(offer, index),
       ].list()
-    )
+    })
+
     expect csv.rows(as_csv(chain), ',')[1..] == expected
   }
 
@@ -52,4 +71,15 @@ test "every line of the CSV is the model's, on each subject" {
   }
 
   expect files >= 4
+}
+
+test "the note says that a step is unknown" {
+  chain = joined([edition("A", 2000, [10, none, 12, 13]), edition("B", 2001, [30, 24, 26])])
+  expect source_note(chain)[1].ends_with(
+    "In 2001 the linked series changes by +50.0% and A has no figure, so the step is unknown."
+  )
+}
+
+test "a fall that rounds to nothing has no sign" {
+  expect as_csv(joined([edition("A", 2000, [100_000, 99_999])])).lines()[2].ends_with(",0.00,")
 }

@@ -16,11 +16,11 @@ fn signed(value: F64) -> Text {
 
 pub fn signed_percent(change: F64) -> Text { "{signed(change)}%" }
 
-pub fn change_label(change: Change) -> Text { signed_percent(F64(change.tenths()) / 10.0) }
+pub fn change_label(change: Change) -> Text { signed_percent(change.percent(1)) }
 
 pub fn step_label(step: Change?) -> Text {
   size = step else return "unknown"
-  "{signed(F64(size.tenths()) / 10.0)} points"
+  "{signed(size.percent(1))} points"
 }
 
 pub fn whole(value: F64) -> Text {
