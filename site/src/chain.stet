@@ -1,6 +1,6 @@
 // A chain of editions. It's built from the newest one backward, and its claims are the brief's
 // rules, so the page can't get hold of a chain that breaks one.
-import ./link { Link, Mismatch, is_overlap, overlap, overlaps_agree }
+import ./link { Link, Method, Mismatch, is_overlap, overlap, overlaps_agree }
 import ./periods { Frequency, Period, Span }
 import ./series { Series, Total }
 
@@ -39,7 +39,7 @@ pub type Chain {
     piece.series.basis == @pieces[0].series.basis
       and piece.series.subject == @pieces[0].series.subject
   }
-  // Each join is from an older edition to a newer one, and rests on all the periods that both have.
+  // Each join is from an older edition to a newer one, and its overlap is all that both have.
   claim every i in 0..@links.size {
     @pieces[i].series.introduced < @pieces[i + 1].series.introduced
       and @links[i].overlap.size >= @least_overlap
@@ -197,6 +197,11 @@ pub fn Chain.extend(self, older: Frozen<Series>, earliest: Period) -> Chain {
     pieces: [Piece { series: older, span }] + @pieces,
     links: [Link(shared)] + @links,
   }
+}
+
+// Takes every factor by `method`, at the seams as they stand.
+pub fn Chain.link_by(edit self, method: Method) {
+  @links = List.filled_by(@joins(), index => @links[index].by(method, @frequency, @seam(index)))
 }
 
 // What a piece's figures are multiplied by, to put them on the newest edition's scale.

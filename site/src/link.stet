@@ -23,18 +23,30 @@ pub table agreement(mismatch: Mismatch) -> Agreement {
   else      => :poor
 }
 
+// Which of the shared periods a factor rests on.
+pub table Method | title: Str      | phrase: Str {
+  overlap        | "Whole overlap" | "the whole overlap"
+  year           | "One year"      | "one year"
+  period         | "One period"    | "one period"
+}
+
 pub type Link {
   pub readonly overlap: List<Shared>,
+  // The method that was used, and the part of the overlap that it picked.
+  pub readonly method: Method,
+  pub readonly base: List<Shared>,
   // The factor as an exact fraction.
   pub readonly totals: Totals,
-  // Multiplying the older edition by this makes the two add up to the same over the overlap.
+  // Multiplying the older edition by this makes the two add up to the same over the base.
   pub readonly factor: F64,
-  // The gaps that are left between them, as a share of the newer edition's total.
+  // The gaps that the whole overlap's factor leaves, as a share of the newer edition's total.
   pub readonly mismatch: Mismatch,
 }
   claim 0 < @overlap.size <= last_period + 1
-  claim @totals.older == older_total(@overlap) and @totals.newer == newer_total(@overlap)
-  claim identical(@factor, F64(newer_total(@overlap)) / F64(older_total(@overlap)))
+  claim 0 < @base.size <= @overlap.size
+  claim if @method == :overlap { identical(@base, @overlap) }
+  claim @totals.older == older_total(@base) and @totals.newer == newer_total(@base)
+  claim identical(@factor, F64(newer_total(@base)) / F64(older_total(@base)))
   claim is_mismatch(@mismatch, @overlap)
 
 spec fn older_total(overlap: [Shared]) -> Int { overlap.sum(shared => Int(shared.older)) }
@@ -55,19 +67,33 @@ spec fn is_mismatch(mismatch: Int, overlap: [Shared]) -> Bool {
   (2 * mismatch - 1) * newer * older <= 2 * 10_000 * gaps < (2 * mismatch + 1) * newer * older
 }
 
-pub fn Link.new(take overlap: List<Shared>) -> Link {
-  require 0 < overlap.size <= last_period + 1
-  claim never panics
-  claim result.overlap == overlap
+fn add_up(periods: [Shared]) -> Totals {
+  require 0 < periods.size <= last_period + 1
+  claim result.older == older_total(periods) and result.older <= periods.size * largest_total
+  claim result.newer == newer_total(periods) and result.newer <= periods.size * largest_total
 
   var older = 0, newer = 0
-  for done, shared in overlap {
-    invariant older == older_total(overlap[..done]) and done <= older <= done * largest_total
-    invariant newer == newer_total(overlap[..done]) and done <= newer <= done * largest_total
+  for done, shared in periods {
+    invariant older == older_total(periods[..done]) and done <= older <= done * largest_total
+    invariant newer == newer_total(periods[..done]) and done <= newer <= done * largest_total
 
     older += shared.older
     newer += shared.newer
   }
+
+  Totals { older, newer }
+}
+
+fn Totals.ratio(self) -> F64 { F64(@newer) / F64(@older) }
+
+// A link that rests on the whole overlap.
+pub fn Link.new(take overlap: List<Shared>) -> Link {
+  require 0 < overlap.size <= last_period + 1
+  claim never panics
+  claim result.overlap == overlap and result.method == :overlap
+
+  totals = add_up(overlap)
+  (older, newer) = (totals.older, totals.newer)
 
   // These are whole numbers, since floats would round a half either way, and so could rank two
   // seams apart that agree equally well.
@@ -86,17 +112,54 @@ pub fn Link.new(take overlap: List<Shared>) -> Link {
   mismatch = (2 * 10_000 * gaps + whole) / (2 * whole)
   Link {
     overlap,
-    totals: Totals { older, newer },
-    factor: F64(newer) / F64(older),
+    method: :overlap,
+    base: overlap,
+    totals,
+    factor: totals.ratio(),
     mismatch: Int(mismatch),
   }
 }
 
-// Rescaling never flips or flattens an edition, and leaves no step in the level over the overlap.
+// The same link, with its factor taken by `method` for a seam in the period `seam`.
+pub fn Link.by(self, method: Method, frequency: Frequency, seam: Period) -> Link {
+  claim identical(result.overlap, @overlap) and result.mismatch == @mismatch
+
+  run = match method {
+    :overlap => none
+    :year => nearest_run(@overlap, frequency.per_year, seam)
+    :period => nearest_run(@overlap, 1, seam)
+  }
+
+  base = run else @overlap[..]
+  totals = add_up(base)
+  used = if run is none { Method.overlap } else { method }
+  Link { ..self, method: used, base, totals, factor: totals.ratio() }
+}
+
+// The unbroken run of `length` shared periods that starts nearest the seam, or the later of two.
+fn nearest_run(overlap: [Shared], length: Int, seam: Period) -> [Shared]? {
+  require length > 0
+
+  var best: Int? = none
+  for at in 0..overlap.size - length + 1 {
+    start = overlap[at].period
+    if overlap[at + length - 1].period != start + length - 1 { continue }
+    if best is some(other) and (overlap[other].period - seam).abs() < (start - seam).abs() {
+      continue
+    }
+
+    best = at
+  }
+
+  first = try best
+  overlap[first..first + length]
+}
+
+// Rescaling never flips or flattens an edition, and makes the two totals agree over the base.
 pub proof fn rescaling_keeps_the_level(link: Link) {
-  spec newer = F64(newer_total(link.overlap))
+  spec newer = F64(newer_total(link.base))
   claim link.factor > 0.0
-  claim (link.factor * F64(older_total(link.overlap)) - newer).abs() <= newer * 1e-14
+  claim (link.factor * F64(older_total(link.base)) - newer).abs() <= newer * 1e-14
 }
 
 // No mismatch is negative, so no seam can outrank one that agrees perfectly.

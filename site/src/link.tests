@@ -57,3 +57,30 @@ test "editions that differ only in scale agree exactly" (figures: List<u8>, time
 }
 
 expect [0, 99, 100, 249, 250].map(agreement) == [:close, :close, :fair, :fair, :poor]
+
+// The periods that a quarterly link rests on. The newer figures are ten times the period.
+fn base_of(periods: [Int], method: Method, seam: Period) -> (Method, List<Int>) {
+  whole = Link(periods.map(period => Shared { period, older: 10, newer: 10 * period }))
+  link = whole.by(method, :quarterly, seam)
+  expect link.mismatch == whole.mismatch and link.overlap == whole.overlap
+  expect link.factor == F64(link.base.sum(shared => Int(shared.period))) / F64(link.base.size)
+  (link.method, link.base.map(shared => Int(shared.period)))
+}
+
+test "one year is the unbroken run that starts nearest the seam, or the later of two" {
+  periods = [1, 2, 3, 4, 5, 8, 9, 10, 11]
+  expect base_of(periods, :year, 1) == (:year, [1, 2, 3, 4])
+  expect base_of(periods, :year, 4) == (:year, [2, 3, 4, 5])
+  expect base_of(periods, :year, 5) == (:year, [8, 9, 10, 11])
+  expect base_of(periods, :year, 11) == (:year, [8, 9, 10, 11])
+}
+
+test "with no unbroken year, the whole overlap is used" {
+  expect base_of([1, 2, 3, 5, 6, 7], :year, 1) == (:overlap, [1, 2, 3, 5, 6, 7])
+  expect base_of([1, 2], :year, 1) == (:overlap, [1, 2])
+}
+
+test "one period is the shared one that's nearest the seam, or the later of two" {
+  expect [1, 2, 3, 4, 5, 9].map(seam => base_of([2, 6, 7], :period, seam).1[0])
+    == [2, 2, 2, 6, 6, 7]
+}

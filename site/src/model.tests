@@ -1,5 +1,6 @@
 // A slow, plain search to compare the real one with. It's written from the brief and README.md,
 // and calls none of the code that it checks.
+import ./link { Method }
 import ./periods { Frequency }
 import ./search { Query }
 import ./series { Series }
@@ -7,7 +8,7 @@ import ./series { Series }
 // One period of a linked series.
 pub data Row { period: Int, code: Text, published: Int, scale: F64 }
 
-pub data Join { shared: List<Int>, factor: F64, mismatch: Int }
+pub data Join { shared: List<Int>, base: List<Int>, factor: F64, mismatch: Int }
 
 // The lists have the oldest first.
 pub data Offer { codes: List<Text>, rows: List<Row>, joins: List<Join>, introduced: Int }
@@ -43,7 +44,7 @@ fn join(older: Edition, newer: Edition, query: Query) -> Join? {
   (before, after) = (pairs.sum(pair => pair.0), pairs.sum(pair => pair.1))
   gaps = pairs.sum(pair => (pair.0 * after - pair.1 * before).abs())
   mismatch = gaps.mul_div(10_000, before * after, :half_up) else panic("the figures are small")
-  Join { shared, factor: F64(after) / F64(before), mismatch }
+  Join { shared, base: shared, factor: F64(after) / F64(before), mismatch }
 }
 
 // Walks back through the wanted periods, and moves to the next edition whenever one has no figure.
@@ -118,4 +119,41 @@ pub fn offers(catalog: [Frozen<Series>], query: Query) -> List<Offer> {
 
   found.sort_with((a, b) => a.against(b, query) is some((_, true)))
   found
+}
+
+fn base(shared: [Int], seam: Int, method: Method, frequency: Frequency) -> List<Int> {
+  if method == :overlap { return shared }
+  length = if method == :year { frequency.per_year } else { 1 }
+  for distance in 0..1000 {
+    for start in [seam + distance, seam - distance] {
+      run = List.filled_by(length, index => start + index)
+      if run.all(period => shared.has(period)) { return run }
+    }
+  }
+
+  shared
+}
+
+// The offer as it's linked by `method`.
+pub fn Offer.relinked(self, catalog: [Frozen<Series>], query: Query, method: Method) -> Offer {
+  figures = @codes.map(code => {
+    series = catalog.first_where(it => it.code == code) else panic("it's in the catalog")
+    totals(series, query.frequency)
+  })
+
+  starts = @codes.map(code => @rows.first_where(row => row.code == code)?.period else 0)
+  var joins = @joins, scales = List.filled(@codes.size, 1.0)
+  for i in reverse 0..joins.size {
+    periods = base(joins[i].shared, starts[i + 1], method, query.frequency)
+    (before, after) = (periods.sum(it => figures[i][it]), periods.sum(it => figures[i + 1][it]))
+    joins[i] = Join { ..joins[i], base: periods, factor: F64(after) / F64(before) }
+    scales[i] = scales[i + 1] * joins[i].factor
+  }
+
+  rows = @rows.map(row => {
+    (period, at) = (row.period, starts.count(start => start <= row.period) - 1)
+    Row { period, code: @codes[at], published: figures[at][period], scale: scales[at] }
+  })
+
+  Offer { ..self, rows, joins }
 }

@@ -107,7 +107,7 @@ test "asking for either basis doesn't mix them" {
 }
 
 // What a chain gives, in the model's terms.
-fn as_offer(chain: Chain) -> Offer {
+pub fn as_offer(chain: Chain) -> Offer {
   Offer {
     codes: chain.codes(),
     rows: chain.points().map(point => model.Row {
@@ -118,6 +118,7 @@ fn as_offer(chain: Chain) -> Offer {
     }),
     joins: chain.links.map(link => model.Join {
       shared: link.overlap.map(shared => Int(shared.period)),
+      base: link.base.map(shared => Int(shared.period)),
       factor: link.factor,
       mismatch: link.mismatch,
     }),
@@ -156,7 +157,7 @@ fn random_edition(edit rng: random.Rng, number: Int, wanted: Frequency, spread: 
   }
 }
 
-fn compare_at_random(seed: Int, frequency: Frequency) -> (Query, List<Offer>) {
+pub fn random_search(seed: Int, frequency: Frequency) -> (List<Frozen<Series>>, Query) {
   var rng = random.new(seed)
   spread = if rng.chance(0.3) { 1 } else { 99 }
   var catalog =
@@ -175,6 +176,11 @@ fn compare_at_random(seed: Int, frequency: Frequency) -> (Query, List<Offer>) {
     left_out: List.filled_by(rng.below(3), _ => "E{rng.below(8)}"),
   }
 
+  (catalog, wanted)
+}
+
+fn compare_at_random(seed: Int, frequency: Frequency) -> (Query, List<Offer>) {
+  (catalog, wanted) = random_search(seed, frequency)
   (wanted, compare_with_model(catalog, wanted))
 }
 
