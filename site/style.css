@@ -84,6 +84,6 @@ svg[preserveAspectRatio="none"] :is(path, line) {
 }
 
 /* Where there's room for all of it, the search stays beside the results. */
-@media screen and (min-width: 56.01rem) and (min-height: 46rem) {
+@media screen and (min-width: 56.01rem) and (min-height: 51rem) {
   aside { position: sticky; top: 1rem; align-self: start }
 }

@@ -28,14 +28,14 @@ view Page() {
       <CatalogButton/>
     </header>
     <aside>
-      <SearchForm query={state.query}/>
+      <SearchForm query={state.query} linking={state.linking}/>
       <Examples query={state.query}/>
     </aside>
     <main>
       <Results/>
-      if state.chosen is some(chain) and chain.joins() > 0 { <SeamCards chain={chain}/> }
+      if state.chosen is some(chain) and chain.joins() > 0 { <SeamCards chain={chain} linking={state.linking}/> }
       <Coverage query={state.query} chain={state.traced}/>
-      if state.chosen is some(chain) { <Figures chain={chain}/> }
+      if state.chosen is some(chain) { <Figures chain={chain} linking={state.linking}/> }
     </main>
     <toasts.ToastList/>
     <tooltips.Tooltips/>

@@ -6,6 +6,7 @@ import extra/data_table
 import widgets/toasts
 import ./chain { Chain }
 import ./changes { linked_change }
+import ./linking { Linking }
 import ./report { as_csv, file_name, source_note }
 import ./traces { growth, seams }
 import ./wording { factor, signed_percent, whole }
@@ -57,8 +58,8 @@ action copy_note(text: Text) {
   }
 }
 
-pub view Figures(chain: Chain) {
-  live note = source_note(chain)
+pub view Figures(chain: Chain, linking: Linking) {
+  live note = source_note(chain, linking)
 
   <section aria-labelledby="figures-title">
     <header>

@@ -64,9 +64,10 @@ test "the source note says how each piece was made, and can be copied" {
     "Construction output, quarterly, 2005 Q1 – 2015 Q4, in million crowns at 2010 prices.",
     "2005 Q1 – 2007 Q4: Construction activity survey (CON-V00, Central Statistical Bureau). "
       + "Its months are added up into quarters. "
-      + "It's linked to CON-V08 over 11 quarters in 2008 Q1 – 2010 Q4, with a mismatch of 0.66%, "
-      + "and rescaled × 1.3534 in all. "
+      + "It overlaps CON-V08 for 11 quarters in 2008 Q1 – 2010 Q4, with a mismatch of 0.66%. "
       + "CON-V00 has no figure for Aug 2009, so 2009 Q3 counts as missing. "
+      + "It's linked by the whole overlap, with a factor that rests on 2008 Q1 – 2010 Q4, "
+      + "and rescaled × 1.3534 in all. "
       + "In 2008 Q1 the linked series changes by −2.9% and CON-V00 by −2.4%, "
       + "so the step is −0.5 points.",
     "2008 Q1 – 2015 Q4: Construction production (CON-V08, Statistics Ardmark).",
@@ -109,13 +110,15 @@ test "a monthly download and note have every month once, and name both editions'
   expect note(tab) == [
     "Construction output, monthly, Jan 2000 – Dec 2025, in million crowns at 2020 prices.",
     "Jan 2000 – May 2006: Construction activity survey (CON-V00, Central Statistical Bureau). "
-      + "It's linked to CON-V09 over 70 months in Jan 2005 – Dec 2010, with a mismatch of 2.46%, "
-      + "and rescaled × 1.6035 in all. "
+      + "It overlaps CON-V09 for 70 months in Jan 2005 – Dec 2010, with a mismatch of 2.46%. "
       + "CON-V00 has no figure for Aug 2009. CON-V09 has no figure for May 2006. "
+      + "It's linked by the whole overlap, with a factor that rests on Jan 2005 – Dec 2010, "
+      + "and rescaled × 1.6035 in all. "
       + "In Jun 2006 the linked series changes by −3.9% and CON-V00 by +2.3%, "
       + "so the step is −6.2 points.",
     "Jun 2006 – Dec 2015: Construction turnover from tax returns (CON-V09, Revenue Office). "
-      + "It's linked to CON-V16 over 48 months in Jan 2016 – Dec 2019, with a mismatch of 2.31%, "
+      + "It overlaps CON-V16 for 48 months in Jan 2016 – Dec 2019, with a mismatch of 2.31%. "
+      + "It's linked by the whole overlap, with a factor that rests on Jan 2016 – Dec 2019, "
       + "and rescaled × 0.9362 in all. "
       + "In Jan 2016 the linked series changes by +4.0% and CON-V09 by +3.1%, "
       + "so the step is +0.9 points.",
@@ -145,9 +148,10 @@ test "an annual search in current prices takes a year with a missing month from 
     "Retail sales, annual, 2019 – 2022, in million crowns at current prices.",
     "2019 – 2020: Retailers' taxable sales (RET-C85, Revenue Office). "
       + "Its quarters are added up into years. "
-      + "It's linked to RET-C15 over 6 years in 2015 – 2021, with a mismatch of 0.40%, "
-      + "and rescaled × 1.2106 in all. "
+      + "It overlaps RET-C15 for 6 years in 2015 – 2021, with a mismatch of 0.40%. "
       + "RET-C15 has no figure for Apr 2020, so 2020 counts as missing. "
+      + "It's linked by the whole overlap, with a factor that rests on 2015 – 2021, "
+      + "and rescaled × 1.2106 in all. "
       + "In 2021 the linked series changes by +14.8% and RET-C85 by +14.1%, "
       + "so the step is +0.7 points.",
     "2021 – 2022: Retail turnover (RET-C15, Statistics Ardmark). "

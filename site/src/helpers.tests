@@ -1,3 +1,4 @@
+import test_tabs { BrowserTab }
 import ./chain { Chain }
 import ./periods { Frequency, Span }
 import ./series { Amount, Basis, Series }
@@ -24,4 +25,12 @@ pub fn joined(editions: [Series]) -> Chain {
   }
 
   chain
+}
+
+// The cells of one period's row, in a CSV that's downloaded for the purpose.
+pub fn saved_row(tab: BrowserTab, period: Str) -> List<Text> {
+  tab.click("Download CSV")
+  text = (tab.downloads().last() else panic("a file was saved")).text()
+  line = text.lines().first_where(it => it.starts_with("{period},")) else panic("it has the period")
+  line.split(',').list().map(cell => Text(cell))
 }

@@ -2,6 +2,8 @@
 // kept in the address.
 import ./chain { LeastOverlap }
 import ./economy { first_year, last_year }
+import ./link { Method }
+import ./linking { Linking }
 import ./periods { Frequency, Period, Span }
 import ./search { Joins, Order, Query }
 import ./series { Basis, Series, Subject }
@@ -94,11 +96,11 @@ pub spec fn is_on_subject(code: Text, catalog: [Frozen<Series>], query: Query) -
 }
 
 // `chosen` has the codes of the finalist that's open, and is empty for whichever is best.
-pub fn address(query: Query, chosen: [Text] = []) -> Href {
+pub fn address(query: Query, linking: Linking, chosen: [Text] = []) -> Href {
   (from, to) = (query.frequency.code(query.span.first), query.frequency.code(query.span.last))
   basis = query.basis?.name else "either"
   (without, chain) = (query.left_out.join("."), chosen.join("."))
-  "?subject={query.subject.name}&frequency={query.frequency.name}&from={from}&to={to}&basis={basis}&joins={query.most_joins}&overlap={query.least_overlap}&order={query.order.name}&without={without}&chain={chain}"
+  "?subject={query.subject.name}&frequency={query.frequency.name}&from={from}&to={to}&basis={basis}&joins={query.most_joins}&overlap={query.least_overlap}&order={query.order.name}&without={without}&chain={chain}&link={linking.method.name}"
 }
 
 // An address may have been edited by hand, so a part that makes no sense gets its usual value.
@@ -119,6 +121,10 @@ pub fn read_query(parameter: fn(Str) -> Text) -> Query {
     order: Order.from_name(parameter("order")) else usual.order,
     left_out: read_codes(parameter("without")),
   }
+}
+
+pub fn read_linking(parameter: fn(Str) -> Text) -> Linking {
+  Linking { method: Method.from_name(parameter("link")) else :overlap }
 }
 
 pub fn read_codes(text: Str) -> List<Text> {

@@ -49,7 +49,7 @@ test "any search that the form can make comes back from its address" (
     left_out: left_out.map(index => catalog[index % catalog.size].code),
   }
 
-  written = "{address(query)}"
+  written = "{address(query, Linking {})}"
   expect read(written.strip_prefix("?") else panic("it's only a query string")) == query
 }
 
@@ -73,7 +73,7 @@ test "an address's ends are put in order, and kept to the catalog's years" {
 
 test "every edition's code can be kept in the address" {
   codes = catalog.map(series => series.code)
-  written = "{address(Query { ..first_query(), left_out: codes })}"
+  written = "{address(Query { ..first_query(), left_out: codes }, Linking {})}"
   expect read(written[1..]).left_out == codes
 }
 

@@ -2,8 +2,9 @@
 import csv
 import ./chain { Chain }
 import ./changes { linked_change, older_change, seam_change, step }
+import ./linking { Linking }
 import ./traces { seams }
-import ./wording { change_label, factor, gap_note, percent, step_label }
+import ./wording { change_label, factor, fallback_note, gap_note, percent, step_label }
 
 pub fn file_name(chain: Chain) -> Text {
   (first, last) = (chain.frequency.code(chain.span.first), chain.frequency.code(chain.span.last))
@@ -33,14 +34,14 @@ pub fn as_csv(chain: Chain) -> Text {
 }
 
 // The paragraphs of a source note, to go under a chart or in a paper.
-pub fn source_note(chain: Chain) -> List<Text> {
+pub fn source_note(chain: Chain, linking: Linking) -> List<Text> {
   (frequency, newest) = (chain.frequency, chain.newest())
   years = frequency.span_label(chain.span)
   title = "{newest.subject.title}, {frequency.name}, {years}, in {newest.unit}."
-  [title] + List.filled_by(chain.pieces.size, piece => piece_note(chain, piece))
+  [title] + List.filled_by(chain.pieces.size, piece => piece_note(chain, linking, piece))
 }
 
-fn piece_note(chain: Chain, piece: Int) -> Text {
+fn piece_note(chain: Chain, linking: Linking, piece: Int) -> Text {
   (frequency, series) = (chain.frequency, chain.pieces[piece].series)
   years = frequency.span_label(chain.pieces[piece].span)
   var sentences: List<Text> = ["{years}: {series.title} ({series.code}, {series.publisher})."]
@@ -48,19 +49,24 @@ fn piece_note(chain: Chain, piece: Int) -> Text {
     sentences.push("Its {series.frequency.noun}s are added up into {frequency.noun}s.")
   }
 
-  if piece < chain.joins() { sentences.append(link_note(chain, piece)) }
+  if piece < chain.joins() { sentences.append(link_note(chain, linking, piece)) }
   sentences.join(" ")
 }
 
-fn link_note(chain: Chain, piece: Int) -> List<Text> {
+fn link_note(chain: Chain, linking: Linking, piece: Int) -> List<Text> {
   (older, newer) = (chain.pieces[piece].series, chain.pieces[piece + 1].series)
-  (link, overlap) = (chain.links[piece], seams(chain)[piece].overlap)
-  shared =
-    "{chain.frequency.count_label(link.overlap.size)} in {chain.frequency.span_label(overlap)}"
-  sentence = "It's linked to {newer.code} over {shared}, with a mismatch of "
-    + "{percent(link.mismatch)}, and rescaled {factor(chain.scale(piece))} in all."
-  gaps = [older, newer].filter_map(series => gap_note(series, chain.frequency, overlap))
-  [sentence] + gaps + [step_note(chain, piece)]
+  (frequency, link, seam) = (chain.frequency, chain.links[piece], seams(chain)[piece])
+  notes: List<Text?> = [
+    "It overlaps {newer.code} for {frequency.count_label(link.overlap.size)} in "
+      + "{frequency.span_label(seam.overlap)}, with a mismatch of {percent(link.mismatch)}.",
+    gap_note(older, frequency, seam.overlap),
+    gap_note(newer, frequency, seam.overlap),
+    fallback_note(link, linking.method),
+    "It's linked by {link.method.phrase}, with a factor that rests on "
+      + "{frequency.span_label(seam.base)}, and rescaled {factor(chain.scale(piece))} in all.",
+    step_note(chain, piece),
+  ]
+  notes.filter_map(note => note)
 }
 
 fn step_note(chain: Chain, seam: Int) -> Text {

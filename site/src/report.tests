@@ -75,7 +75,7 @@ test "every line of the CSV is the model's, on each subject" {
 
 test "the note says that a step is unknown" {
   chain = joined([edition("A", 2000, [10, none, 12, 13]), edition("B", 2001, [30, 24, 26])])
-  expect source_note(chain)[1].ends_with(
+  expect source_note(chain, Linking {})[1].ends_with(
     "In 2001 the linked series changes by +50.0% and A has no figure, so the step is unknown."
   )
 }

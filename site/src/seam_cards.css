@@ -44,7 +44,8 @@ h3 { flex: 1 }
 
 .editions .older::before { border-top-style: dashed }
 
-.overlap-plot { padding: 0.6rem 0.3rem; border-radius: 4px; background: var(--overlap) }
+.overlap-plot { padding-block: 0.6rem; border: 1px solid var(--border); border-radius: 4px }
+rect { fill: var(--overlap) }
 svg { display: block; width: 100%; height: 5rem }
 path { stroke: var(--edition); stroke-width: 2 }
 path.older { stroke-dasharray: 4 4 }
@@ -57,10 +58,10 @@ path.older { stroke-dasharray: 4 4 }
   font-size: 0.75rem;
 }
 
-dl { display: grid; grid-template-columns: 1fr 1fr; margin: 0 }
+dl { display: grid; grid-template-columns: 2fr 3fr; margin: 0 }
 dl.growth { grid-template-columns: repeat(3, auto) }
 dl div { display: block }
 dt { color: var(--muted-foreground); font-size: 0.75rem }
 dd { margin: 0; font-size: 0.95rem; font-weight: 600 }
 
-.gap-note { color: var(--warning) }
+.gap-note, .fallback-note { color: var(--warning) }

@@ -3,29 +3,31 @@ import ./chain { Chain }
 import ./changes { older_change, seam_change, step }
 import ./finalists { MismatchBadge }
 import ./link { Link }
-import ./periods { Span }
-import ./plot { Frame, Mark }
+import ./linking { Linking }
+import ./plot { Frame, Mark, edge, width }
 import ./traces { Seam, hue, seams }
-import ./wording { change_label, factor, gap_note, step_label }
+import ./wording { change_label, factor, fallback_note, gap_note, step_label }
 
-pub view SeamCards(chain: Chain) {
+pub view SeamCards(chain: Chain, linking: Linking) {
   <section aria-labelledby="seams-title">
     <hgroup>
       <h2 id="seams-title">"The seams"</h2>
       <p>
-        "The older edition is rescaled until both add up to the same over their overlap. "
-        "The mismatch is how far apart they still are, on average. "
+        "The older edition is rescaled until both add up to the same over the shaded periods. "
+        "The mismatch is how far apart they are, on average, when linked by their whole overlap. "
         "The step is the growth that the seam makes up: the linked series' change on the period "
         "before, less the older edition's own."
       </p>
     </hgroup>
     <div class="seam-cards">
-      for index, seam in seams(chain) { <SeamCard chain={chain} index={index} seam={seam}/> }
+      for index, seam in seams(chain) {
+        <SeamCard chain={chain} linking={linking} index={index} seam={seam}/>
+      }
     </div>
   </section>
 }
 
-view SeamCard(chain: Chain, index: Int, seam: Seam) {
+view SeamCard(chain: Chain, linking: Linking, index: Int, seam: Seam) {
   join = chain.links.get(index) else return
   (older, newer) = (chain.pieces[index].series, chain.pieces[index + 1].series)
   (older_hue, newer_hue) = (hue(chain, index), hue(chain, index + 1))
@@ -41,7 +43,7 @@ view SeamCard(chain: Chain, index: Int, seam: Seam) {
       <li class="older edition-{older_hue}"><b>{older.code}</b> " {older.title}"</li>
       <li class="newer edition-{newer_hue}"><b>{newer.code}</b> " {newer.title}"</li>
     </ul>
-    <OverlapPlot join={join} span={seam.overlap} older_hue={older_hue} newer_hue={newer_hue}/>
+    <OverlapPlot join={join} seam={seam} older_hue={older_hue} newer_hue={newer_hue}/>
     <p class="ends">
       <span>{frequency.label(seam.overlap.first)}</span>
       <span>{frequency.label(seam.overlap.last)}</span>
@@ -50,6 +52,11 @@ view SeamCard(chain: Chain, index: Int, seam: Seam) {
       <div><dt>"Overlap"</dt><dd>{frequency.count_label(join.overlap.size)}</dd></div>
       <div><dt>"Link factor"</dt><dd>{factor(join.factor)}</dd></div>
     </dl>
+    <dl class="method">
+      <div><dt>"Linked by"</dt><dd>{join.method.title}</dd></div>
+      <div><dt>"Rests on"</dt><dd>{frequency.span_label(seam.base)}</dd></div>
+    </dl>
+    if fallback_note(join, linking.method) is some(note) { <p class="fallback-note">{note}</p> }
     <dl class="growth">
       <div><dt>"Linked change"</dt><dd>{change_label(seam_change(chain, index))}</dd></div>
       <div>
@@ -65,14 +72,14 @@ view SeamCard(chain: Chain, index: Int, seam: Seam) {
   </article>
 }
 
-view OverlapPlot(join: Link, span: Span, older_hue: Int, newer_hue: Int) {
+view OverlapPlot(join: Link, seam: Seam, older_hue: Int, newer_hue: Int) {
   older = join.overlap.map(shared => Mark {
     period: shared.period,
     value: F64(shared.older) * join.factor,
   })
 
   newer = join.overlap.map(shared => Mark { period: shared.period, value: F64(shared.newer) })
-  frame = Frame.around(span, older + newer, steps: 20.0)
+  frame = Frame.around(seam.overlap, older + newer, steps: 20.0)
 
   <div class="overlap-plot">
     <svg
@@ -81,6 +88,12 @@ view OverlapPlot(join: Link, span: Span, older_hue: Int, newer_hue: Int) {
       role="img"
       aria-label="The two editions over their overlap, after rescaling"
     >
+      <rect
+        x={edge(seam.overlap, seam.base.first)}
+        y="-12"
+        width={width(seam.overlap, seam.base)}
+        height="124"
+      />
       <path class="newer edition-{newer_hue}" d={frame.path(newer)}/>
       <path class="older edition-{older_hue}" d={frame.path(older)}/>
     </svg>

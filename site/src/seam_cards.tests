@@ -1,7 +1,15 @@
 // The expected figures were worked out from the catalog's raw ones, apart from this code.
-import test_tabs { css, open_tab }
+import test_tabs { BrowserTab, css, open_tab }
+import ./helpers { saved_row }
 
 with test_tabs
+
+// What one part of a seam's card says, counting the cards from 1.
+fn card(tab: BrowserTab, number: Int, part: Str) -> List<Text> {
+  tab.texts(css(".seam-card:nth-child({number}) {part}"))
+}
+
+fn note(tab: BrowserTab, piece: Int) -> Text { tab.texts(css(".source-note p"))[piece] }
 
 test "each seam shows its overlap, its factor and its mismatch" {
   tab = open_tab("/")
@@ -31,17 +39,77 @@ test "a single series has no seams" {
   expect not tab.is_visible("The seams") and tab.count(css(".flag")) == 0
 }
 
-test "a close seam can still make up a step" {
+test "a close seam can make up a step, which a nearer base takes out" {
   tab = open_tab("/?subject=exports&basis=current&from=1980-Q1&chain=EXP-C75.EXP-C95")
-  expect tab.texts(css(".seam-card .badge")) == ["Close 0.97%"]
-  expect tab.texts(css(".growth dt")) == ["Linked change", "EXP-C75's own", "Step"]
-  expect tab.texts(css(".growth dd")) == ["+1.0%", "+3.5%", "−2.5 points"]
-  expect tab.texts(css(".finalist .step")) == ["Largest step −2.5 points"]
+  expect tab.value("Link by") == "overlap"
+  expect card(tab, 1, ".growth dt") == ["Linked change", "EXP-C75's own", "Step"]
+  for (method, base, ratio, linked, size, first, change) in [
+    ("Whole overlap", "1995 Q1 – 2025 Q4", "× 1.0741", "+1.0%", "−2.5", "2958.02", "1.03"),
+    ("One year", "1995 Q1 – 1995 Q4", "× 1.0500", "+3.3%", "−0.1", "2891.82", "3.35"),
+    ("One period", "1995 Q1", "× 1.0486", "+3.5%", "0.0", "2887.85", "3.49"),
+  ] {
+    tab.type("Link by", method)
+    expect card(tab, 1, "h3") == ["1995 Q1"] and card(tab, 1, ".badge") == ["Close 0.97%"]
+    expect card(tab, 1, "dd")
+      == ["124 quarters", ratio, method, base, linked, "+3.5%", "{size} points"]
+    expect tab.texts(css(".finalist .step")).join("")
+      == if method == "Whole overlap" { "Largest step −2.5 points" } else { "" }
+    expect note(tab, 1).ends_with(
+      "{method.lower_ascii()}, with a factor that rests on {base}, and rescaled {ratio} in all. "
+        + "In 1995 Q1 the linked series changes by {linked} and EXP-C75 by +3.5%, "
+        + "so the step is {size} points."
+    )
+    opening = saved_row(tab, "1980-Q1")
+    expect opening[1] == first and opening[6..] == ["", ""]
+    expect saved_row(tab, "1995-Q1")[6..] == [change, "A"]
+    expect tab.downloads()[0].text().lines().count(line => not line.ends_with(",")) == 1 + 1
+  }
 }
 
-test "a finalist shows its largest step, if that comes to a point" {
+test "the method changes each finalist's step, and not its place or its badge" {
   tab = open_tab("/")
-  expect tab.count(css(".finalists li:first-child .step")) == 0
-  expect tab.texts(css(".finalist .step"))
-    == ["Largest step −2.3 points", "Largest step −4.3 points", "Largest step −2.5 points"]
+  (codes, badges) = (tab.texts(css(".finalist .codes")), tab.texts(css(".finalist .badge")))
+  cases: List<(Text, List<Text>, Text)> = [
+    ("Whole overlap", ["−2.3", "−4.3", "−2.5"], "9651.10"),
+    ("One year", ["−2.0", "−3.0", "+3.7"], "9672.37"),
+    ("One period", [], "9654.93"),
+  ]
+  for (method, steps, first) in cases {
+    tab.type("Link by", method)
+    expect tab.texts(css(".finalist .codes")) == codes
+    expect tab.texts(css(".finalist .badge")) == badges
+    expect tab.count(css(".finalists li:first-child .step")) == 0
+    expect tab.texts(css(".finalist .step")) == steps.map(size => "Largest step {size} points")
+    expect saved_row(tab, "1996-Q1")[1] == first
+  }
+
+  tab.reload()
+  expect tab.value("Link by") == "period"
+  tab.back()
+  expect tab.value("Link by") == "year"
+}
+
+test "with no unbroken year, the card and the note say that the whole overlap was used" {
+  fallback = "The two editions share no unbroken year, so the whole overlap was used."
+  tab = open_tab("/?subject=exports&overlap=2")
+  expect not tab.is_visible(fallback)
+  tab.type("Link by", "One year")
+  expect tab.is_visible(fallback) and note(tab, 1).contains(fallback)
+  expect card(tab, 1, "dd")[..4] == ["2 quarters", "× 1.8010", "Whole overlap", "2005 Q3 – 2005 Q4"]
+  expect card(tab, 1, ".growth dd")[2] == "−0.3 points"
+  tab.type("Link by", "One period")
+  expect card(tab, 1, "dd")[..4] == ["2 quarters", "× 1.7959", "One period", "2005 Q3"]
+  expect not tab.is_visible(fallback) and not note(tab, 1).contains(fallback)
+}
+
+test "an overlap is drawn with the method's factor, and its base is shaded" {
+  tab = open_tab("/?link=period")
+  older = tab.attribute(css(".seam-card:first-child path.older"), "d") else ""
+  newer = tab.attribute(css(".seam-card:first-child path.newer"), "d") else ""
+  expect older.cut('h').0 == newer.cut('h').0 and older != newer
+
+  // It's four of the twelve quarters.
+  tab.type("Link by", "One year")
+  expect tab.attribute(css(".seam-card:first-child rect"), "x") == "0"
+  expect (tab.attribute(css(".seam-card:first-child rect"), "width") else "").starts_with("33.33")
 }

@@ -1,13 +1,15 @@
 // The controls that say what's wanted.
 import widgets/range_slider { Range }
 import ./economy { first_year, last_year }
+import ./link { Method }
+import ./linking { Linking }
 import ./periods { Frequency, Period }
 import ./queries { overlap_choices, with_first, with_frequency, with_last }
 import ./search { Query, join_limit }
 import ./series { Basis, Subject }
-import ./state { ask, move_end }
+import ./state { ask, move_end, set_linking }
 
-pub view SearchForm(query: Query) {
+pub view SearchForm(query: Query, linking: Linking) {
   <form class="search" aria-label="Search" on.submit={}>
     <label>
       "Subject"
@@ -78,6 +80,14 @@ pub view SearchForm(query: Query) {
         </select>
       </label>
     </div>
+    <label>
+      "Link by"
+      <select value={linking.method} on.change={set_linking(Linking { ..linking, method: value })}>
+        for method in Method.all {
+          <option value={method.name}>{method.title}</option>
+        }
+      </select>
+    </label>
   </form>
 }
 

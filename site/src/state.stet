@@ -1,9 +1,11 @@
-// The address holds the query, so Back, a reload and a shared link all show the same answer.
+// The address holds the query and how it's linked, so Back, a reload and a shared link all show the
+// same answer.
 import router
 import ./catalog { catalog }
 import ./chain { Chain }
+import ./linking { Linking, relink }
 import ./periods { Period }
-import ./queries { address, read_codes, read_query, with_first, with_last }
+import ./queries { address, read_codes, read_linking, read_query, with_first, with_last }
 import ./search { Query, furthest, search }
 
 pub type End = first | last
@@ -14,7 +16,10 @@ data Picks { end: End, before: Query, after: Query }
 var picks: Picks? = none
 
 pub live query = read_query(name => router.query(name) else "")
-pub live finalists = search(catalog, @query)
+pub live linking = read_linking(name => router.query(name) else "")
+
+live found = search(catalog, @query)
+pub live finalists = @found.map(chain => relink(chain, @linking))
 
 live chosen_codes = read_codes(router.query("chain") else "")
 
@@ -28,7 +33,12 @@ pub live traced: Chain? = if @chosen is none { furthest(catalog, @query) } else 
 // Changes that have the same `gesture`, such as those of one drag, are a single step for Back.
 pub fn ask(query: Query, gesture: Str = "") {
   @picks = none
-  router.step(address(query, chosen: @chosen_codes), name: gesture)
+  router.step(address(query, @linking, chosen: @chosen_codes), name: gesture)
+}
+
+pub fn set_linking(linking: Linking) {
+  @picks = none
+  router.step(address(@query, linking, chosen: @chosen_codes))
 }
 
 // A select stops at 2000 while 2020 is being typed, which may push the other end. So each pick in a
@@ -49,10 +59,10 @@ pub fn move_end(end: End, period: Period) {
   @picks = Picks { end, before, after }
 }
 
-pub fn choose(chain: Chain) { router.step(address(@query, chosen: chain.codes())) }
+pub fn choose(chain: Chain) { router.step(address(@query, @linking, chosen: chain.codes())) }
 
 // Starts a new search from somewhere other than the form, and takes the person to its answer.
 pub fn show(query: Query, chosen: [Text] = []) {
-  router.step(address(query, chosen: chosen))
+  router.step(address(query, @linking, chosen: chosen))
   Window.focus("results-title")
 }

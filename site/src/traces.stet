@@ -58,8 +58,9 @@ fn edition_line(chain: Chain, piece: Int, scale: F64) -> List<Mark> {
   marks
 }
 
-// Where one piece gives way to the next. `period` is the first that the newer one supplies.
-pub data Seam { key letter: Text, period: Period, overlap: Span }
+// Where one piece gives way to the next. `period` is the first that the newer one supplies, and
+// `base` spans the periods that the factor rests on.
+pub data Seam { key letter: Text, period: Period, overlap: Span, base: Span }
 
 pub fn seams(chain: Chain) -> List<Seam> {
   // There's one for each change of edition, and no other.
@@ -73,7 +74,7 @@ pub fn seams(chain: Chain) -> List<Seam> {
   }
 
   List.filled_by(chain.joins(), index => {
-    shared = chain.links[index].overlap
+    (shared, base) = (chain.links[index].overlap, chain.links[index].base)
     prove every later in 0..shared.size {
       every earlier in 0..=later { shared[earlier].period <= shared[later].period }
     }
@@ -82,6 +83,7 @@ pub fn seams(chain: Chain) -> List<Seam> {
       letter: "{Char(u8('A' + index))}",
       period: chain.seam(index),
       overlap: Span { first: shared[0].period, last: shared[shared.size - 1].period },
+      base: Span { first: base[0].period, last: base[base.size - 1].period },
     }
   })
 }

@@ -1,7 +1,7 @@
 // How the page writes its numbers and names.
 import ./chain { Chain }
 import ./changes { Change }
-import ./link { Mismatch }
+import ./link { Link, Method, Mismatch }
 import ./periods { Frequency, Span }
 import ./search { Query }
 import ./series { Series }
@@ -58,6 +58,12 @@ pub fn tally(finalists: [Chain], query: Query) -> Text {
   }
 
   "{subject} {verb} {periods}."
+}
+
+// It's none if the link could be made by the method that was asked for.
+pub fn fallback_note(link: Link, asked: Method) -> Text? {
+  if link.method == asked { return none }
+  "The two editions share no unbroken year, so the whole overlap was used."
 }
 
 // Such as "CON-V00 has no figure for Aug 2009, so 2009 Q3 counts as missing." It's none if the
