@@ -30,10 +30,6 @@ pub type Chain {
   // The pieces are in order of time.
   claim @pieces[0].span.first == @span.first and @pieces[@links.size].span.last == @span.last
   claim every i in 0..@links.size { @pieces[i].span.last + 1 == @pieces[i + 1].span.first }
-  // A seam only falls where the newer edition has no figure for the period before.
-  claim every i in 0..@links.size {
-    not @pieces[i + 1].series.has_figure(@frequency, @pieces[i].span.last)
-  }
   // Current prices are never linked to inflation-adjusted ones, nor one subject to another.
   claim every piece in @pieces {
     piece.series.basis == @pieces[0].series.basis
@@ -52,11 +48,17 @@ spec fn has_figures(series: Series, frequency: Frequency, span: Span) -> Bool {
   }
 }
 
-// Whether the oldest edition is used all the way back to `earliest`, or else as far as its figures
-// go without a gap.
+// Whether every seam falls where the newer edition has no figure for the period before.
+pub spec fn Chain.has_usual_seams(self) -> Bool {
+  every i in 0..@links.size {
+    not @pieces[i + 1].series.has_figure(@frequency, @pieces[i].span.last)
+  }
+}
+
+// Whether each edition is used as far back as its figures go without a gap, or to `earliest`.
 pub spec fn Chain.goes_back_toward(self, earliest: Period) -> Bool {
-  @span.first == earliest
-    or (@span.first > earliest and not @pieces[0].series.has_figure(@frequency, @span.first - 1))
+  is_stuck = not @pieces[0].series.has_figure(@frequency, @span.first - 1)
+  @has_usual_seams() and (@span.first == earliest or (@span.first > earliest and is_stuck))
 }
 
 // Whether `whole` ends with this chain's editions, and takes the same periods from each.
@@ -197,6 +199,38 @@ pub fn Chain.extend(self, older: Frozen<Series>, earliest: Period) -> Chain {
     pieces: [Piece { series: older, span }] + @pieces,
     links: [Link(shared)] + @links,
   }
+}
+
+// Where a seam falls unless it's moved, which is as far back as the newer edition goes unbroken.
+pub fn Chain.usual_seam(self, index: Int) -> Period {
+  require 0 <= index < @joins()
+
+  wanted = Span { first: @span.first, last: @seam(index) }
+  run = run_back(@pieces[index + 1].series, @frequency, wanted) else panic("it supplies the seam")
+  run.first
+}
+
+// The periods in which the newer edition can take over, with the other seams where they are.
+pub fn Chain.seam_choices(self, index: Int) -> Span {
+  require 0 <= index < @joins()
+
+  (older, newer) = (@pieces[index], @pieces[index + 1])
+  var last = newer.span.first
+  while last < newer.span.last
+      and older.series.has_figure(@frequency, last)
+      and older.series.has_figure(@frequency, last + 1) {
+    last += 1
+  }
+
+  Span { first: max(@usual_seam(index), older.span.first + 1), last }
+}
+
+// Has the newer edition take over in `period`. The factors stay as they are until `link_by`.
+pub fn Chain.move_seam(edit self, index: Int, period: Period) {
+  require 0 <= index < @joins(), @seam_choices(index).has(period)
+
+  @pieces[index].span.last = period - 1
+  @pieces[index + 1].span.first = period
 }
 
 // Takes every factor by `method`, at the seams as they stand.

@@ -1,7 +1,8 @@
+import random
 import ./catalog { catalog }
 import ./changes { step }
+import ./helpers { edition, joined }
 import ./model
-import ./periods { Frequency }
 import ./search { Query, as_offer, random_search, search }
 import ./series { Series, Subject }
 
@@ -22,16 +23,56 @@ fn check_steps(chain: Chain, method: Method) {
   }
 }
 
-// Returns the finalists, as they're linked by each method in turn.
-fn compare_with_model(editions: [Frozen<Series>], query: Query) -> List<Chain> {
+// Moves for some of the pairs that `offers` join. Most are near the usual seam, and some repeat.
+fn random_moves(edit rng: random.Rng, offers: [model.Offer], frequency: Frequency) -> List<Move> {
+  var moves = List<Move>()
+  for offer in offers {
+    for i in 0..offer.joins.size {
+      if rng.chance(0.3) { continue }
+      reach = if rng.chance(0.7) { 4 } else { 40 }
+      months = 12 / frequency.per_year
+      month = (offer.starts()[i + 1] + rng.between(-1, reach)) * months + rng.below(months)
+      moves.push(Move { older: offer.codes[i], newer: offer.codes[i + 1], month })
+    }
+  }
+
+  rng.shuffle(edit moves)
+  moves
+}
+
+// The cases that a comparison has reached.
+type Case = moved | refused | gave_way | usual_is_cut_off | no_year | unknown_step
+
+fn cases(chain: Chain, found: Chain, linking: Linking, seam: Int) -> List<Case> {
+  wish = linking.wish(chain, seam)
+  is_refused = wish is some(period) and period != chain.seam(seam)
+  Case.all.filter(case => match case {
+    :moved => chain.seam(seam) != found.seam(seam)
+    :refused => is_refused
+    :gave_way => is_refused and (wish else 0) == chain.pieces[seam + 1].span.last + 1
+    :usual_is_cut_off => chain.seam_choices(seam).first > found.seam(seam)
+    :no_year => chain.links[seam].method != linking.method
+    :unknown_step => step(chain, seam) is none
+  })
+}
+
+// Relinks every finalist by each method, with random moves.
+fn compare_with_model(editions: [Frozen<Series>], query: Query, seed: Int) -> List<Case> {
   offers = model.offers(editions, query)
-  var seen = List<Chain>()
-  for index, found in search(editions, query) {
-    for method in Method.all {
-      chain = relink(found, Linking { method })
-      expect as_offer(chain) == offers[index].relinked(editions, query, method)
+  var rng = random.new(seed), seen = List<Case>()
+  for method in Method.all {
+    linking = Linking { method, moves: random_moves(edit rng, offers, query.frequency) }
+    for index, found in search(editions, query) {
+      (chain, expected) = (relink(found, linking), offers[index].relinked(editions, query, linking))
+      expect as_offer(chain) == expected
       check_steps(chain, method)
-      seen.push(chain)
+      for seam in 0..chain.joins() {
+        choices = chain.seam_choices(seam)
+        expect List.filled_by(choices.length(), i => choices.first + i)
+          == offers[index].choices(editions, query, expected.starts(), seam)
+        expect chain.usual_seam(seam) == offers[index].starts()[seam + 1]
+        seen.append(cases(chain, found, linking, seam))
+      }
     }
   }
 
@@ -41,34 +82,52 @@ fn compare_with_model(editions: [Frozen<Series>], query: Query) -> List<Chain> {
 test "chains from random catalogs are relinked as the model's are" {
   set_time_limit(120s)
 
-  frequency = each(Frequency.monthly, Frequency.quarterly, Frequency.annual)
-  var used = Set<Method>(), unknown = 0
-  for seed in 0..400 {
-    (editions, query) = random_search(seed, frequency)
-    for chain in compare_with_model(editions, query) {
-      for seam, link in chain.links {
-        used.add(link.method)
-        if step(chain, seam) is none { unknown += 1 }
-      }
+  var seen = List<Case>()
+  for frequency in Frequency.all {
+    for seed in 0..400 {
+      (editions, query) = random_search(seed, frequency)
+      seen.append(compare_with_model(editions, query, seed))
     }
   }
 
   // The catalogs have to reach the cases that matter.
-  expect used.size == 3 and unknown > 0
+  expect Case.all.filter(case => seen.count(it => it == case) < 10) == []
 }
 
 test "so are the chains of the page's own catalog" {
   set_time_limit(120s)
 
   frequency = each(Frequency.monthly, Frequency.quarterly, Frequency.annual)
-  var chains = 0
+  var moved = 0
   for subject in Subject.all {
     for (first, last) in [(1985, 2025), (2000, 2018), (2005, 2012), (2008, 2025)] {
       span = frequency.years(first, last)
       query = Query { subject, frequency, span, basis: none, most_joins: 4, least_overlap: 2 }
-      chains += compare_with_model(catalog, query).count(chain => chain.joins() > 0)
+      moved += compare_with_model(catalog, query, first).count(case => case == :moved)
     }
   }
 
-  expect chains >= 20
+  expect moved >= 10
+}
+
+fn three_editions() -> Chain {
+  joined([
+    edition("A", 2000, [1, 2, 3, 4, 5, 6]),
+    edition("B", 2002, [3, 4, 5, 6, 7]),
+    edition("C", 2004, [5, 6, 7, 8]),
+  ])
+}
+
+test "a pick replaces its pair's move, and the usual period drops it" {
+  chain = three_editions()
+  both = Linking {}.with_seam(chain, 0, 2003).with_seam(chain, 1, 2005).with_seam(chain, 1, 2006)
+  expect both.moves == [Move("A", "B", :annual, 2003), Move("B", "C", :annual, 2006)]
+  expect both.with_seam(relink(chain, both), 1, 2004).moves == [Move("A", "B", :annual, 2003)]
+}
+
+test "putting the seams back spares the method, and the moves of other pairs" {
+  others: List<Move> = [Move("A", "C", :annual, 2005), Move("B", "A", :annual, 2003)]
+  own: List<Move> = [Move("A", "B", :annual, 2003), Move("B", "C", :annual, 1900)]
+  expect Linking { method: :year, moves: own + others }.with_seams_back(three_editions())
+    == Linking { method: :year, moves: others }
 }

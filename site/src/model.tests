@@ -1,6 +1,7 @@
 // A slow, plain search to compare the real one with. It's written from the brief and README.md,
 // and calls none of the code that it checks.
 import ./link { Method }
+import ./linking { Linking }
 import ./periods { Frequency }
 import ./search { Query }
 import ./series { Series }
@@ -134,17 +135,50 @@ fn base(shared: [Int], seam: Int, method: Method, frequency: Frequency) -> List<
   shared
 }
 
-// The offer as it's linked by `method`.
-pub fn Offer.relinked(self, catalog: [Frozen<Series>], query: Query, method: Method) -> Offer {
-  figures = @codes.map(code => {
+fn Offer.figures(self, catalog: [Frozen<Series>], query: Query) -> List<Map<Int, Int>> {
+  @codes.map(code => {
     series = catalog.first_where(it => it.code == code) else panic("it's in the catalog")
     totals(series, query.frequency)
   })
+}
 
-  starts = @codes.map(code => @rows.first_where(row => row.code == code)?.period else 0)
+// The first period that each edition supplies, and then the one after the last.
+pub fn Offer.starts(self) -> List<Int> {
+  firsts = @codes.map(code => @rows.first_where(row => row.code == code)?.period else 0)
+  firsts + [@rows[@rows.size - 1].period + 1]
+}
+
+// What a card lists, for an offer whose editions have been moved to begin at `starts`.
+pub fn Offer.choices(
+  self,
+  catalog: [Frozen<Series>],
+  query: Query,
+  starts: [Int],
+  seam: Int,
+) -> List<Int> {
+  (older, usual) = (@figures(catalog, query)[seam], @starts()[seam + 1])
+  var listed: List<Int> = [usual]
+  for period in usual..=query.span.last {
+    if not older.has(period) { break }
+    if period > usual { listed.push(period) }
+  }
+
+  listed.filter(period => starts[seam] < period < starts[seam + 2])
+}
+
+pub fn Offer.relinked(self, catalog: [Frozen<Series>], query: Query, linking: Linking) -> Offer {
+  figures = @figures(catalog, query)
+  var starts = @starts()
+  for i in reverse 0..@joins.size {
+    move = linking.moves.first_where(it => it.older == @codes[i] and it.newer == @codes[i + 1])
+      else continue
+    period = move.month / (12 / query.frequency.per_year)
+    if @choices(catalog, query, starts, i).has(period) { starts[i + 1] = period }
+  }
+
   var joins = @joins, scales = List.filled(@codes.size, 1.0)
   for i in reverse 0..joins.size {
-    periods = base(joins[i].shared, starts[i + 1], method, query.frequency)
+    periods = base(joins[i].shared, starts[i + 1], linking.method, query.frequency)
     (before, after) = (periods.sum(it => figures[i][it]), periods.sum(it => figures[i + 1][it]))
     joins[i] = Join { ..joins[i], base: periods, factor: F64(after) / F64(before) }
     scales[i] = scales[i + 1] * joins[i].factor
