@@ -130,3 +130,19 @@ test "a chain is titled by its subject, and a single series by its own name" {
   tab.click(css(".finalist .codes", text: "EXP-C75 → EXP-C95"))
   expect tab.texts(css(".chart h3")) == ["Exports of goods"]
 }
+
+test "all that's drawn follows the method and a move" {
+  tab = open_tab("/?link=period&moves=CON-V00_CON-V08_2009-Q2")
+  expect tab.texts(css(".flag")) == ["A 2000 Q1", "B 2009 Q2", "C 2016 Q1"]
+  expect tab.attribute(css(".ribbon .edition-2"), "data-tip") == "CON-V00, 2000 Q1 – 2009 Q1"
+  expect tab.attribute(css(".taken.edition-1"), "aria-label") == "Used for 2009 Q2 – 2015 Q4"
+  expect line(tab, ".plot .edition-2 .used").count(",") == 37
+  expect line(tab, ".finalists li:first-child .edition-2").count(",") == 37
+
+  // 9,686.78 is 83.13% of the way down from 18,000 to 8,000.
+  expect line(tab, ".plot .edition-3 .used").starts_with("M0.42,83.13")
+  tab.press_in(css(".plot"), "home")
+  expect readout(tab) == ["1996 Q1", "CON-V78", "3,446", "× 2.8110", "9,687", "–"]
+  expect tab.texts(css(".figure-table td"))[..7]
+    == ["1996 Q1", "9,687", "–", "–", "CON-V78", "3,446", "× 2.8110"]
+}

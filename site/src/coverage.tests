@@ -91,3 +91,8 @@ test "every edition's row writes out just the dates that it lacks" {
     expect written == series.gaps().map(gap => series.frequency.label(gap)).join(" or ")
   }
 }
+
+test "the chain that's traced at a dead end follows its moves" {
+  tab = open_tab("/?basis=current&moves=CON-C04_CON-C14_2015-Q3")
+  expect tab.attribute(css(".taken.edition-1"), "aria-label") == "Used for 2004 Q1 – 2015 Q2"
+}

@@ -3,7 +3,7 @@
 import ./chain { LeastOverlap }
 import ./economy { first_year, last_year }
 import ./link { Method }
-import ./linking { Linking }
+import ./linking { Linking, Move }
 import ./periods { Frequency, Period, Span }
 import ./search { Joins, Order, Query }
 import ./series { Basis, Series, Subject }
@@ -100,7 +100,12 @@ pub fn address(query: Query, linking: Linking, chosen: [Text] = []) -> Href {
   (from, to) = (query.frequency.code(query.span.first), query.frequency.code(query.span.last))
   basis = query.basis?.name else "either"
   (without, chain) = (query.left_out.join("."), chosen.join("."))
-  "?subject={query.subject.name}&frequency={query.frequency.name}&from={from}&to={to}&basis={basis}&joins={query.most_joins}&overlap={query.least_overlap}&order={query.order.name}&without={without}&chain={chain}&link={linking.method.name}"
+
+  // Writing a move at the query's frequency is what carries it to the period in which it starts.
+  moves = linking.moves
+    .map(move => "{move.older}_{move.newer}_{query.frequency.code(move.period(query.frequency))}")
+    .join(".")
+  "?subject={query.subject.name}&frequency={query.frequency.name}&from={from}&to={to}&basis={basis}&joins={query.most_joins}&overlap={query.least_overlap}&order={query.order.name}&without={without}&chain={chain}&link={linking.method.name}&moves={moves}"
 }
 
 // An address may have been edited by hand, so a part that makes no sense gets its usual value.
@@ -124,7 +129,20 @@ pub fn read_query(parameter: fn(Str) -> Text) -> Query {
 }
 
 pub fn read_linking(parameter: fn(Str) -> Text) -> Linking {
-  Linking { method: Method.from_name(parameter("link")) else :overlap }
+  Linking {
+    method: Method.from_name(parameter("link")) else :overlap,
+    moves: read_codes(parameter("moves")).filter_map(text => read_move(text)),
+  }
+}
+
+// The date can be at any frequency, in case the address's own was changed by hand.
+fn read_move(text: Str) -> Move? {
+  [older, newer, date] = text.split('_').list() else return none
+  for frequency in Frequency.all {
+    return Move(older, newer, frequency, frequency.read(date) else continue)
+  }
+
+  none
 }
 
 pub fn read_codes(text: Str) -> List<Text> {

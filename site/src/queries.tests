@@ -2,11 +2,15 @@ import ./catalog { catalog }
 
 type Index = Int where 0 <= it < 612
 
-// Reads a query from what follows the "?" of an address that needs no escapes.
-fn read(parameters: Str) -> Query {
+// One part of what follows the "?" of an address that needs no escapes.
+fn part(parameters: Str, name: Str) -> Text {
   pairs = parameters.split('&').list().map(pair => pair.cut('='))
-  read_query(name => pairs.first_where(pair => pair.0 == name)?.1 else "")
+  pairs.first_where(pair => pair.0 == name)?.1 else ""
 }
+
+fn read(parameters: Str) -> Query { read_query(name => part(parameters, name)) }
+
+fn linking_in(parameters: Str) -> Linking { read_linking(name => part(parameters, name)) }
 
 test "each part of an address is read into its own part of the search" {
   expect read(
@@ -92,4 +96,29 @@ fn carried(from: Frequency, to: Frequency) -> List<Int> {
     query = Query { ..with_frequency(first_query(), from), least_overlap }
     Int(with_frequency(query, to).least_overlap)
   })
+}
+
+test "the method and the moves come back from the address, carried to its frequency" (
+  method: Method,
+  frequency: Frequency,
+  moves: List<(Index, Index, Index)>,
+) {
+  asked = moves.map(((older, newer, month)) => Move {
+    older: catalog[older % catalog.size].code,
+    newer: catalog[newer % catalog.size].code,
+    month: first_year * 12 + month,
+  })
+
+  query = with_frequency(first_query(), frequency)
+  written = "{address(query, Linking { method, moves: asked })}"
+  months = 12 / frequency.per_year
+  carried_moves = asked.map(move => Move { ..move, month: move.month - move.month % months })
+  expect linking_in(written[1..]) == Linking { method, moves: carried_moves }
+  expect read(written[1..]) == query
+}
+
+test "a method or a move that makes no sense is passed over" {
+  expect linking_in("") == Linking { method: :overlap, moves: [] }
+  expect linking_in("link=magic&moves=A_B.A_B_2002-Q5..A_B_2002_C.A_B_-1.A_B_10000.C_D_9999-12")
+    == Linking { method: :overlap, moves: [Move { older: "C", newer: "D", month: 119_999 }] }
 }

@@ -4,7 +4,7 @@ import ./chain { Chain }
 import ./changes { linked_change, older_change, seam_change, step }
 import ./linking { Linking }
 import ./traces { seams }
-import ./wording { change_label, factor, fallback_note, gap_note, percent, step_label }
+import ./wording { change_label, factor, fallback_note, gap_note, move_note, percent, step_label }
 
 pub fn file_name(chain: Chain) -> Text {
   (first, last) = (chain.frequency.code(chain.span.first), chain.frequency.code(chain.span.last))
@@ -61,6 +61,7 @@ fn link_note(chain: Chain, linking: Linking, piece: Int) -> List<Text> {
       + "{frequency.span_label(seam.overlap)}, with a mismatch of {percent(link.mismatch)}.",
     gap_note(older, frequency, seam.overlap),
     gap_note(newer, frequency, seam.overlap),
+    move_note(chain, linking, piece),
     fallback_note(link, linking.method),
     "It's linked by {link.method.phrase}, with a factor that rests on "
       + "{frequency.span_label(seam.base)}, and rescaled {factor(chain.scale(piece))} in all.",

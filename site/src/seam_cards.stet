@@ -6,7 +6,7 @@ import ./link { Link }
 import ./linking { Linking }
 import ./plot { Frame, Mark, edge, width }
 import ./traces { Seam, hue, seams }
-import ./wording { change_label, factor, fallback_note, gap_note, step_label }
+import ./wording { change_label, factor, fallback_note, gap_note, move_note, step_label }
 
 pub view SeamCards(chain: Chain, linking: Linking) {
   <section aria-labelledby="seams-title">
@@ -65,6 +65,7 @@ view SeamCard(chain: Chain, linking: Linking, index: Int, seam: Seam) {
       </div>
       <div><dt>"Step"</dt><dd>{step_label(step(chain, index))}</dd></div>
     </dl>
+    if move_note(chain, linking, index) is some(note) { <p class="move-note">{note}</p> }
     <p class="change"><b>"{newer.code}: "</b>{newer.definition}</p>
     for series in [older, newer] key series.code {
       if gap_note(series, frequency, seam.overlap) is some(note) { <p class="gap-note">{note}</p> }

@@ -113,3 +113,17 @@ test "an overlap is drawn with the method's factor, and its base is shaded" {
   expect tab.attribute(css(".seam-card:first-child rect"), "x") == "0"
   expect (tab.attribute(css(".seam-card:first-child rect"), "width") else "").starts_with("33.33")
 }
+
+test "an edited address can't put a seam where it doesn't fit" {
+  // They're before the usual period, past the older edition's end, and outside the period.
+  moves = "CON-V78_CON-V00_1999-Q4.CON-V00_CON-V08_2009-Q3.CON-V08_CON-V16_9999"
+  tab = open_tab("/?moves={moves}")
+  refusals: List<Text> = [
+    "The move to 1999 Q4 doesn't fit, so the seam is in its usual place, 2000 Q1.",
+    "The move to 2009 Q3 doesn't fit, so the seam is in its usual place, 2008 Q1.",
+    "The move to 9999 Q1 doesn't fit, so the seam is in its usual place, 2016 Q1.",
+  ]
+  expect tab.texts(css(".move-note")) == refusals
+  for index, refusal in refusals { expect note(tab, index + 1).contains(refusal) }
+  expect saved_row(tab, "1996-Q1")[1] == "9651.10"
+}

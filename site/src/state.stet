@@ -28,7 +28,11 @@ pub live chosen_index = @finalists.find_where(chain => chain.codes() == @chosen_
 pub live chosen: Chain? = @finalists.get(@chosen_index)
 
 // The chain that the timeline of editions traces, which at a dead end stops short.
-pub live traced: Chain? = if @chosen is none { furthest(catalog, @query) } else { @chosen }
+pub live traced: Chain? = if @chosen is none {
+  furthest(catalog, @query).map(chain => relink(chain, @linking))
+} else {
+  @chosen
+}
 
 // Changes that have the same `gesture`, such as those of one drag, are a single step for Back.
 pub fn ask(query: Query, gesture: Str = "") {

@@ -2,6 +2,7 @@
 import ./chain { Chain }
 import ./changes { Change }
 import ./link { Link, Method, Mismatch }
+import ./linking { Linking }
 import ./periods { Frequency, Span }
 import ./search { Query }
 import ./series { Series }
@@ -64,6 +65,18 @@ pub fn tally(finalists: [Chain], query: Query) -> Text {
 pub fn fallback_note(link: Link, asked: Method) -> Text? {
   if link.method == asked { return none }
   "The two editions share no unbroken year, so the whole overlap was used."
+}
+
+// It's none if the seam has no move, or one that a change of frequency took to the usual period.
+pub fn move_note(chain: Chain, linking: Linking, seam: Int) -> Text? {
+  wish = try linking.wish(chain, seam)
+  (to, usual) = (chain.frequency.label(wish), chain.frequency.label(chain.usual_seam(seam)))
+  if wish != chain.seam(seam) {
+    return "The move to {to} doesn't fit, so the seam is in its usual place, {usual}."
+  }
+
+  if wish == chain.usual_seam(seam) { return none }
+  "The seam was moved from {usual} to {to}."
 }
 
 // Such as "CON-V00 has no figure for Aug 2009, so 2009 Q3 counts as missing." It's none if the
