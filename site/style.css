@@ -44,7 +44,8 @@ h2 { font-family: var(--font-heading); font-size: 1.45rem }
 h3 { font-size: 1rem }
 
 /* The focus is only sent here to move the reader, and it isn't a control. */
-#results-title { outline: none; scroll-margin-block: 7rem 60vh }
+#results-title, #seams-title { outline: none }
+#results-title { scroll-margin-block: 7rem 60vh }
 
 hgroup p { margin: 0; color: var(--muted-foreground) }
 

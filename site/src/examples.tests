@@ -1,4 +1,5 @@
 import test_tabs { css, open_tab }
+import ./helpers { saved_row }
 
 with test_tabs
 
@@ -44,4 +45,19 @@ test "an edition stays out through the examples" {
 
   // Without one of its own subject's editions, it's no longer the example.
   expect tab.count(css(".examples [aria-pressed=true]")) == 0
+}
+
+test "the method and the moves stay through the examples, which still show as current" {
+  tab = open_tab("/")
+  tab.type("Link by", "One period")
+  tab.type("CON-V00 takes over in", "2002 Q3")
+  tab.click("A tempting shortcut")
+  expect tab.texts(css(".examples [aria-pressed=true] b")) == ["A tempting shortcut"]
+  expect tab.value("Link by") == "period"
+  tab.click(css(".finalist .codes", text: "MAN-V86 → MAN-V93 → MAN-V09"))
+  expect tab.texts(css(".seam-card h3"))[0] == "1993 Q1"
+  expect tab.texts(css(".growth dd"))[0] == "−1.6%" and saved_row(tab, "1985-Q1")[1] == "25477.64"
+  tab.click("Thirty years of building")
+  expect tab.texts(css(".examples [aria-pressed=true] b")) == ["Thirty years of building"]
+  expect tab.texts(css(".seam-card h3"))[0] == "2002 Q3"
 }

@@ -17,7 +17,7 @@
 
 .seam-card > *, h3 { margin: 0 }
 
-header { display: flex; gap: 0.5rem; align-items: center }
+.seam-card header { display: flex; gap: 0.5rem; align-items: center }
 h3 { flex: 1 }
 
 .letter {
@@ -44,7 +44,9 @@ h3 { flex: 1 }
 
 .editions .older::before { border-top-style: dashed }
 
-.overlap-plot { padding-block: 0.6rem; border: 1px solid var(--border); border-radius: 4px }
+.overlap-plot { padding-block: 0.6rem; border-radius: 4px; background: var(--overlap) }
+
+/* The periods that the factor rests on, a shade stronger than the rest of the overlap. */
 rect { fill: var(--overlap) }
 svg { display: block; width: 100%; height: 5rem }
 path { stroke: var(--edition); stroke-width: 2 }
@@ -63,5 +65,7 @@ dl.growth { grid-template-columns: repeat(3, auto) }
 dl div { display: block }
 dt { color: var(--muted-foreground); font-size: 0.75rem }
 dd { margin: 0; font-size: 0.95rem; font-weight: 600 }
+
+button.link { justify-self: start }
 
 .gap-note, .fallback-note { color: var(--warning) }

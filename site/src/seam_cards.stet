@@ -5,20 +5,34 @@ import ./finalists { MismatchBadge }
 import ./link { Link }
 import ./linking { Linking }
 import ./plot { Frame, Mark, edge, width }
+import ./state { set_linking }
 import ./traces { Seam, hue, seams }
 import ./wording { change_label, factor, fallback_note, gap_note, move_note, step_label }
 
+// The button that was pressed is then disabled or gone, so the focus has to move.
+fn drop_moves(rest: Linking) {
+  set_linking(rest)
+  Window.focus("seams-title")
+}
+
 pub view SeamCards(chain: Chain, linking: Linking) {
+  put_back = linking.with_seams_back(chain)
+
   <section aria-labelledby="seams-title">
-    <hgroup>
-      <h2 id="seams-title">"The seams"</h2>
-      <p>
-        "The older edition is rescaled until both add up to the same over the shaded periods. "
-        "The mismatch is how far apart they are, on average, when linked by their whole overlap. "
-        "The step is the growth that the seam makes up: the linked series' change on the period "
-        "before, less the older edition's own."
-      </p>
-    </hgroup>
+    <header>
+      <hgroup>
+        <h2 id="seams-title" tabindex="-1">"The seams"</h2>
+        <p>
+          "The older edition is rescaled until both add up to the same over the periods that the "
+          "factor rests on, which are shaded more strongly. The mismatch is how far apart they are "
+          "on average, when linked by their whole overlap. The step is the growth that the seam "
+          "makes up: the linked series' change on the period before, less the older edition's own."
+        </p>
+      </hgroup>
+      <button disabled={put_back == linking} on.click={drop_moves(put_back)}>
+        "Put the seams back"
+      </button>
+    </header>
     <div class="seam-cards">
       for index, seam in seams(chain) {
         <SeamCard chain={chain} linking={linking} index={index} seam={seam}/>
@@ -65,12 +79,37 @@ view SeamCard(chain: Chain, linking: Linking, index: Int, seam: Seam) {
       </div>
       <div><dt>"Step"</dt><dd>{step_label(step(chain, index))}</dd></div>
     </dl>
-    if move_note(chain, linking, index) is some(note) { <p class="move-note">{note}</p> }
+    <SeamMover chain={chain} linking={linking} index={index} seam={seam}/>
     <p class="change"><b>"{newer.code}: "</b>{newer.definition}</p>
     for series in [older, newer] key series.code {
       if gap_note(series, frequency, seam.overlap) is some(note) { <p class="gap-note">{note}</p> }
     }
   </article>
+}
+
+view SeamMover(chain: Chain, linking: Linking, index: Int, seam: Seam) {
+  newer = chain.pieces.get(index + 1)?.series else return
+  choices = chain.seam_choices(index)
+
+  <label>
+    "{newer.code} takes over in"
+    <select
+      value={seam.period}
+      on.change={set_linking(linking.with_seam(chain, index, value), gesture: "seam {seam.letter}")}
+    >
+      for period in choices.first..=choices.last {
+        <option value="{period}">{chain.frequency.label(period)}</option>
+      }
+    </select>
+  </label>
+  if move_note(chain, linking, index) is some(note) { <p class="move-note">{note}</p> }
+
+  // The list already shows the usual period, and a select can't have that picked again.
+  if linking.wish(chain, index) is some(wish) and wish != seam.period {
+    <button class="link" on.click={drop_moves(linking.with_seam(chain, index, seam.period))}>
+      "Forget seam {seam.letter}'s move"
+    </button>
+  }
 }
 
 view OverlapPlot(join: Link, seam: Seam, older_hue: Int, newer_hue: Int) {

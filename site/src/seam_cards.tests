@@ -9,6 +9,16 @@ fn card(tab: BrowserTab, number: Int, part: Str) -> List<Text> {
   tab.texts(css(".seam-card:nth-child({number}) {part}"))
 }
 
+fn places(tab: BrowserTab) -> List<Text> { tab.texts(css(".seam-card h3")) }
+
+// The first and last periods that a card lists, and how many there are.
+fn choices(tab: BrowserTab, number: Int) -> (Text, Text, Int) {
+  listed = card(tab, number, "option")
+  (listed[0], listed[listed.size - 1], listed.size)
+}
+
+fn open_chain(tab: BrowserTab, codes: Str) { tab.click(css(".finalist .codes", text: codes)) }
+
 fn note(tab: BrowserTab, piece: Int) -> Text { tab.texts(css(".source-note p"))[piece] }
 
 test "each seam shows its overlap, its factor and its mismatch" {
@@ -126,4 +136,106 @@ test "an edited address can't put a seam where it doesn't fit" {
   expect tab.texts(css(".move-note")) == refusals
   for index, refusal in refusals { expect note(tab, index + 1).contains(refusal) }
   expect saved_row(tab, "1996-Q1")[1] == "9651.10"
+}
+
+test "a seam can be moved as far as the older edition goes without a gap, and put back" {
+  tab = open_tab("/")
+  expect choices(tab, 2) == ("2008 Q1", "2009 Q2", 6) and tab.is_disabled("Put the seams back")
+  tab.type("CON-V08 takes over in", "2009 Q2")
+  expect saved_row(tab, "2009-Q1")[3] == "CON-V00" and saved_row(tab, "2009-Q2")[3] == "CON-V08"
+  expect saved_row(tab, "2008-Q1")[7] == "" and saved_row(tab, "2009-Q2")[7] == "B"
+  expect saved_row(tab, "1996-Q1")[1] == "9651.10" and saved_row(tab, "2009-Q1")[1] == "11868.40"
+  expect tab.texts(css(".move-note")) == ["The seam was moved from 2008 Q1 to 2009 Q2."]
+  expect note(tab, 2).starts_with("2000 Q1 – 2009 Q1: ")
+  expect note(tab, 2).contains("The seam was moved from 2008 Q1 to 2009 Q2.")
+
+  tab.type("Link by", "One year")
+  expect card(tab, 2, "dd")[1..4] == ["× 1.3525", "One year", "2009 Q4 – 2010 Q3"]
+  expect card(tab, 2, ".growth dd")[2] == "−0.2 points"
+  expect saved_row(tab, "1996-Q1")[1] == "9712.87"
+
+  tab.type("Link by", "One period")
+  before = tab.screen()
+  tab.reload()
+  expect tab.screen() == before
+  expect card(tab, 2, "dd")[1] == "× 1.3504" and saved_row(tab, "1996-Q1")[1] == "9686.78"
+
+  tab.click("Put the seams back")
+  expect places(tab) == ["2000 Q1", "2008 Q1", "2016 Q1"] and tab.value("Link by") == "period"
+  expect tab.count(css(".move-note")) == 0 and tab.is_focused(css("#seams-title"))
+}
+
+test "seams stop short of each other, and a move that doesn't fit is remembered" {
+  ninth = "CON-V78 → CON-V00 → CON-V01 → CON-V08"
+  tab = open_tab("/?to=2018-Q4")
+  tab.click(css("button.more"))
+  expect tab.texts(css(".finalist .codes"))[8] == ninth
+  open_chain(tab, ninth)
+  expect choices(tab, 1) == ("2000 Q1", "2000 Q4", 4)
+  tab.type("CON-V01 takes over in", "2003 Q1")
+  expect choices(tab, 1) == ("2000 Q1", "2002 Q4", 12)
+  tab.type("CON-V00 takes over in", "2002 Q1")
+  expect choices(tab, 2) == ("2002 Q2", "2007 Q4", 23)
+  open_chain(tab, "CON-V78 → CON-V00 → CON-V08")
+  expect places(tab) == ["2002 Q1", "2008 Q1"]
+
+  tab.type("To year", "2002")
+  open_chain(tab, "CON-V78 → CON-V00")
+  expect places(tab) == ["2002 Q1"]
+  open_chain(tab, "CON-V78 → CON-V00 → CON-V01")
+  expect places(tab) == ["2000 Q1", "2001 Q1"]
+  expect tab.texts(css(".move-note")) == [
+    "The move to 2002 Q1 doesn't fit, so the seam is in its usual place, 2000 Q1.",
+    "The move to 2003 Q1 doesn't fit, so the seam is in its usual place, 2001 Q1.",
+  ]
+
+  tab.type("To year", "2018")
+  open_chain(tab, ninth)
+  expect places(tab) == ["2002 Q1", "2003 Q1", "2008 Q1"]
+}
+
+test "a change of frequency carries a move to the period in which it starts" {
+  tab = open_tab("/")
+  tab.type("CON-V00 takes over in", "2002 Q3")
+  tab.type("CON-V08 takes over in", "2009 Q2")
+  tab.click("Annual")
+  tab.click(css("button.more"))
+  open_chain(tab, "CON-V78 → CON-V00 → CON-V08 → CON-V16")
+  expect places(tab) == ["2002", "2008", "2016"] and card(tab, 1, ".growth dd")[2] == "−0.6 points"
+  expect card(tab, 2, ".move-note")
+    == ["The move to 2009 doesn't fit, so the seam is in its usual place, 2008."]
+  tab.click("Quarterly")
+  expect places(tab) == ["2002 Q1", "2009 Q1", "2016 Q1"]
+}
+
+test "a monthly seam rests on the nearer year, on either side of a gap" {
+  tab = open_tab("/?subject=manufacturing&frequency=monthly&from=2000-01&to=2015-12&link=year")
+  expect tab.texts(css(".finalist .codes")) == ["MAN-V93 → MAN-V09"]
+  expect choices(tab, 1) == ("Jan 2009", "Jan 2010", 13)
+  for (month, ratio, base, size) in [
+    ("Aug 2009", "× 1.5202", "Feb 2009 – Jan 2010", "+1.4 points"),
+    ("Sep 2009", "× 1.5273", "Mar 2010 – Feb 2011", "+0.3 points"),
+  ] {
+    tab.type("MAN-V09 takes over in", month)
+    expect card(tab, 1, "dd")[1..4] == [ratio, "One year", base]
+    expect card(tab, 1, ".growth dd")[2] == size
+  }
+}
+
+test "a move is dropped by picking the usual period, or by its button if it doesn't fit" {
+  tab = open_tab("/?moves=CON-V78_CON-V00_2002-Q3.CON-V00_CON-V08_2009-Q3")
+  expect tab.texts(css(".seam-card button")) == ["Forget seam B's move"]
+  tab.click("Forget seam B's move")
+  expect tab.address().ends_with("&moves=CON-V78_CON-V00_2002-Q3")
+  tab.type("CON-V00 takes over in", "2000 Q1")
+  expect tab.address().ends_with("&moves=")
+  tab.back()
+  expect places(tab)[0] == "2002 Q3"
+}
+
+test "putting the seams back leaves the moves of other finalists" {
+  tab = open_tab("/?moves=CON-V78_CON-V00_2002-Q3.CON-V09_CON-V16_2017-Q1")
+  tab.click("Put the seams back")
+  tab.click(css(".finalists li:nth-child(2) button"))
+  expect places(tab) == ["2000 Q1", "2006 Q3", "2017 Q1"]
 }

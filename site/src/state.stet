@@ -40,9 +40,9 @@ pub fn ask(query: Query, gesture: Str = "") {
   router.step(address(query, @linking, chosen: @chosen_codes), name: gesture)
 }
 
-pub fn set_linking(linking: Linking) {
+pub fn set_linking(linking: Linking, gesture: Str = "") {
   @picks = none
-  router.step(address(@query, linking, chosen: @chosen_codes))
+  router.step(address(@query, linking, chosen: @chosen_codes), name: gesture)
 }
 
 // A select stops at 2000 while 2020 is being typed, which may push the other end. So each pick in a
