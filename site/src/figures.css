@@ -1,7 +1,7 @@
 .figures { display: flex; flex-wrap: wrap; gap: 1rem 1.5rem; align-items: flex-start }
 
 .figure-table {
-  flex: 2 1 38rem;
+  flex: 2 1 49rem;
   display: grid;
   grid-template-columns: minmax(0, 1fr);
   gap: 0.5rem;

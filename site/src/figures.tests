@@ -181,3 +181,13 @@ test "a change that falls on a half is rounded away from zero" {
   tab = open_tab("/?from=2010-Q2&to=2010-Q3&chain=CON-V01")
   expect table_cells(tab)[9] == "+1.5%" and download(tab).1[2].ends_with(",1.45,")
 }
+
+test "no column of the table is cut off on a laptop" {
+  tab = open_tab("/?from=1999-Q4")
+  for width in [1280, 1366, 1440, 1920] {
+    tab.resize(width, 800)
+    (frame, table) =
+      (tab.bounding_box(css(".figure-table")), tab.bounding_box(css(".figure-table table")))
+    expect table.x + table.width < frame.x + frame.width
+  }
+}
