@@ -63,7 +63,9 @@ pub fn move_end(end: End, period: Period) {
   @picks = Picks { end, before, after }
 }
 
-pub fn choose(chain: Chain) { router.step(address(@query, @linking, chosen: chain.codes())) }
+pub fn choose(chain: Chain) {
+  router.step(address(@query, @linking, chosen: chain.codes()))
+}
 
 // Starts a new search from somewhere other than the form, and takes the person to its answer.
 pub fn show(query: Query, chosen: [Text] = []) {

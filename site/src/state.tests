@@ -1,5 +1,7 @@
-// Goes through the page's controls, and checks that none brings an edition back without naming it.
+// Goes through the page's controls, and checks that none brings an edition back without naming it,
+// or loses the method or a move.
 import test_tabs { BrowserTab, css, open_tab, wait }
+import ./linking { Linking }
 import ./series { Subject }
 
 with test_tabs
@@ -7,25 +9,35 @@ with test_tabs
 // Editions of three subjects and both price bases.
 const distrusted = "CON-V08.CON-V01.CON-C04.MAN-V86.RET-V88"
 
+// These moves are to the start of a year, so a change of frequency leaves them as they are.
+const relinked = "&link=year&moves=CON-V78_CON-V00_2002.MAN-V93_MAN-V09_2010"
+
 // Finalists, a dead end that an edition would mend, one that takes more, and nothing of its own
 // out.
 const starts: List<Text> = [
-  "/?joins=4&without={distrusted}",
-  "/?without=CON-V78.{distrusted}",
-  "/?subject=retail&from=1975-Q1&to=1980-Q4&without=RET-V10.{distrusted}",
-  "/?subject=farming&basis=either&without={distrusted}",
+  "/?joins=4&without={distrusted}{relinked}",
+  "/?without=CON-V78.{distrusted}{relinked}",
+  "/?subject=retail&from=1975-Q1&to=1980-Q4&without=RET-V10.{distrusted}{relinked}",
+  "/?subject=farming&basis=either&without={distrusted}{relinked}",
 ]
 
-fn left_out(tab: BrowserTab) -> List<Text> {
-  (_, rest) = tab.address().cut_text("without=")
-  read_codes((rest else "").cut('&').0)
+fn parameter(tab: BrowserTab, name: Str) -> Text {
+  (_, rest) = tab.address().cut_text("{name}=")
+  (rest else "").cut('&').0
 }
+
+fn left_out(tab: BrowserTab) -> List<Text> { read_codes(parameter(tab, "without")) }
+
+fn linking_of(tab: BrowserTab) -> Linking { read_linking(name => parameter(tab, name)) }
 
 // Takes a step from `start`, which may only tick or untick editions that are in `words`.
 fn check_step(tab: BrowserTab, start: Str, words: Str, step: fn()) {
   tab.visit(start)
-  before = left_out(tab)
+  (before, asked) = (left_out(tab), linking_of(tab))
   step()
+  kept = if words == "Put the seams back" { asked.moves[1..] } else { asked.moves[..] }
+  expect asked.moves.size == 2
+  expect (words, linking_of(tab)) == (words, Linking { method: :year, moves: kept })
   after = left_out(tab)
   changed = (before + after).filter(code => before.has(code) != after.has(code))
   expect (words, changed.filter(code => not words.contains(code))) == (words, [])
@@ -92,4 +104,14 @@ test "no pick from the catalog changes another edition" {
 
     expect tab.texts(css(".ribbon li")) == [series.code]
   }
+}
+
+test "a suggestion or a catalog pick at another frequency carries a move" {
+  tab = open_tab("/?frequency=monthly&link=period&moves=CON-V78_CON-V00_2002-08")
+  tab.click("Use quarterly figures")
+  expect tab.texts(css(".flag"))[0] == "A 2002 Q3" and tab.value("Link by") == "period"
+  tab.click("Browse the catalog")
+  tab.click("Plot CON-V12")
+  tab.click("Thirty years of building")
+  expect tab.texts(css(".flag"))[0] == "A 2002 Q1" and tab.value("Link by") == "period"
 }
