@@ -33,7 +33,9 @@ view Page() {
     </aside>
     <main>
       <Results/>
-      if state.chosen is some(chain) and chain.joins() > 0 { <SeamCards chain={chain} linking={state.linking}/> }
+      if state.chosen is some(chain) and chain.joins() > 0 {
+        <SeamCards chain={chain} linking={state.linking}/>
+      }
       <Coverage query={state.query} chain={state.traced}/>
       if state.chosen is some(chain) { <Figures chain={chain} linking={state.linking}/> }
     </main>

@@ -57,8 +57,9 @@ pub spec fn Chain.has_usual_seams(self) -> Bool {
 
 // Whether each edition is used as far back as its figures go without a gap, or to `earliest`.
 pub spec fn Chain.goes_back_toward(self, earliest: Period) -> Bool {
-  is_stuck = not @pieces[0].series.has_figure(@frequency, @span.first - 1)
-  @has_usual_seams() and (@span.first == earliest or (@span.first > earliest and is_stuck))
+  @has_usual_seams()
+    and (@span.first == earliest
+      or (@span.first > earliest and not @pieces[0].series.has_figure(@frequency, @span.first - 1)))
 }
 
 // Whether `whole` ends with this chain's editions, and takes the same periods from each.
