@@ -77,6 +77,16 @@ pub spec fn Chain.continues_with(self, older: Frozen<Series>, whole: Chain) -> B
     and identical(whole.pieces[whole.links.size - @links.size - 1].series, older)
 }
 
+// Whether it joins the same editions as `other` does, over the same periods, and they agree as
+// well.
+pub spec fn Chain.has_editions_of(self, other: Chain) -> Bool {
+  @frequency == other.frequency
+    and @span == other.span
+    and @pieces.size == other.pieces.size
+    and (every i, piece in @pieces { identical(piece.series, other.pieces[i].series) })
+    and every i, link in @links { link.mismatch == other.links[i].mismatch }
+}
+
 // Each edition came out after all those before it, so none is used twice.
 pub proof fn editions_only_get_newer(chain: Chain) {
   claim every later, piece in chain.pieces {
@@ -205,15 +215,34 @@ pub fn Chain.extend(self, older: Frozen<Series>, earliest: Period) -> Chain {
 // Where a seam falls unless it's moved, which is as far back as the newer edition goes unbroken.
 pub fn Chain.usual_seam(self, index: Int) -> Period {
   require 0 <= index < @joins()
+  spec newer = @pieces[index + 1].series
+  claim @span.first <= result <= @seam(index)
+  claim every period: Period {
+    if result <= period <= @seam(index) { newer.has_figure(@frequency, period) }
+  }
+
+  claim result == @span.first or not newer.has_figure(@frequency, result - 1)
 
   wanted = Span { first: @span.first, last: @seam(index) }
   run = run_back(@pieces[index + 1].series, @frequency, wanted) else panic("it supplies the seam")
   run.first
 }
 
+// Whether a seam could be in `period`. It's the usual one, or a later one that the older edition
+// reaches without a gap, and it leaves both editions something to supply.
+pub spec fn Chain.can_take_over(self, index: Int, period: Period) -> Bool {
+  (older, newer) = (@pieces[index], @pieces[index + 1])
+  older.span.first < period <= newer.span.last
+    and period >= @usual_seam(index)
+    and (period <= newer.span.first or every other: Period {
+      if newer.span.first <= other <= period { older.series.has_figure(@frequency, other) }
+    })
+}
+
 // The periods in which the newer edition can take over, with the other seams where they are.
 pub fn Chain.seam_choices(self, index: Int) -> Span {
   require 0 <= index < @joins()
+  claim every period: Period { result.has(period) == @can_take_over(index, period) }
 
   (older, newer) = (@pieces[index], @pieces[index + 1])
   var last = newer.span.first
@@ -229,6 +258,8 @@ pub fn Chain.seam_choices(self, index: Int) -> Span {
 // Has the newer edition take over in `period`. The factors stay as they are until `link_by`.
 pub fn Chain.move_seam(edit self, index: Int, period: Period) {
   require 0 <= index < @joins(), @seam_choices(index).has(period)
+  claim @has_editions_of(old self) and @seam(index) == period
+  claim every i in 0..@joins() { i == index or @seam(i) == (old self).seam(i) }
 
   @pieces[index].span.last = period - 1
   @pieces[index + 1].span.first = period
@@ -236,6 +267,9 @@ pub fn Chain.move_seam(edit self, index: Int, period: Period) {
 
 // Takes every factor by `method`, at the seams as they stand.
 pub fn Chain.link_by(edit self, method: Method) {
+  claim @has_editions_of(old self) and identical(@pieces, old @pieces)
+  claim every i, link in @links { link.follows(method, @frequency, @seam(i)) }
+
   @links = List.filled_by(@joins(), index => @links[index].by(method, @frequency, @seam(index)))
 }
 

@@ -1,7 +1,9 @@
 // Changes on the period before, and the step that a seam makes up. They're exact fractions, since
 // floats could round a half either way, and so show two equal changes a tenth apart.
-import ./chain { Chain }
+import ./chain { Chain, Point, scales_follow_the_links }
+import ./link { has_run }
 import ./periods { Period }
+import ./series { Total }
 
 // The fraction `gain / per`, so a rise of 3% is 3 per 100.
 pub data Change { gain: i128, per: i128 } where per > 0
@@ -103,4 +105,78 @@ pub fn notable_step(chain: Chain) -> Change? {
   most = try known.map(size => size.tenths().abs()).max()
   if most < notable_tenths { return none }
   known.filter(size => size.tenths().abs() == most).max_by(size => size.share().abs())
+}
+
+// Linked by one period, no seam makes up growth. `relink` claims what these require, for any moves.
+pub proof fn one_period_leaves_no_step(chain: Chain, seam: Int) {
+  require 0 <= seam < chain.joins()
+  require chain.links[seam].follows(:period, chain.frequency, chain.seam(seam))
+  claim if step(chain, seam) is some(size) { size.gain == 0 }
+
+  one_period_is_the_seams(chain, seam)
+}
+
+// The same holds of the figures that are drawn and saved, as nearly as floats can. The limits on
+// the later factors' product keep every value in the range where the prover can follow rounding.
+pub proof fn one_period_keeps_the_growth(chain: Chain, seam: Int) {
+  require 0 <= seam < chain.joins(), 1e-20 <= chain.scale(seam + 1) <= 1e20
+  require chain.links[seam].follows(:period, chain.frequency, chain.seam(seam))
+
+  spec at = chain.seam(seam) - chain.span.first
+  claim if chain.pieces[seam].series.figure(chain.frequency, chain.seam(seam)) is some(own) {
+    grows_like(chain.points()[at - 1], chain.points()[at], own)
+  }
+
+  one_period_is_the_seams(chain, seam)
+  scales_follow_the_links(chain)
+  prove chain.span.has(chain.seam(seam)) and chain.span.has(chain.seam(seam) - 1)
+  (before, after) = (chain.points()[at - 1], chain.points()[at])
+  prove before.piece == seam and after.piece == seam + 1
+  if chain.pieces[seam].series.figure(chain.frequency, chain.seam(seam)) is some(own) {
+    rescaling_keeps_a_ratio(before, after, own, chain.scale(seam + 1))
+  }
+}
+
+// Whether the linked figures grow as `before.published` does to `own`, to 14 digits.
+spec fn grows_like(before: Point, after: Point, own: Total) -> Bool {
+  expected = before.linked * F64(own)
+  (after.linked * F64(before.published) - expected).abs() <= expected * 1e-14
+}
+
+proof fn rescaling_keeps_a_ratio(before: Point, after: Point, own: Total, scale: F64) {
+  require 1e-20 <= scale <= 1e20, identical(after.linked, F64(after.published) * scale)
+  require identical(
+    before.linked,
+    F64(before.published) * (scale * (F64(after.published) / F64(own))),
+  )
+  claim grows_like(before, after, own)
+
+  (first, newer, older) = (F64(before.published), F64(after.published), F64(own))
+  spec ratio = newer / older
+  prove 1.0 <= first <= 1.2e10 and 1.0 <= newer <= 1.2e10 and 1.0 <= older <= 1.2e10
+  prove 1e-11 <= ratio <= 1e11
+  prove (ratio * older - newer).abs() <= newer * 1e-15
+  prove ((scale * ratio) * older - newer * scale).abs() <= (newer * scale) * 2e-15
+  prove ((first * (scale * ratio)) * older - ((scale * ratio) * older) * first).abs()
+    <= (((scale * ratio) * older) * first) * 1e-15
+  prove (((scale * ratio) * older) * first - (newer * scale) * first).abs()
+    <= ((newer * scale) * first) * 4e-15
+}
+
+proof fn one_period_is_the_seams(chain: Chain, seam: Int) {
+  require 0 <= seam < chain.joins()
+  require chain.links[seam].follows(:period, chain.frequency, chain.seam(seam))
+
+  spec link = chain.links[seam]
+  claim if chain.pieces[seam].series.figure(chain.frequency, chain.seam(seam)) is some(own) {
+    link.totals.older == own
+      and chain.pieces[seam + 1].series.figure(chain.frequency, chain.seam(seam))
+        == link.totals.newer
+  }
+
+  if chain.pieces[seam].series.has_figure(chain.frequency, chain.seam(seam)) {
+    prove any shared in link.overlap { shared.period == chain.seam(seam) }
+    prove has_run(link.overlap, chain.seam(seam), 1)
+    prove link.base.size == 1 and link.base[0].period == chain.seam(seam)
+  }
 }

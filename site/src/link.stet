@@ -120,9 +120,45 @@ pub fn Link.new(take overlap: List<Shared>) -> Link {
   }
 }
 
+// Whether the factor rests on the periods that `method` asks for, given where the seam is.
+pub spec fn Link.follows(self, method: Method, frequency: Frequency, seam: Period) -> Bool {
+  length = if method == :year { frequency.per_year } else { 1 }
+  if method != :overlap and any start: Period { has_run(@overlap, start, length) } {
+    @method == method and is_nearest_run(@base, @overlap, length, seam)
+  } else {
+    @method == :overlap
+  }
+}
+
+pub spec fn has_run(overlap: [Shared], start: Int, length: Int) -> Bool {
+  every period in start..start + length {
+    any shared in overlap { shared.period == period }
+  }
+}
+
+spec fn is_nearest_run(run: [Shared], overlap: [Shared], length: Int, seam: Period) -> Bool {
+  run.size == length
+    and (every i, shared in run { overlap.has(shared) and shared.period == run[0].period + i })
+    and every other: Period {
+      if has_run(overlap, other, length) { is_no_further(run[0].period, other, seam) }
+    }
+}
+
+// Of two that are as near the seam, the later counts as the nearer.
+spec fn is_no_further(start: Int, other: Int, seam: Int) -> Bool {
+  (ours, theirs) = ((start - seam).abs(), (other - seam).abs())
+  ours < theirs or (ours == theirs and start >= other)
+}
+
+pub spec fn is_in_order(shared: [Shared]) -> Bool {
+  every i in 1..shared.size { shared[i - 1].period < shared[i].period }
+}
+
 // The same link, with its factor taken by `method` for a seam in the period `seam`.
 pub fn Link.by(self, method: Method, frequency: Frequency, seam: Period) -> Link {
+  proved require is_in_order(@overlap)
   claim identical(result.overlap, @overlap) and result.mismatch == @mismatch
+  claim result.follows(method, frequency, seam)
 
   run = match method {
     :overlap => none
@@ -139,9 +175,19 @@ pub fn Link.by(self, method: Method, frequency: Frequency, seam: Period) -> Link
 // The unbroken run of `length` shared periods that starts nearest the seam, or the later of two.
 fn nearest_run(overlap: [Shared], length: Int, seam: Period) -> [Shared]? {
   require length > 0
+  proved require is_in_order(overlap)
+  claim if result is some(run) { is_nearest_run(run, overlap, length, seam) }
+  claim (result is none) == not any start: Period { has_run(overlap, start, length) }
 
   var best: Int? = none
   for at in 0..overlap.size - length + 1 {
+    invariant if best is some(index) { 0 <= index < at and starts_run(overlap, index, length) }
+    invariant every other in 0..at {
+      if starts_run(overlap, other, length) {
+        best is some(index) and is_no_further(overlap[index].period, overlap[other].period, seam)
+      }
+    }
+
     start = overlap[at].period
     if overlap[at + length - 1].period != start + length - 1 { continue }
     if best is some(other) and (overlap[other].period - seam).abs() < (start - seam).abs() {
@@ -151,8 +197,54 @@ fn nearest_run(overlap: [Shared], length: Int, seam: Period) -> [Shared]? {
     best = at
   }
 
+  prove every start: Period {
+    if has_run(overlap, start, length) {
+      any at in 0..overlap.size {
+        overlap[at].period == start and starts_run(overlap, at, length)
+      }
+    }
+  } by {
+    if has_run(overlap, start, length) { a_run_is_found(overlap, start, length) }
+  }
+
   first = try best
+  proof what_is_found_is_a_run(overlap, first, length)
   overlap[first..first + length]
+}
+
+// The code only looks at a run's two ends. These lemmas show that that's enough.
+spec fn starts_run(overlap: [Shared], at: Int, length: Int) -> Bool {
+  at + length <= overlap.size and overlap[at + length - 1].period == overlap[at].period + length - 1
+}
+
+proof fn periods_spread(overlap: [Shared]) {
+  require is_in_order(overlap)
+  claim every later in 0..overlap.size {
+    every earlier in 0..=later {
+      overlap[later].period - overlap[earlier].period >= later - earlier
+    }
+  }
+}
+
+proof fn a_run_is_found(overlap: [Shared], start: Int, length: Int) {
+  require is_in_order(overlap), length > 0, has_run(overlap, start, length)
+  claim any at in 0..overlap.size {
+    overlap[at].period == start and starts_run(overlap, at, length)
+  }
+
+  periods_spread(overlap)
+  if length > 1 { a_run_is_found(overlap, start, length - 1) }
+}
+
+proof fn what_is_found_is_a_run(overlap: [Shared], at: Int, length: Int) {
+  require is_in_order(overlap), length > 0, at >= 0, starts_run(overlap, at, length)
+  claim every i in at..at + length { overlap[i].period == overlap[at].period + i - at }
+  claim has_run(overlap, overlap[at].period, length)
+
+  periods_spread(overlap)
+  prove every period in overlap[at].period..overlap[at].period + length {
+    overlap[at + period - overlap[at].period].period == period
+  }
 }
 
 // Rescaling never flips or flattens an edition, and makes the two totals agree over the base.
@@ -193,7 +285,6 @@ pub spec fn is_overlap(
   newer: Series,
   frequency: Frequency,
 ) -> Bool {
-  is_in_order = every i in 1..shared.size { shared[i - 1].period < shared[i].period }
   is_true = every each in shared {
     older.figure(frequency, each.period) == each.older
       and newer.figure(frequency, each.period) == each.newer
@@ -205,7 +296,7 @@ pub spec fn is_overlap(
     }
   }
 
-  is_in_order and is_true and is_whole
+  is_in_order(shared) and is_true and is_whole
 }
 
 // Two editions have just one overlap.

@@ -2,6 +2,7 @@
 import ./chain { Chain, LeastOverlap }
 import ./periods { Frequency, Span }
 import ./series { Basis, Series, Subject }
+import ./ties { is_twin, twins_rank_alike }
 
 pub const join_limit = 4
 
@@ -213,8 +214,28 @@ pub fn furthest(catalog: [Frozen<Series>], query: Query) -> Chain? {
     }
   }
 
-  best_first(attempts(catalog, query), query.order)
-    .min_by(chain => (chain.span.first, chain.joins()))
+  // Among the chains that get as far, it has the fewest joins, and none with as many outranks it.
+  claim every other: Chain {
+    if keeps_to(other, query, catalog) and result is some(chain) and other.span == chain.span {
+      chain.joins() <= other.joins()
+        and (chain.joins() < other.joins() or not is_better(other, chain, query.order))
+    }
+  }
+
+  ranked = best_first(attempts(catalog, query), query.order)
+  best = try ranked.min_by(chain => (chain.span.first, chain.joins()))
+  prove every twin in ranked {
+    every other: Chain {
+      if is_twin(other, twin) and other.span == best.span and other.joins() == best.joins() {
+        not is_better(other, best, query.order)
+      }
+    }
+  } by {
+    prove twin.span == other.span or not is_twin(other, twin)
+    if is_twin(other, twin) { twins_rank_alike(other, twin, best, query.order) }
+  }
+
+  best
 }
 
 // Joins and the worst mismatch in the chosen order, then every mismatch from the worst, then the

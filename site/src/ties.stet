@@ -29,7 +29,7 @@ pub proof fn the_catalogs_order_is_ignored(
 }
 
 // The same chain, as two searches found it.
-spec fn is_twin(a: Chain, b: Chain) -> Bool {
+pub spec fn is_twin(a: Chain, b: Chain) -> Bool {
   a.frequency == b.frequency and identical(a.pieces, b.pieces)
 }
 
@@ -70,7 +70,7 @@ proof fn next_is_no_better(ours: [Chain], theirs: [Chain], order: Order, at: Int
   }
 }
 
-proof fn twins_rank_alike(a: Chain, twin: Chain, b: Chain, order: Order) {
+pub proof fn twins_rank_alike(a: Chain, twin: Chain, b: Chain, order: Order) {
   require is_twin(a, twin)
   claim is_better(a, b, order) == is_better(twin, b, order)
 
