@@ -128,7 +128,6 @@ pub proof fn one_period_keeps_the_growth(chain: Chain, seam: Int) {
   }
 
   one_period_is_the_seams(chain, seam)
-  scales_follow_the_links(chain)
   prove chain.span.has(chain.seam(seam)) and chain.span.has(chain.seam(seam) - 1)
   (before, after) = (chain.points()[at - 1], chain.points()[at])
   prove before.piece == seam and after.piece == seam + 1

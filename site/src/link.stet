@@ -73,10 +73,7 @@ fn add_up(periods: [Shared]) -> Totals {
   claim result.newer == newer_total(periods) and result.newer <= periods.size * largest_total
 
   var older = 0, newer = 0
-  for done, shared in periods {
-    invariant older == older_total(periods[..done]) and done <= older <= done * largest_total
-    invariant newer == newer_total(periods[..done]) and done <= newer <= done * largest_total
-
+  for shared in periods {
     older += shared.older
     newer += shared.newer
   }
@@ -232,7 +229,6 @@ proof fn a_run_is_found(overlap: [Shared], start: Int, length: Int) {
     overlap[at].period == start and starts_run(overlap, at, length)
   }
 
-  periods_spread(overlap)
   if length > 1 { a_run_is_found(overlap, start, length - 1) }
 }
 
@@ -242,9 +238,6 @@ proof fn what_is_found_is_a_run(overlap: [Shared], at: Int, length: Int) {
   claim has_run(overlap, overlap[at].period, length)
 
   periods_spread(overlap)
-  prove every period in overlap[at].period..overlap[at].period + length {
-    overlap[at + period - overlap[at].period].period == period
-  }
 }
 
 // Rescaling never flips or flattens an edition, and makes the two totals agree over the base.

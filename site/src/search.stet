@@ -231,7 +231,6 @@ pub fn furthest(catalog: [Frozen<Series>], query: Query) -> Chain? {
       }
     }
   } by {
-    prove twin.span == other.span or not is_twin(other, twin)
     if is_twin(other, twin) { twins_rank_alike(other, twin, best, query.order) }
   }
 
