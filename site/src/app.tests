@@ -185,7 +185,8 @@ test "a long list is cut to the best four, and the one that's open" {
 
 test "the page fits a phone, with results or without" {
   long_advice = "/?subject=retail&without=RET-V88.RET-V10.RET-C85"
-  for address in ["/", "/?joins=0", "/?frequency=monthly&from=2015-12", long_advice] {
+  moved = "/?frequency=monthly&from=2000-01&link=year&moves=CON-V00_CON-V09_2003-01"
+  for address in ["/", "/?joins=0", "/?frequency=monthly&from=2015-12", long_advice, moved] {
     tab = open_tab(address)
     tab.resize(360, 740)
     expect not tab.overflows_horizontally(css("html"))

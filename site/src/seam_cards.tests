@@ -9,7 +9,16 @@ fn card(tab: BrowserTab, number: Int, part: Str) -> List<Text> {
   tab.texts(css(".seam-card:nth-child({number}) {part}"))
 }
 
-fn places(tab: BrowserTab) -> List<Text> { tab.texts(css(".seam-card h3")) }
+// Where the seams are. Each card's list has to show the same period as its heading.
+fn places(tab: BrowserTab) -> List<Text> {
+  headings = tab.texts(css(".seam-card h3"))
+  for index, heading in headings {
+    value = tab.value(css(".seam-card:nth-child({index + 1}) select"))
+    expect card(tab, index + 1, "option[value='{value}']") == [heading]
+  }
+
+  headings
+}
 
 // The first and last periods that a card lists, and how many there are.
 fn choices(tab: BrowserTab, number: Int) -> (Text, Text, Int) {
