@@ -117,12 +117,15 @@ These are proved for any catalog and any search.
 | Current prices are never linked to inflation-adjusted ones, nor one subject to another. | `Chain` |
 | Editions are only joined from older to newer, so none is used twice. They have to overlap by at least your "Least overlap", which is never under two periods. | `Chain`, `search` |
 | A quarter with a missing month is missing, and any other is the sum of its three months. The same holds for years, and no period is ever split. | `Series.figure` |
-| Each edition is used as far back as it goes without a gap, or to the start of your period. | `Chain`, `search` |
-| A link rests on every period that both editions have, and on no other. | `Chain` |
-| A link's factor is the ratio of the two totals over that overlap, and its mismatch is the share that's defined above. | `Link` |
-| Rescaling by a factor keeps figures positive, and makes the two totals agree to 14 digits. An edition that was only rebased has no mismatch. | link.stet |
+| Until you move a seam, each edition is used as far back as it goes without a gap, or to the start of your period. | `search` |
+| A link's overlap is every period that both editions have, and no other. Its mismatch is the share that's defined above, under any method. | `Chain`, `Link` |
+| A link's factor is the ratio of the two totals over the periods that "Link by" picks, with the seam where it ends up. One year only gives way to the whole overlap if there's no unbroken one. | `Link`, `relink` |
+| Rescaling by a factor keeps figures positive, and makes those two totals agree to 14 digits. An edition that was only rebased has no mismatch. | link.stet |
 | An edition's scale is the product of the factors after it, and is 1 for the newest. | `Chain.scale` |
 | The linked series has one point for each period, in order. Each is its edition's figure times that edition's scale. | `Chain.points` |
+| Whatever the method and the moves, a chain keeps its editions, its period and its mismatches. Each period still comes exactly once, from an edition that has a figure for it, and every edition supplies at least one. | `Chain`, `relink` |
+| A seam is where you moved it if that fits before the next seam, and otherwise in its usual place. | `relink` |
+| Linked by one period, every known step is exactly zero. The linked figures then change as the older edition does to 14 digits, as long as the later factors multiply to between 10⁻²⁰ and 10²⁰. | changes.stet |
 | An offered chain keeps to your subject, frequency, price basis and limit on joins, and uses nothing that you left out. | `search` |
 | Every chain that keeps these rules and fits your search is offered. None is offered twice, as long as no two editions share a code. | `search` |
 | Finalists are in the order that's given above: by joins and the worst mismatch, then by the other seams, the last edition's year and the codes. | `search` |
@@ -130,7 +133,10 @@ These are proved for any catalog and any search.
 | The order of the finalists never depends on the order in which the catalog lists its editions, as long as no two share a code. | ties.stet |
 | The search always ends, and never panics. | `search` |
 | There's a seam at each change of edition, and nowhere else. | `seams` |
-| At a dead end, no chain that fits your search reaches further back from the end of your period than the one that's traced. | `furthest` |
+| At a dead end, no chain that fits your search reaches further back from the end of your period than the one that's traced. Of those that get as far, it has the fewest joins, and none with as many would rank above it. | `furthest` |
+| The list for a seam's card has just the periods that are described above. | `Chain.seam_choices` |
+| A pick sets its pair's move, or drops it if it's the usual period. Putting the seams back drops the chain's moves. Neither changes the method, or adds or drops another pair's move. | `Linking` |
+| A step is exactly the difference of its two changes, and is unknown just when the older edition lacks the seam's period. The step for a finalist is its largest, if that rounds to 1.0 or more. | `step`, `notable_step` |
 | Each search that's suggested at a dead end finds something, and leaves other subjects' editions ticked or unticked as they were. | `remedies` |
 | The list for the line above the results has just the unticked editions of your subject. The search for its button ticks those, and changes nothing else. | `unticked`, `with_subject_ticked` |
 | If you've changed "Least overlap", another frequency keeps at least as long a one, up to three years. | `with_frequency` |
@@ -140,31 +146,40 @@ The proofs stop here.
 - They take an edition's subject, price basis, year and figures as the catalog gives them.
 - They start from the search that the page passes in, and end at the values that it gets back.
 - Factors, scales and linked figures are floats, so each product and ratio is rounded to about 16
-  digits. The mismatch is worked out in whole numbers.
-- The last five rules are only about calls that return. Outside the search and the linked series,
-  an index or a sum that isn't proved safe is checked at run time.
+  digits. The mismatch, the step and the change on the period before are worked out in whole
+  numbers.
+- The last eight rules, and the one about one period, are only about calls that return. Outside the
+  search, the relinking and the linked series, an index or a sum that isn't proved safe is checked
+  at run time.
 
 The rest is only tested.
 
 - **The catalog:** that its codes differ, that each code and unit agrees with its price basis, and
   that the gaps are where editions.csv says. A row that can't be read stops the build.
 - **Dates and the address:** reading and writing dates, turning the form into a search, and getting
-  the same search back from its address.
+  the same search, method and moves back from its address. That's also where a move is carried to
+  another frequency.
 - **That an unticked edition stays out** as you use the page. From four searches, tests press every
   button that has words on it, and change the subject, the price basis, the years, the limits and
   each tick. They also pick every edition from the catalog. No step may tick or untick an edition
   that it doesn't name or sit beside.
+- **That the method and the moves stay** through those same steps, and that the page lists the
+  relinked finalists in the search's order. The search itself is never given the method or a move.
 - **The rest of a dead end:** the reasons, that there's always some suggestion, and that it's the
   smallest change of its kind. So is the rule that a suggestion never brings back an edition, or
   accepts a shorter overlap, without saying so.
-- **Growth,** and whether a mismatch is called close, fair or poor.
+- **Growth,** that the changes on the period before are those of the linked figures, and whether a
+  mismatch is called close, fair or poor.
 - **All that's drawn or saved.** Page tests read back the finalists, the lines, the seams, the
   table, the CSV and the source note, and compare them with figures that were worked out separately.
-  The last three are read at all three frequencies, and on both price bases.
+  The last three are read at all three frequencies, and on both price bases. No seam in this catalog
+  has an unknown step, so that's tested on other editions, in the source note but not on a card.
 
 A claim can be wrong too, so model.tests has a plain search that tries every subset of editions. The
 real one has to give the same chains, seams, links, figures and order on 1,200 random catalogs and
 on the page's own, and again with each catalog reversed. The CSV is compared with it line by line.
+The model also relinks those chains by each method, with random moves, and the seams, their lists,
+the factors and the figures all have to match.
 
 ## The code
 
@@ -172,7 +187,7 @@ It's all in site/src, where each file's tests and styles are beside it.
 
 | | Files |
 |-|-|
-| The rules | periods, series, link, chain, search, ties |
+| The rules | periods, series, link, chain, search, ties, linking, changes |
 | The catalog, which is made up as the page is built | editions.csv, economy, catalog |
 | Plain functions for the page | queries, diagnosis, remedies, plot, traces, wording, report |
 | The state, which is the address | state |
@@ -181,7 +196,7 @@ It's all in site/src, where each file's tests and styles are beside it.
 The page uses Stet's look, icons, data table, dialog, range slider, toasts and tooltips. It leaves
 out three parts that might have fitted.
 
-- The combobox, since six subjects fit in a plain select.
+- The combobox, since six subjects fit in a plain select, and a seam's periods are in order of date.
 - Tabs, since the chart's three modes redraw one picture and aren't separate panels.
 - extra/zoomable, since it magnifies a picture, where a shorter period needs new axes.
 
