@@ -168,6 +168,8 @@ The rest is only tested.
 - **The rest of a dead end:** the reasons, that there's always some suggestion, and that it's the
   smallest change of its kind. So is the rule that a suggestion never brings back an edition, or
   accepts a shorter overlap, without saying so.
+- **Which seam a move belongs to.** The claims and the code share the function that matches a move
+  to a pair of editions, so only the model checks it.
 - **Growth,** that the changes on the period before are those of the linked figures, and whether a
   mismatch is called close, fair or poor.
 - **All that's drawn or saved.** Page tests read back the finalists, the lines, the seams, the
