@@ -12,6 +12,13 @@ only been tried in Chromium. It needs Node 22.15 or later to build.
     stet prove          # proves the claims
     stet release        # writes the site to site/dist
 
+## A question for the owner
+
+Should "Compare" mix price bases? A search for either basis has finalists of both kinds, and the band
+was asked to take in them all. But bringing one kind to the other's level is a link by one period,
+and the brief says that the two are never linked. So only finalists on the open one's basis are
+compared, and the caption says how many are left out.
+
 ## Using it
 
 - **Search** with the form, or try one of the examples under it. The search is kept in the address,
@@ -19,6 +26,7 @@ only been tried in Chromium. It needs Node 22.15 or later to build.
   takes that one along, and lets it go back if you return before changing anything else.
 - **Pick a finalist,** and see it linked, as published, or as growth. Point at the chart, or use the
   arrow keys on it, to read a figure.
+- **Compare it with the others,** to see how much your choice of finalist matters.
 - **Check the seams.** Each shows the two editions over their overlap, how well they agree, and the
   growth that the seam makes up.
 - **Relink them,** by choosing a method under "Link by", or by moving a seam on its card.
@@ -90,6 +98,23 @@ included. It stays inside your period, and short of the seams on either side.
 
 The method and the moves are kept in the address, and stay through any change of search. They never
 change which finalists are offered, their mismatches, their order, or which example is current.
+
+## Comparing the finalists
+
+"Compare" draws the open finalist's linked line and its seams over a *band.* In each period, that
+runs from the lowest to the highest figure of the finalists on its price basis. They include the
+open one, and those beyond the best four.
+
+- Each is linked by your method and moves, as it would be if it were open.
+- All of its figures are then multiplied by one ratio: the open one's figure for your last period,
+  over its own. So the band is in the open one's unit, and closes at the last period.
+- The open finalist's own figure is never outside the band. Comparing never changes a finalist's own
+  figures, its seams or its rank.
+- The readout gives the lowest and the highest, and the caption counts the others that are compared.
+  The faint lines of figures that the chain doesn't use are left out, since they'd blur the band.
+- The CSV ends with `lowest` and `highest`, to two decimals, whichever mode is shown.
+- With no other to compare, the caption says so, and there's no band. The readout has dashes, and
+  the two columns are blank.
 
 ## Editions that you untick
 
