@@ -248,3 +248,25 @@ test "putting the seams back leaves the moves of other finalists" {
   tab.click(css(".finalists li:nth-child(2) button"))
   expect places(tab) == ["2000 Q1", "2006 Q3", "2017 Q1"]
 }
+
+test "a card's columns are clearly apart at every width" {
+  set_time_limit(120s)
+
+  tab = open_tab(each("/", "/?frequency=monthly&from=2000-01"))
+
+  // The cards are at their narrowest at 586 and 1,200, where one more has just fitted in a row.
+  for width in [320, 360, 586, 768, 920, 1200, 1280, 1440, 1920] {
+    tab.resize(width, 800)
+    for row in [".linking", ".method", ".growth"] {
+      cells = ".seam-card:first-child {row} div"
+      boxes = tab.bounding_boxes(css(cells))
+      expect boxes.size >= 2
+      for index, box in boxes {
+        expect not tab.overflows_horizontally(css("{cells}:nth-child({index + 1})"))
+        if boxes.get(index + 1) is some(next) { expect next.x - (box.x + box.width) >= 15.0 }
+      }
+    }
+
+    expect not tab.overflows_horizontally(css(".seam-card:first-child"))
+  }
+}
