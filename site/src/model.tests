@@ -191,3 +191,22 @@ pub fn Offer.relinked(self, catalog: [Frozen<Series>], query: Query, linking: Li
 
   Offer { ..self, rows, joins }
 }
+
+fn Row.linked(self) -> F64 { F64(@published) * @scale }
+
+// The lowest and the highest figure in each period, with `offers[open]` open.
+pub fn band(catalog: [Frozen<Series>], offers: [Offer], open: Int) -> List<(F64, F64)> {
+  bases = offers.map(offer => catalog.first_where(it => it.code == offer.codes[0])?.basis)
+  if bases.count(basis => basis == bases[open]) == 1 { return [] }
+  last = offers[open].rows.size - 1
+  List.filled_by(last + 1, at => {
+    var figures = List<F64>()
+    for index, offer in offers {
+      ratio = offers[open].rows[last].linked() / offer.rows[last].linked()
+      if bases[index] == bases[open] { figures.push(offer.rows[at].linked() * ratio) }
+    }
+
+    figures.sort()
+    (figures[0], figures[figures.size - 1])
+  })
+}
