@@ -37,7 +37,7 @@ view Page() {
         <SeamCards chain={chain} linking={state.linking}/>
       }
       <Coverage query={state.query} chain={state.traced}/>
-      if state.chosen is some(chain) { <Figures chain={chain} linking={state.linking}/> }
+      if state.chosen is some(chain) { <Figures chain={chain} finalists={state.finalists} linking={state.linking}/> }
     </main>
     <toasts.ToastList/>
     <tooltips.Tooltips/>

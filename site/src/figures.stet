@@ -58,7 +58,7 @@ action copy_note(text: Text) {
   }
 }
 
-pub view Figures(chain: Chain, linking: Linking) {
+pub view Figures(chain: Chain, finalists: List<Chain>, linking: Linking) {
   live note = source_note(chain, linking)
 
   <section aria-labelledby="figures-title">
@@ -71,7 +71,10 @@ pub view Figures(chain: Chain, linking: Linking) {
         <button on.click={copy_note(@note.join("\n"))}>
           <Icon name={icons.clipboard}/>"Copy source note"
         </button>
-        <button class="primary" on.click={Files.download(File([as_csv(chain)], file_name(chain)))}>
+        <button
+          class="primary"
+          on.click={Files.download(File([as_csv(chain, finalists)], file_name(chain)))}
+        >
           <Icon name={icons.download}/>"Download CSV"
         </button>
       </div>

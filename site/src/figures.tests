@@ -38,17 +38,17 @@ test "the download has every quarter once" {
   lines = text.lines()
   expect file.name == "construction_constant_1996-Q1_2025-Q4.csv"
   expect lines.size == 121
-    and lines[0] == "period,linked,unit,edition,published,rescaled_by,change,seam"
+    and lines[0] == "period,linked,unit,edition,published,rescaled_by,change,seam,lowest,highest"
   for index in 0..120 {
     expect lines[index + 1].starts_with("{1996 + index / 4}-Q{index % 4 + 1},")
   }
 
   expect lines[16]
-    == "1999-Q4,11244.68,million crowns at 2020 prices,CON-V78,4015,2.80066677,-1.81,"
+    == "1999-Q4,11244.68,million crowns at 2020 prices,CON-V78,4015,2.80066677,-1.81,,10611.89,12314.59"
 
   // January, February and March were 2,194, 2,227 and 2,247.
   expect lines[17]
-    == "2000-Q1,11321.67,million crowns at 2020 prices,CON-V00,6668,1.69791060,0.68,A"
+    == "2000-Q1,11321.67,million crowns at 2020 prices,CON-V00,6668,1.69791060,0.68,A,10684.55,12348.33"
 }
 
 test "the download follows the finalist that's open" {
@@ -98,12 +98,12 @@ test "a monthly download and note have every month once, and name both editions'
   }
 
   expect lines[77..79] == [
-    "2006-05,4225.23,million crowns at 2020 prices,CON-V00,2635,1.60350354,1.07,",
-    "2006-06,4059.55,million crowns at 2020 prices,CON-V09,4336,0.93624278,-3.92,A",
+    "2006-05,4225.23,million crowns at 2020 prices,CON-V00,2635,1.60350354,1.07,,,",
+    "2006-06,4059.55,million crowns at 2020 prices,CON-V09,4336,0.93624278,-3.92,A,,",
   ]
   expect lines[192..194] == [
-    "2015-12,4390.04,million crowns at 2020 prices,CON-V09,4689,0.93624278,-4.23,",
-    "2016-01,4566.00,million crowns at 2020 prices,CON-V16,4566,1.00000000,4.01,B",
+    "2015-12,4390.04,million crowns at 2020 prices,CON-V09,4689,0.93624278,-4.23,,,",
+    "2016-01,4566.00,million crowns at 2020 prices,CON-V16,4566,1.00000000,4.01,B,,",
   ]
 
   // The first link's own factor is 1.7127, so the note has to take in the second as well.
@@ -139,10 +139,10 @@ test "an annual search in current prices takes a year with a missing month from 
   (name, lines) = download(tab)
   expect name == "retail_current_2019_2022.csv"
   expect lines[1..] == [
-    "2019,112652.42,million crowns at current prices,RET-C85,93055,1.21060043,,",
-    "2020,106653.90,million crowns at current prices,RET-C85,88100,1.21060043,-5.32,",
-    "2021,122448.00,million crowns at current prices,RET-C15,122448,1.00000000,14.81,A",
-    "2022,134472.00,million crowns at current prices,RET-C15,134472,1.00000000,9.82,",
+    "2019,112652.42,million crowns at current prices,RET-C85,93055,1.21060043,,,,",
+    "2020,106653.90,million crowns at current prices,RET-C85,88100,1.21060043,-5.32,,,",
+    "2021,122448.00,million crowns at current prices,RET-C15,122448,1.00000000,14.81,A,,",
+    "2022,134472.00,million crowns at current prices,RET-C15,134472,1.00000000,9.82,,,",
   ]
   expect note(tab) == [
     "Retail sales, annual, 2019 – 2022, in million crowns at current prices.",
@@ -170,7 +170,7 @@ test "with either basis, what's taken away has the prices of the finalist that's
   tab.click(css(".finalists li:nth-child(3) button"))
   (name, lines) = download(tab)
   expect name == "farming_constant_1975_2025.csv" and lines.size == 1 + 51
-  expect lines[1] == "1975,12649.07,million crowns at 2020 prices,FAR-V75,3697,3.42144204,,"
+  expect lines[1] == "1975,12649.07,million crowns at 2020 prices,FAR-V75,3697,3.42144204,,,,"
   expect table_cells(tab)[..7] == ["1975", "12,649", "–", "–", "FAR-V75", "3,697", "× 3.4214"]
   expect note(tab)[0] == "Farm output, annual, 1975 – 2025, in million crowns at 2020 prices."
   expect tab.is_visible("Linked figures are in million crowns at 2020 prices.")
@@ -179,7 +179,7 @@ test "with either basis, what's taken away has the prices of the finalist that's
 test "a change that falls on a half is rounded away from zero" {
   // CON-V01 rises by exactly 1.45%, which floats would round down.
   tab = open_tab("/?from=2010-Q2&to=2010-Q3&chain=CON-V01")
-  expect table_cells(tab)[9] == "+1.5%" and download(tab).1[2].ends_with(",1.45,")
+  expect table_cells(tab)[9] == "+1.5%" and download(tab).1[2].ends_with(",1.45,,4058.00,4058.00")
 }
 
 test "no column of the table is cut off on a laptop" {

@@ -1,5 +1,6 @@
 // What a person takes away: the linked figures as CSV, and a note on how they were made.
 import csv
+import ./band { band }
 import ./chain { Chain }
 import ./changes { linked_change, older_change, seam_change, step }
 import ./linking { Linking }
@@ -11,13 +12,14 @@ pub fn file_name(chain: Chain) -> Text {
   "{chain.newest().subject.name}_{chain.newest().basis.name}_{first}_{last}.csv"
 }
 
-pub fn as_csv(chain: Chain) -> Text {
+pub fn as_csv(chain: Chain, finalists: [Chain]) -> Text {
   var out = csv.Writer.for_programs(',')
   out.write_row([
     "period", "linked", "unit", "edition", "published", "rescaled_by", "change", "seam",
+    "lowest", "highest",
   ])
-  joins = seams(chain)
-  for point in chain.points() {
+  (joins, bounds) = (seams(chain), band(chain, finalists))
+  for index, point in chain.points() {
     out.write_row([
       chain.frequency.code(point.period),
       point.linked.to_fixed(2),
@@ -27,6 +29,8 @@ pub fn as_csv(chain: Chain) -> Text {
       chain.scale(point.piece).to_fixed(8),
       linked_change(chain, point.period)?.percent(2).to_fixed(2) else "",
       joins.first_where(seam => seam.period == point.period)?.letter else "",
+      bounds.get(index)?.lowest.to_fixed(2) else "",
+      bounds.get(index)?.highest.to_fixed(2) else "",
     ])
   }
 

@@ -31,10 +31,11 @@ fn written_seam(offer: model.Offer, index: Int) -> Text {
 fn read_back(query: Query) -> Int {
   chains = search(catalog, query)
   offers = model.offers(catalog, query)
-  for offer in offers {
+  for rank, offer in offers {
     chain = chains.first_where(chain => chain.codes() == offer.codes) else panic("it's offered")
     newest = catalog.first_where(series => series.code == offer.codes.last())
       else panic("it's in the catalog")
+    bounds = model.band(catalog, offers, rank)
     expected = List.filled_by(offer.rows.size, index => {
       row = offer.rows[index]
       [
@@ -46,10 +47,12 @@ fn read_back(query: Query) -> Int {
         row.scale.to_fixed(8),
         written_change(offer.rows, index),
         written_seam(offer, index),
+        if bounds.is_empty() { "" } else { bounds[index].0.to_fixed(2) },
+        if bounds.is_empty() { "" } else { bounds[index].1.to_fixed(2) },
       ].list()
     })
 
-    expect csv.rows(as_csv(chain), ',')[1..] == expected
+    expect csv.rows(as_csv(chain, chains), ',')[1..] == expected
   }
 
   offers.size
@@ -81,5 +84,6 @@ test "the note says that a step is unknown" {
 }
 
 test "a fall that rounds to nothing has no sign" {
-  expect as_csv(joined([edition("A", 2000, [100_000, 99_999])])).lines()[2].ends_with(",0.00,")
+  chain = joined([edition("A", 2000, [100_000, 99_999])])
+  expect as_csv(chain, [chain]).lines()[2].ends_with(",0.00,,,")
 }

@@ -79,9 +79,9 @@ test "a close seam can make up a step, which a nearer base takes out" {
         + "so the step is {size} points."
     )
     opening = saved_row(tab, "1980-Q1")
-    expect opening[1] == first and opening[6..] == ["", ""]
-    expect saved_row(tab, "1995-Q1")[6..] == [change, "A"]
-    expect tab.downloads()[0].text().lines().count(line => not line.ends_with(",")) == 1 + 1
+    expect opening[1] == first and opening[6..8] == ["", ""]
+    expect saved_row(tab, "1995-Q1")[6..8] == [change, "A"]
+    expect tab.downloads()[0].text().lines().count(line => line.split(',').list()[7] != "") == 1 + 1
   }
 }
 
