@@ -37,7 +37,9 @@ view Page() {
         <SeamCards chain={chain} linking={state.linking}/>
       }
       <Coverage query={state.query} chain={state.traced}/>
-      if state.chosen is some(chain) { <Figures chain={chain} finalists={state.finalists} linking={state.linking}/> }
+      if state.chosen is some(chain) {
+        <Figures chain={chain} finalists={state.finalists} linking={state.linking}/>
+      }
     </main>
     <toasts.ToastList/>
     <tooltips.Tooltips/>
@@ -69,7 +71,7 @@ view Results() {
         chosen_index={state.chosen_index}
         shows_basis={query.basis is none}
       />
-      <Chart chain={chain}/>
+      <Chart chain={chain} finalists={state.finalists}/>
     } else {
       <DeadEnd query={query}/>
     }

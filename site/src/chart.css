@@ -1,4 +1,7 @@
 .chart {
+  /* The band is cool and has an edge, where an overlap is warm and has none. */
+  --band: light-dark(#4a76b847, #8fb4ee4d);
+  --band-edge: light-dark(#6286bd, #7d9ccc);
   container-type: inline-size;
   display: grid;
   grid-template-columns: minmax(0, 1fr);
@@ -34,6 +37,14 @@ figcaption {
 .used { stroke: var(--edition); stroke-width: 2.25 }
 .available { stroke: var(--edition); stroke-width: 1.25; opacity: 0.5 }
 .thread { stroke: var(--muted-foreground); stroke-width: 1.25 }
+
+.band {
+  fill: var(--band);
+  stroke: var(--band-edge);
+  stroke-width: 0.75;
+  stroke-linejoin: round;
+  vector-effect: non-scaling-stroke;
+}
 
 @media (prefers-reduced-motion: no-preference) {
   .plot :is(.used, .available) { transition: d 0.5s ease-in-out }
@@ -119,13 +130,14 @@ figcaption {
 .legend li { display: flex; gap: 0.4rem; align-items: center; margin: 0 }
 .key-seam { height: 0.9rem; border-left: 1.5px dashed var(--foreground) }
 
-.key-overlap {
+.key-overlap, .key-band {
   width: 1.1rem;
   height: 0.9rem;
   border: 1px solid var(--border);
   background: var(--overlap);
 }
 
+.key-band { border-color: var(--band-edge); background: var(--band) }
 .key-unused { width: 1.1rem; border-top: 1px solid var(--input) }
 
 .sparkline { width: 100%; height: 2.4rem }
@@ -136,4 +148,9 @@ figcaption {
   .flag span { display: none }
   .readout { margin-left: 0 }
   .legend { padding-left: 0 }
+}
+
+/* On a phone, the four modes don't fit in one row. */
+@container (max-width: 21rem) {
+  .segmented { flex: 1 1 100%; display: grid; grid-auto-flow: row; grid-template-columns: 1fr 1fr }
 }

@@ -1,16 +1,19 @@
 // A chain, plotted with its seams.
+import ./band { Bounds, band }
 import ./chain { Chain }
 import ./periods { Period }
 import ./plot { Frame, edge, label_rows, middle, period_at, time_labels, width }
-import ./traces { Mode, growth, hue, seams, traces, whole_line }
-import ./wording { factor, signed_percent, whole }
+import ./traces { Mode, growth, hue, outline, seams, traces, whole_line }
+import ./wording { comparison_note, factor, signed_percent, whole }
 
 // The share of the plot's width that a seam's label may take, in percent.
 const flag_width = 13.0
 
 var mode = Mode.linked
 
-pub view Chart(chain: Chain) {
+pub view Chart(chain: Chain, finalists: List<Chain>) {
+  live bounds = if @mode == :compare { band(chain, finalists) } else { [] }
+
   <figure class="chart">
     <figcaption>
       <hgroup>
@@ -19,11 +22,14 @@ pub view Chart(chain: Chain) {
         </h3>
         <p class="unit">
           match @mode {
-            :linked => "{chain.frequency.title}, in {chain.newest().unit}"
+            :linked | :compare => "{chain.frequency.title}, in {chain.newest().unit}"
             :published => "{chain.frequency.title}, each edition on its own scale"
             :growth => "Linked series, percent change on a year earlier"
           }
         </p>
+        if @mode == :compare {
+          <p class="compared">{comparison_note(chain, finalists)}</p>
+        }
       </hgroup>
       <div class="segmented" role="group" aria-label="Show">
         for choice in Mode.all {
@@ -34,15 +40,17 @@ pub view Chart(chain: Chain) {
     if @mode == :growth and chain.span.length() <= chain.frequency.per_year {
       <p class="empty">"Growth is measured on a year earlier, so ask for more than one year."</p>
     } else {
-      <Plot chain={chain} mode={@mode}/>
+      <Plot chain={chain} mode={@mode} bounds={@bounds}/>
     }
   </figure>
 }
 
-view Plot(chain: Chain, mode: Mode) {
+view Plot(chain: Chain, mode: Mode, bounds: List<Bounds>) {
   live lines = traces(chain, mode)
   live line = whole_line(chain, mode)
-  live frame = Frame.around(chain.span, @lines.flat_map(trace => trace.used + trace.available))
+  live corners = outline(bounds)
+  live frame =
+    Frame.around(chain.span, @lines.flat_map(trace => trace.used + trace.available) + @corners)
 
   var pointed_at: Period? = none
   live cursor = (@pointed_at else chain.span.last).clamp(@line[0].period, chain.span.last)
@@ -77,6 +85,7 @@ view Plot(chain: Chain, mode: Mode) {
       <Grid chain={chain} frame={@frame} is_percent={mode == :growth}/>
       <Seams chain={chain}/>
       <svg viewBox="0 0 100 100" preserveAspectRatio="none" aria-hidden="true">
+        if not bounds.is_empty() { <polygon class="band" points={@frame.polygon(@corners)}/> }
         if mode != :published { <path class="thread" d={@frame.path(@line)}/> }
         for piece, trace in @lines key hue(chain, piece) {
           <g class="edition-{hue(chain, piece)}">
@@ -93,13 +102,18 @@ view Plot(chain: Chain, mode: Mode) {
     </div>
     <Ribbon chain={chain}/>
   </div>
-  <Readout chain={chain} period={@cursor}/>
-  if chain.joins() > 0 {
+  <Readout chain={chain} period={@cursor} mode={mode} bounds={bounds}/>
+  if chain.joins() > 0 or not bounds.is_empty() {
     <ul class="legend">
-      <li><i class="key-seam"></i>"Seam"</li>
-      <li><i class="key-overlap"></i>"Overlap of two editions"</li>
-      if mode != :growth {
-        <li><i class="key-unused"></i>"Figures that the chain doesn't use"</li>
+      if not bounds.is_empty() {
+        <li><i class="key-band"></i>"Lowest to highest of the finalists"</li>
+      }
+      if chain.joins() > 0 {
+        <li><i class="key-seam"></i>"Seam"</li>
+        <li><i class="key-overlap"></i>"Overlap of two editions"</li>
+        if mode is :linked | :published {
+          <li><i class="key-unused"></i>"Figures that the chain doesn't use"</li>
+        }
       }
     </ul>
   }
@@ -152,7 +166,7 @@ view Ribbon(chain: Chain) {
   </ol>
 }
 
-view Readout(chain: Chain, period: Period) {
+view Readout(chain: Chain, period: Period, mode: Mode, bounds: List<Bounds>) {
   live points = chain.points()
 
   index = period - chain.span.first
@@ -172,6 +186,12 @@ view Readout(chain: Chain, period: Period) {
       <dt>"On a year earlier"</dt>
       <dd>{growth(@points, index, chain.frequency.per_year).map(signed_percent) else "–"}</dd>
     </div>
+    if mode == :compare {
+      <div><dt>"Lowest"</dt><dd>{bounds.get(index).map(it => whole(it.lowest)) else "–"}</dd></div>
+      <div>
+        <dt>"Highest"</dt><dd>{bounds.get(index).map(it => whole(it.highest)) else "–"}</dd>
+      </div>
+    }
   </dl>
 }
 

@@ -15,6 +15,20 @@ fn saved_rows(tab: BrowserTab) -> List<List<Text>> {
   text.lines()[1..].map(line => line.split(',').list().map(cell => Text(cell)))
 }
 
+fn caption(tab: BrowserTab) -> Text { tab.texts(css(".compared")).join("") }
+
+// The lowest and the highest that the readout gives for the first period.
+fn first_readout(tab: BrowserTab) -> List<Text> {
+  tab.press_in(css(".plot"), "home")
+  tab.texts(css(".readout dd"))[6..]
+}
+
+// The band's corners, each as "x,y".
+fn corners(tab: BrowserTab) -> List<Text> {
+  points = tab.attribute(css(".plot .band"), "points") else ""
+  points.split(' ').list().map(corner => Text(corner))
+}
+
 fn open_finalist(tab: BrowserTab, rank: Int) { tab.click(css(".finalist .rank", text: "{rank}")) }
 
 test "the band closes where the finalists share an edition, whichever of them is open" {
@@ -44,19 +58,31 @@ test "the band follows the method, and a move in a finalist that isn't open" {
 test "the band takes in finalists beyond the best four, at the open one's level" {
   tab = open_tab("/")
   tab.type("To year", "2018")
+  tab.click("Compare")
   expect tab.texts(css(".rank")) == ["1", "2", "3", "4"]
+  expect caption(tab) == "9 other finalists are compared."
+  expect first_readout(tab) == ["7,210", "8,466"]
   expect saved_band(tab, "1996-Q1") == ["7209.93", "8465.53"]
   expect saved_band(tab, "2018-Q4") == ["12832.00", "12832.00"]
 
   open_finalist(tab, 2)
   expect tab.texts(css(".ribbon li")) == ["CON-V78", "CON-V00", "CON-V09"]
+  expect first_readout(tab) == ["9,728", "11,422"]
   expect saved_band(tab, "1996-Q1") == ["9728.24", "11422.40"]
   expect saved_band(tab, "2018-Q4") == ["17314.00", "17314.00"]
+
+  // The seventh is the highest in 1996 Q1.
+  tab.click("Show all 10")
+  open_finalist(tab, 7)
+  row = saved_row(tab, "1996-Q1")
+  expect row[9] == row[1]
 }
 
 test "an unticked edition has no part in the band" {
   tab = open_tab("/")
+  tab.click("Compare")
   tab.click("Use CON-V01")
+  expect caption(tab) == "1 other finalist is compared."
   expect saved_band(tab, "1996-Q1") == ["9107.99", "9651.10"]
 }
 
@@ -75,6 +101,8 @@ test "a single series and a chain are compared with each other" {
   tab = open_tab("/?subject=exports&basis=current&from=1980-Q1")
   expect tab.texts(css(".ribbon li")) == ["EXP-C75"]
   expect saved_band(tab, "1980-Q1") == ["2709.67", "2754.00"]
+  tab.click("Compare")
+  expect tab.texts(css(".legend li")) == ["Lowest to highest of the finalists"]
   tab.click(css(".finalist .codes", text: "EXP-C75 → EXP-C95"))
   expect saved_band(tab, "1980-Q1") == ["2958.02", "3006.41"]
 }
@@ -83,11 +111,103 @@ test "a lone finalist has no band" {
   tab = open_tab("/?subject=manufacturing&frequency=monthly&from=2000-01&to=2015-12")
   rows = saved_rows(tab)
   expect rows.size == 192 and rows.all(row => row[8..] == ["", ""])
+
+  tab.click("Compare")
+  expect caption(tab) == "There's no other finalist to compare."
+  expect tab.count(css(".plot .used")) == 2 and tab.texts(css(".flag")) == ["A Jan 2009"]
+  expect tab.count(css(".plot .band")) == 0 and first_readout(tab) == ["–", "–"]
+  expect tab.texts(css(".legend li")) == ["Seam", "Overlap of two editions"]
 }
 
 test "asking for either price basis doesn't mix them in the band" {
   tab = open_tab("/?subject=farming&frequency=annual&basis=either&from=1975")
+  tab.click("Compare")
+  expect caption(tab)
+    == "1 other finalist is compared. 1 is on the other price basis, and left out."
   expect saved_band(tab, "1975") == ["2758.36", "2765.00"]
   open_finalist(tab, 3)
-  expect saved_band(tab, "1975") == ["", ""]
+  expect caption(tab)
+    == "There's no other finalist to compare. 2 are on the other price basis, and left out."
+  expect saved_band(tab, "1975") == ["", ""] and tab.count(css(".plot .band")) == 0
+}
+
+test "Compare draws the linked line and its seams over the band" {
+  tab = open_tab("/")
+  line = tab.attribute(css(".plot .thread"), "d")
+  expect tab.texts(css(".chart button")) == ["Linked", "As published", "Growth", "Compare"]
+  tab.click("Compare")
+  expect tab.texts(css(".chart figcaption p"))
+    == ["Quarterly, in million crowns at 2020 prices", "3 other finalists are compared."]
+  expect tab.attribute(css(".plot .band + .thread"), "d") == line
+  expect tab.texts(css(".flag")) == ["A 2000 Q1", "B 2008 Q1", "C 2016 Q1"]
+  expect tab.texts(css(".legend li"))
+    == ["Lowest to highest of the finalists", "Seam", "Overlap of two editions"]
+  expect tab.texts(css(".readout dt"))[6..] == ["Lowest", "Highest"]
+  expect tab.texts(css(".readout dd"))[6..] == ["17,173", "17,173"]
+  expect first_readout(tab) == ["9,108", "10,569"]
+
+  // 10,569 is 74.31% of the way down from 18,000 to 8,000, and 9,108 is 88.92%.
+  drawn = corners(tab)
+  expect drawn.size == 240 and drawn[0] == "0.42,74.31" and drawn[239] == "0.42,88.92"
+  expect drawn[119..121] == ["99.58,8.27", "99.58,8.27"]
+}
+
+test "the axis makes room for the whole band" {
+  tab = open_tab("/")
+  var went_lower = false, went_higher = false
+  for year in ["2007", "2018"] {
+    tab.type("To year", year)
+    for rank in 1..=3 {
+      open_finalist(tab, rank)
+      tab.click(css(".chart button", text: "Linked"))
+      usual = tab.texts(css(".tick"))
+      tab.click("Compare")
+      ticks = tab.texts(css(".tick"))
+      if ticks.first() != usual.first() { went_lower = true }
+      if ticks.last() != usual.last() { went_higher = true }
+      for corner in corners(tab) {
+        expect corner.cut(',').1?.to_float() is some(y) and 0.0 <= y <= 100.0
+      }
+    }
+  }
+
+  // The searches have to need more room at each end than the line does.
+  expect went_lower and went_higher
+}
+
+test "comparing leaves the finalists, the seams, the figures and the other modes as they were" {
+  tab = open_tab("/?to=2018-Q4&link=year&moves=CON-V78_CON-V00_2002-Q3")
+  rest = css(".finalist, .flag, .seam-card, .figure-table td, .source-note p")
+  (shown, saved) = (tab.texts(rest), saved_rows(tab))
+  for mode in ["Linked", "As published", "Growth"] {
+    tab.click("Compare")
+    expect tab.texts(rest) == shown and saved_rows(tab) == saved
+    tab.click(css(".chart button", text: mode))
+    expect tab.count(css(".plot .band, .key-band, .compared")) == 0
+    expect tab.count(css(".readout dd")) == 6
+  }
+}
+
+test "the band follows the search, through a single period and a dead end" {
+  tab = open_tab("/")
+  tab.click("Compare")
+  tab.click("Annual")
+  expect corners(tab).size == 60 and first_readout(tab) == ["37,004", "42,943"]
+  tab.type("To year", "1996")
+  expect corners(tab).size == 2 and corners(tab)[0] == corners(tab)[1]
+  tab.click("Monthly")
+  expect tab.count(css(".chart")) == 0
+  tab.click("Thirty years of building")
+  expect corners(tab).size == 240 and first_readout(tab) == ["9,108", "10,569"]
+}
+
+test "the four modes and the longer readout fit a phone" {
+  tab = open_tab("/")
+  tab.click("Compare")
+  for width in [320, 360] {
+    tab.resize(width, 740)
+    expect not tab.overflows_horizontally(css("html"))
+    expect not tab.overflows_horizontally(css(".chart figcaption"))
+    expect not tab.overflows_horizontally(css(".chart .segmented"))
+  }
 }

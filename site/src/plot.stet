@@ -49,12 +49,19 @@ pub fn period_at(span: Span, fraction: F64) -> Period {
   span.first + (fraction * F64(span.length())).floor().to_int_clamped(0, span.length() - 1)
 }
 
+fn Frame.place(self, mark: Mark) -> Text {
+  "{middle(@span, mark.period).to_fixed(2)},{@y(mark.value).to_fixed(2)}"
+}
+
+// The points of an SVG polygon whose corners are `marks`.
+pub fn Frame.polygon(self, marks: [Mark]) -> Text { marks.map(mark => @place(mark)).join(" ") }
+
 // An SVG path through `marks`, which breaks wherever a period is missing. The "h0" makes a figure
 // that has no neighbors show as a dot.
 pub fn Frame.path(self, marks: [Mark]) -> Text {
   var path = ""
   for index, mark in marks {
-    at = "{middle(@span, mark.period).to_fixed(2)},{@y(mark.value).to_fixed(2)}"
+    at = @place(mark)
     is_joined = index > 0 and marks[index - 1].period + 1 == mark.period
     path.add(if is_joined { "L{at}" } else { "M{at}h0" })
   }

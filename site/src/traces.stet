@@ -1,4 +1,5 @@
 // The lines that a chart of a chain draws.
+import ./band { Bounds }
 import ./chain { Chain, Point }
 import ./periods { Period, Span }
 import ./plot { Mark }
@@ -7,6 +8,7 @@ pub table Mode | title: Str {
   linked       | "Linked"
   published    | "As published"
   growth       | "Growth"
+  compare      | "Compare"
 }
 
 // One edition's lines: the figures that the chain uses, and all that it has in the same years.
@@ -24,7 +26,7 @@ pub fn whole_line(chain: Chain, mode: Mode) -> List<Mark> {
   var marks = List<Mark>()
   for index, point in points {
     value = match mode {
-      :linked => point.linked
+      :linked | :compare => point.linked
       :published => F64(point.published)
       :growth => growth(points, index, chain.frequency.per_year) else continue
     }
@@ -43,7 +45,7 @@ pub fn traces(chain: Chain, mode: Mode) -> List<Trace> {
     available: match mode {
       :linked => edition_line(chain, piece, chain.scale(piece))
       :published => edition_line(chain, piece, 1.0)
-      :growth => []
+      :growth | :compare => []
     },
   })
 }
@@ -56,6 +58,12 @@ fn edition_line(chain: Chain, piece: Int, scale: F64) -> List<Mark> {
   }
 
   marks
+}
+
+// The way round a band: forward along its top, and back along its bottom.
+pub fn outline(bounds: [Bounds]) -> List<Mark> {
+  bounds.map(it => Mark { period: it.period, value: it.highest })
+    + bounds.reversed().map(it => Mark { period: it.period, value: it.lowest })
 }
 
 // Where one piece gives way to the next. `period` is the first that the newer one supplies, and

@@ -1,4 +1,5 @@
 // How the page writes its numbers and names.
+import ./band { rivals }
 import ./chain { Chain }
 import ./changes { Change }
 import ./link { Link, Method, Mismatch }
@@ -59,6 +60,20 @@ pub fn tally(finalists: [Chain], query: Query) -> Text {
   }
 
   "{subject} {verb} {periods}."
+}
+
+// Such as "3 other finalists are compared."
+pub fn comparison_note(open: Chain, finalists: [Chain]) -> Text {
+  compared = rivals(open, finalists).size
+  note = if compared == 0 {
+    "There's no other finalist to compare."
+  } else {
+    "{compared.with_noun("other finalist is", "other finalists are")} compared."
+  }
+
+  left_out = finalists.count(other => other.newest().basis != open.newest().basis)
+  if left_out == 0 { return note }
+  "{note} {left_out.with_noun("is", "are")} on the other price basis, and left out."
 }
 
 // It's none if the link could be made by the method that was asked for.
