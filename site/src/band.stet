@@ -72,14 +72,7 @@ fn bounds_at(own: Point, lines: [List<F64>], index: Int) -> Bounds {
     or any line in lines { identical(result.highest, line[index]) }
 
   var lowest = own.linked, highest = own.linked
-  for done, line in lines {
-    invariant lowest <= own.linked <= highest
-    invariant every i in 0..done { lowest <= lines[i][index] <= highest }
-    invariant identical(lowest, own.linked)
-      or any i in 0..done { identical(lowest, lines[i][index]) }
-    invariant identical(highest, own.linked)
-      or any i in 0..done { identical(highest, lines[i][index]) }
-
+  for line in lines {
     if line[index] < lowest { lowest = line[index] }
     if line[index] > highest { highest = line[index] }
   }
