@@ -165,6 +165,9 @@ These are proved for any catalog and any search.
 | Each search that's suggested at a dead end finds something, and leaves other subjects' editions ticked or unticked as they were. | `remedies` |
 | The list for the line above the results has just the unticked editions of your subject. The search for its button ticks those, and changes nothing else. | `unticked`, `with_subject_ticked` |
 | If you've changed "Least overlap", another frequency keeps at least as long a one, up to three years. | `with_frequency` |
+| The open finalist's own figure is never outside the band. There's a band just when another finalist is on its price basis, and then it has every period. | `band` |
+| The band's edges are the lowest and the highest figure of the finalists on that basis, each multiplied by its one ratio. Nothing on the other basis sets an edge. | `band` |
+| In the last period, both edges are the open finalist's figure, to 14 digits. | band.stet |
 
 The proofs stop here.
 
@@ -173,7 +176,7 @@ The proofs stop here.
 - Factors, scales and linked figures are floats, so each product and ratio is rounded to about 16
   digits. The mismatch, the step and the change on the period before are worked out in whole
   numbers.
-- The last eight rules, and the one about one period, are only about calls that return. Outside the
+- The last eleven rules, and the one about one period, are only about calls that return. Outside the
   search, the relinking and the linked series, an index or a sum that isn't proved safe is checked
   at run time.
 
@@ -195,26 +198,32 @@ The rest is only tested.
   accepts a shorter overlap, without saying so.
 - **Which seam a move belongs to.** The claims and the code share the function that matches a move
   to a pair of editions, so only the model checks it.
+- **That comparing changes no finalist.** The compiler lets `band` only read them, and the search and
+  the relinking are never given the chart's mode. A test checks that the page's finalists, seams and
+  figures stay as they were. It's also only tested that the page hands `band` every finalist, linked
+  by your method and moves, that the caption counts them, and that the axis holds the band.
 - **Growth,** that the changes on the period before are those of the linked figures, and whether a
   mismatch is called close, fair or poor.
-- **All that's drawn or saved.** Page tests read back the finalists, the lines, the seams, the
-  table, the CSV and the source note, and compare them with figures that were worked out separately.
-  The last three are read at all three frequencies, and on both price bases. No seam in this catalog
-  has an unknown step, so that's tested on other editions, in the source note but not on a card.
+- **All that's drawn or saved.** Page tests read back the finalists, the lines, the band, the
+  seams, the table, the CSV and the source note, and compare them with figures that were worked out
+  separately. The last three are read at all three frequencies, and on both price bases. No seam in
+  this catalog has an unknown step, so that's tested on other editions, in the source note but not
+  on a card.
 
 A claim can be wrong too, so model.tests has a plain search that tries every subset of editions. The
 real one has to give the same chains, seams, links, figures and order on 1,200 random catalogs and
 on the page's own, and again with each catalog reversed. The CSV is compared with it line by line.
 The model also relinks those chains by each method, with random moves, and the seams, their lists,
-the factors and the figures all have to match.
+the factors and the figures all have to match. So does the band, with each finalist open.
 
 ## The code
 
-It's all in site/src, where each file's tests and styles are beside it.
+It's all in site/src, where each file's tests and styles are beside it. The page tests of
+"Compare" take in the chart and the CSV, and are in comparing.tests.
 
 | | Files |
 |-|-|
-| The rules | periods, series, link, chain, search, ties, linking, changes |
+| The rules | periods, series, link, chain, search, ties, linking, changes, band |
 | The catalog, which is made up as the page is built | editions.csv, economy, catalog |
 | Plain functions for the page | queries, diagnosis, remedies, plot, traces, wording, report |
 | The state, which is the address | state |
@@ -224,7 +233,7 @@ The page uses Stet's look, icons, data table, dialog, range slider, toasts and t
 out three parts that might have fitted.
 
 - The combobox, since six subjects fit in a plain select, and a seam's periods are in order of date.
-- Tabs, since the chart's three modes redraw one picture and aren't separate panels.
+- Tabs, since the chart's four modes redraw one picture and aren't separate panels.
 - extra/zoomable, since it magnifies a picture, where a shorter period needs new axes.
 
 Stet has no part for charts, so those and the timeline of editions are drawn here.
