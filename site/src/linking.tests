@@ -24,7 +24,11 @@ fn check_steps(chain: Chain, method: Method) {
 }
 
 // Moves for some of the pairs that `offers` join. Most are near the usual seam, and some repeat.
-pub fn random_moves(edit rng: random.Rng, offers: [model.Offer], frequency: Frequency) -> List<Move> {
+pub fn random_moves(
+  edit rng: random.Rng,
+  offers: [model.Offer],
+  frequency: Frequency,
+) -> List<Move> {
   var moves = List<Move>()
   for offer in offers {
     for i in 0..offer.joins.size {
