@@ -144,9 +144,9 @@ These are proved for any catalog and any search.
 | A quarter with a missing month is missing, and any other is the sum of its three months. The same holds for years, and no period is ever split. | `Series.figure` |
 | Until you move a seam, each edition is used as far back as it goes without a gap, or to the start of your period. | `search` |
 | A link's overlap is every period that both editions have, and no other. Its mismatch is the share that's defined above, under any method. | `Chain`, `Link` |
-| A link's factor is the ratio of the two totals over the periods that "Link by" picks, with the seam where it ends up. One year only gives way to the whole overlap if there's no unbroken one. | `Link`, `relink` |
+| A link's factor is the ratio of the two totals over the periods that "Link by" picks, wherever the seam has been moved. "One year" only falls back on the whole overlap if the editions share no unbroken year. | `Link`, `relink` |
 | Rescaling by a factor keeps figures positive, and makes those two totals agree to 14 digits. An edition that was only rebased has no mismatch. | link.stet |
-| An edition's scale is the product of the factors after it, and is 1 for the newest. | `Chain.scale` |
+| An edition's *scale,* shown as "Rescaled by", is the product of the factors of all the seams after it. The newest edition's is 1. | `Chain.scale` |
 | The linked series has one point for each period, in order. Each is its edition's figure times that edition's scale. | `Chain.points` |
 | Whatever the method and the moves, a chain keeps its editions, its period and its mismatches. Each period still comes exactly once, from an edition that has a figure for it, and every edition supplies at least one. | `Chain`, `relink` |
 | A seam is where you moved it if that fits before the next seam, and otherwise in its usual place. | `relink` |
@@ -154,17 +154,17 @@ These are proved for any catalog and any search.
 | An offered chain keeps to your subject, frequency, price basis and limit on joins, and uses nothing that you left out. | `search` |
 | Every chain that keeps these rules and fits your search is offered. None is offered twice, as long as no two editions share a code. | `search` |
 | Finalists are in the order that's given above: by joins and the worst mismatch, then by the other seams, the last edition's year and the codes. | `search` |
-| Of two finalists with as many joins, one never comes after the other if, with their seams lined up from worst to best, it's better at one and worse at none. | `search` |
+| Line up the seams of two finalists with as many joins, from worst to best. If one finalist is better at some seam and worse at none, it ranks higher. | `search` |
 | The order of the finalists never depends on the order in which the catalog lists its editions, as long as no two share a code. | ties.stet |
-| The search always ends, and never panics. | `search` |
+| The search always ends. It never crashes, and nor does relinking a chain or working out its linked figures. | `search`, `relink`, `Chain.points` |
 | There's a seam at each change of edition, and nowhere else. | `seams` |
 | At a dead end, no chain that fits your search reaches further back from the end of your period than the one that's traced. Of those that get as far, it has the fewest joins, and none with as many would rank above it. | `furthest` |
-| The list for a seam's card has just the periods that are described above. | `Chain.seam_choices` |
-| A pick sets its pair's move, or drops it if it's the usual period. Putting the seams back drops the chain's moves. Neither changes the method, or adds or drops another pair's move. | `Linking` |
-| A step is exactly the difference of its two changes, and is unknown just when the older edition lacks the seam's period. The step for a finalist is its largest, if that rounds to 1.0 or more. | `step`, `notable_step` |
+| A seam's card offers its usual period and each later one that the older edition reaches without a gap, as long as both editions still supply a period. It offers no other. | `Chain.seam_choices` |
+| Choosing a period on a seam's card sets the move for that pair of editions, or drops it if the period is the usual one. "Put the seams back" drops the open finalist's moves. Neither changes the method, or adds or drops another pair's move. | `Linking` |
+| Before rounding, a step is exactly the difference of the two changes on its card. It's unknown just when the older edition lacks the seam's period. A finalist shows its largest step, if that rounds to 1.0 or more. | `step`, `notable_step` |
 | Each search that's suggested at a dead end finds something, and leaves other subjects' editions ticked or unticked as they were. | `remedies` |
-| The list for the line above the results has just the unticked editions of your subject. The search for its button ticks those, and changes nothing else. | `unticked`, `with_subject_ticked` |
-| If you've changed "Least overlap", another frequency keeps at least as long a one, up to three years. | `with_frequency` |
+| The line above the results names just the unticked editions of your subject. Its button ticks those, and changes nothing else. | `unticked`, `with_subject_ticked` |
+| One change of frequency never shortens a "Least overlap" that differs from the page's starting one, except to cut it to three years. Two changes can: 8 quarters becomes 2 years, and comes back as 4 quarters (a bug, in REVIEWS.md). | `with_frequency` |
 | The open finalist's own figure is never outside the band. There's a band just when another finalist is on its price basis, and then it has every period. | `band` |
 | The band's edges are the lowest and the highest figure of the finalists on that basis, each multiplied by its one ratio. Nothing on the other basis sets an edge. | `band` |
 | In the last period, both edges are the open finalist's figure, to 14 digits. | band.stet |
@@ -172,13 +172,14 @@ These are proved for any catalog and any search.
 The proofs stop here.
 
 - They take an edition's subject, price basis, year and figures as the catalog gives them.
-- They start from the search that the page passes in, and end at the values that it gets back.
+- They start from the search that the page passes in, and end at the values that it gets back. So
+  where a rule names a card, a line or a button, what's proved is the calculation behind it.
 - Factors, scales and linked figures are floats, so each product and ratio is rounded to about 16
   digits. The mismatch, the step and the change on the period before are worked out in whole
-  numbers.
-- The last eleven rules, and the one about one period, are only about calls that return. Outside the
-  search, the relinking and the linked series, an index or a sum that isn't proved safe is checked
-  at run time.
+  numbers. The change on a year earlier isn't, so an exact half can be shown a tenth too low (a bug,
+  in REVIEWS.md).
+- Only the search, the relinking and the linked figures are proved never to crash. The rules for the
+  rest, such as steps, suggestions and the band, say what's true of an answer if there is one.
 
 The rest is only tested.
 
@@ -202,8 +203,9 @@ The rest is only tested.
   the relinking are never given the chart's mode. A test checks that the page's finalists, seams and
   figures stay as they were. It's also only tested that the page hands `band` every finalist, linked
   by your method and moves, that the caption counts them, and that the axis holds the band.
-- **Growth,** that the changes on the period before are those of the linked figures, and whether a
-  mismatch is called close, fair or poor.
+- **The changes themselves:** on a year earlier, on the period before, and the older edition's own at
+  a seam. So is showing a change or a step to the right number of decimals.
+- **Whether a mismatch is called close, fair or poor.**
 - **All that's drawn or saved.** Page tests read back the finalists, the lines, the band, the
   seams, the table, the CSV and the source note, and compare them with figures that were worked out
   separately. The last three are read at all three frequencies, and on both price bases. No seam in
