@@ -57,3 +57,64 @@ README.md gives each of these as a rule, so they aren't bugs.
 - **Should "Compare" mix price bases?** This is README.md's open question. For "Half a century of
   harvests" it compares one finalist, leaves one out, and says so. The ticket asks for all of them,
   but leaving it out seems the safer reading of the brief.
+
+## 2027-01-09, of 5e3f8e6
+
+Two more small bugs, both to do with unticked editions. I found no wrong figure. The code hasn't
+changed since the review above, so its bugs still stand, and I looked where it didn't.
+
+### What I tried
+
+It was all on the built page, in Chromium.
+
+- What's drawn, for 1,500 random chains with random methods and moves, spread over the four modes. I
+  read the lines, the band, the axes, the seams, the overlaps, the ribbon and the timeline's used
+  bars back from the page, and compared them with the CSV and editions.csv. Nothing differed.
+- The wording of 4,000 random dead ends in all six subjects, against a separate model of what each
+  edition covers. Each had a suggestion, and I found no reason that was false. "Settle for", "Allow"
+  and a plain "Bring back" were always the smallest change.
+- Sorting the figures by each column, paging, copying the source note after each kind of change, and
+  searching, filtering and sorting the catalog.
+- About 1,200 searches at eleven widths from 320 to 1,920 pixels. No card's columns, seam's labels or
+  years ran together, and the page never scrolled sideways.
+- Pressing things twice, Back after using only the keyboard, touch on the chart, dark mode and high
+  contrast.
+
+### Bugs
+
+**1. Unticking an edition moves the list, so a second click unticks a different one.**
+
+- *Input:* on the opening page, in a window of 1,280 by 900, scroll until CON-V00's box under "Every
+  edition" is halfway down. Click it. Wait a moment, and click again without moving the pointer.
+- *Right answer:* CON-V00 is ticked again, and the four finalists are back. A second click on a box
+  undoes the first, and it's the plain way to see what one edition changes.
+- *What it did:* the first click moved the list up by 47 pixels, and the second unticked CON-V01.
+  With both out, the page says "Nothing covers all 120 quarters."
+- *Another case:* CON-V08's box moves down by 68 pixels, and the second click also unticks CON-V01.
+  That leaves a chain on offer, and the line that names the two is far above the window. Over six
+  editions, three windows and three scroll positions, 29 of 54 tries unticked another edition. The
+  largest jump was 473 pixels.
+
+**2. A dead end's only suggestion can bring back an edition that has nothing in the wanted period.**
+
+- *Input:* quarterly retail sales in current prices, 1980 Q1 – 2009 Q4, with RET-C85 and RET-C15
+  unticked: `?subject=retail&basis=current&from=1980-Q1&to=2009-Q4&without=RET-C85.RET-C15`.
+- *Right answer:* a suggestion that leaves RET-C15 out. README.md says that one "only brings an
+  edition back if it has to". RET-C85 alone covers 1985 Q1 – 2009 Q4, which is all that the catalog
+  has of that period, and RET-C15 only starts in 2015.
+- *What it did:* the one button is "Bring back RET-C85 and RET-C15, and use quarterly figures for
+  1985 Q1 – 2025 Q4". It does name both. Pressing it ticks both, and opens RET-C85 → RET-C15, so the
+  figures for her years are rescaled to the edition that she'd left out.
+
+### For the owner to decide
+
+- **Should a dead end blame an untick that isn't the obstacle?** Ask for monthly, inflation-adjusted
+  exports with EXP-C75 unticked. It says "EXP-C75 has one, but you've left it out." Tick it again,
+  and there's still nothing, since "it's in current prices". Both are true, but the first sends her
+  to undo a choice for no gain. It happens with the limit on joins too.
+- **Should a pick from the catalog say that it shows only part of an edition?** RET-V10 is listed as
+  2010 to 2025, and is plotted for Jan 2010 – Mar 2020, its longest run without a gap. The heading
+  gives those dates, but neither the page nor README.md says that a pick stops at a gap.
+- **Should the page work in high contrast?** Nothing asks for it. With forced colors, the timeline
+  under "Every edition" has no bars, the chart has no overlaps, and the open finalist's "3 joins" is
+  white on white.
