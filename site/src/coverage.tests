@@ -1,4 +1,4 @@
-import test_tabs { BrowserTab, css, open_tab }
+import test_tabs { BrowserTab, css, open_tab, wait }
 
 with test_tabs
 
@@ -95,4 +95,41 @@ test "every edition's row writes out just the dates that it lacks" {
 test "the chain that's traced at a dead end follows its moves" {
   tab = open_tab("/?basis=current&moves=CON-C04_CON-C14_2015-Q3")
   expect tab.attribute(css(".taken.edition-1"), "aria-label") == "Used for 2004 Q1 – 2015 Q2"
+}
+
+fn box(code: Str) -> Text { css("[aria-label='Use {code}']") }
+
+// Scrolls an edition's box as near to `y` in the window as the page allows, and points at it.
+fn point_at_box(tab: BrowserTab, code: Str, y: F64) {
+  tab.hover(box(code))
+  tab.scroll_by(box(code), 0.0, tab.bounding_box(box(code)).y - y)
+  tab.hover(box(code))
+}
+
+// Clicks without moving the pointer, and expects the box to stay where it is.
+fn click_in_place(tab: BrowserTab, code: Str) {
+  (before, was_ticked) = (tab.bounding_box(box(code)), tab.is_checked(box(code)))
+  tab.pointer_down()
+  tab.pointer_up()
+  wait(1s)
+  after = tab.bounding_box(box(code))
+  expect tab.is_checked(box(code)) != was_ticked
+  expect (after.y - before.y).abs() <= 2.0 and (after.x - before.x).abs() <= 2.0
+}
+
+test "a second click in the same place ticks the same edition again" {
+  set_time_limit(120s)
+
+  (code, tally) = each(
+    ("CON-V00", "2 chains cover all 120 quarters."),
+    ("CON-V08", "2 chains cover all 120 quarters."),
+    ("CON-V16", "Nothing covers all 120 quarters."),
+  )
+  tab = open_tab("/")
+  tab.resize(1280, 900)
+  point_at_box(tab, code, 450.0)
+  click_in_place(tab, code)
+  expect tab.texts(css(".tally")) == [tally]
+  click_in_place(tab, code)
+  expect tab.count(css(".reminder")) == 0 and tab.count(css(".finalist")) == 4
 }
