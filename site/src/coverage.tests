@@ -1,3 +1,4 @@
+import random
 import test_tabs { BrowserTab, css, open_tab, wait }
 
 with test_tabs
@@ -132,4 +133,35 @@ test "a second click in the same place ticks the same edition again" {
   expect tab.texts(css(".tally")) == [tally]
   click_in_place(tab, code)
   expect tab.count(css(".reminder")) == 0 and tab.count(css(".finalist")) == 4
+}
+
+test "a box stays where it is, in any window, wherever the page is scrolled to" {
+  set_time_limit(5m)
+
+  (window_width, window_height) = each((360, 740), (800, 400), (1280, 900), (1920, 1400))
+  var rng = random.new(window_width), dead_ends_toggled = 0
+  tab = open_tab("/")
+  tab.resize(window_width, window_height)
+
+  // Each search has an edition that it can't do without.
+  for (start, needed) in [
+    ("/", "CON-V16"),
+    ("/?joins=4&without=CON-V78", "CON-V78"),
+    ("/?subject=farming&frequency=annual", "FAR-V14"),
+  ] {
+    for y in [10, window_height / 2, window_height - 30] {
+      tab.visit(start)
+      codes = tab.texts(css(".edition label b"))
+      for code in [Text(needed), codes[rng.below(codes.size)]] {
+        point_at_box(tab, code, F64(y))
+        for _ in 0..rng.between(1, 3) {
+          dead_ends = tab.count(css(".dead-end"))
+          click_in_place(tab, code)
+          if tab.count(css(".dead-end")) != dead_ends { dead_ends_toggled += 1 }
+        }
+      }
+    }
+  }
+
+  expect dead_ends_toggled >= 9
 }
