@@ -123,6 +123,9 @@ its name, go Back, or open another address.
 
 - It stays out through a change of subject, an example and a pick from the catalog. It's kept in the
   address, so a reload, a shared link and Back all agree.
+- A box that you tick or untick stays where it is in the window, whatever the window's size. Where
+  the page would be too short to scroll that far, it gets blank space above or below the list, until
+  the search next changes.
 - A line above the finalists or the dead end names the unticked editions of the subject that you're
   on, on either price basis. The button beside it ticks just those. With none, there's no line.
 - An example counts as the current search whatever is unticked in other subjects, but not while an
@@ -192,6 +195,8 @@ The rest is only tested.
   button that has words on it, and change the subject, the price basis, the years, the limits and
   each tick. They also pick every edition from the catalog. No step may tick or untick an edition
   that it doesn't name or sit beside.
+- **That a box stays where it is,** to two pixels. Tests click boxes at the top, middle and bottom of
+  four windows, from 360 to 1,920 pixels wide, while dead ends come and go.
 - **That the method and the moves stay** through those same steps, and that the page lists the
   relinked finalists in the search's order. The search itself is never given the method or a move.
 - **The rest of a dead end:** the reasons, that there's always some suggestion, and that it's the
@@ -229,6 +234,7 @@ It's all in site/src, where each file's tests and styles are beside it. The page
 | The catalog, which is made up as the page is built | editions.csv, economy, catalog |
 | Plain functions for the page | queries, diagnosis, remedies, plot, traces, wording, report |
 | The state, which is the address | state |
+| Keeping a box in its place | steady |
 | The views | app, search_form, examples, reminder, finalists, chart, seam_cards, dead_end, coverage, figures, catalog_dialog |
 
 The page uses Stet's look, icons, data table, dialog, range slider, toasts and tooltips. It leaves

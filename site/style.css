@@ -17,6 +17,9 @@
 .edition-3 { --edition: light-dark(#5c7d16, #a6cc55) }
 .edition-4 { --edition: light-dark(#b23a73, #ee85b5) }
 
+/* A scrollbar that came and went with the results would move the page sideways. */
+html { scrollbar-gutter: stable }
+
 body { background: var(--paper) }
 
 .page {

@@ -12,6 +12,7 @@ import ./reminder { Reminder }
 import ./seam_cards { SeamCards }
 import ./search_form { SearchForm }
 import ./state
+import ./steady
 import ./wording { tally }
 
 const config = site.Config { base: "./" }
@@ -31,7 +32,7 @@ view Page() {
       <SearchForm query={state.query} linking={state.linking}/>
       <Examples query={state.query}/>
     </aside>
-    <main>
+    <main style.min-height="{steady.room?.height else 0.0}px">
       <Results/>
       if state.chosen is some(chain) and chain.joins() > 0 {
         <SeamCards chain={chain} linking={state.linking}/>

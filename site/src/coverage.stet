@@ -8,13 +8,13 @@ import ./plot { edge, time_labels, width }
 import ./queries { with_edition }
 import ./search { Query }
 import ./series { Basis, Series }
-import ./state { ask }
+import ./steady
 import ./traces { hue }
 
 const all_months = Frequency.monthly.years(first_year, last_year)
 
 pub view Coverage(query: Query, chain: Chain?) {
-  <section aria-labelledby="coverage-title">
+  <section aria-labelledby="coverage-title" style.padding-top="{steady.room?.above else 0.0}px">
     <hgroup>
       <h2 id="coverage-title">"Every edition"</h2>
       <p>
@@ -53,10 +53,14 @@ view Edition(series: Frozen<Series>, query: Query, chain: Chain?) {
   <div class="line edition" class.idle={is_idle}>
     <label>
       <input
+        id="use-{series.code}"
         type="checkbox"
         aria-label="Use {series.code}"
         checked={not query.left_out.has(series.code)}
-        on.change={ask(with_edition(query, series.code, checked))}
+        on.change={steady.ask_in_place(
+          with_edition(query, series.code, checked),
+          "use-{series.code}",
+        )}
       />
       <span>
         <b>{series.code}</b> " {series.title}"

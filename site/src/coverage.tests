@@ -165,3 +165,20 @@ test "a box stays where it is, in any window, wherever the page is scrolled to" 
 
   expect dead_ends_toggled >= 9
 }
+
+test "the room that keeps a box in place goes with the next search, and doesn't come back" {
+  tab = open_tab("/")
+  tab.resize(1280, 1200)
+  point_at_box(tab, "CON-V16", 1170.0)
+  click_in_place(tab, "CON-V16")
+  expect gap_under_dead_end(tab) > 300.0
+  for frequency in ["Monthly", "Quarterly"] {
+    tab.click(frequency)
+    expect gap_under_dead_end(tab) < 50.0
+  }
+}
+
+fn gap_under_dead_end(tab: BrowserTab) -> F64 {
+  dead_end = tab.bounding_box(css(".dead-end"))
+  tab.bounding_box(css("#coverage-title")).y - (dead_end.y + dead_end.height)
+}
