@@ -217,6 +217,50 @@ test "a change of frequency carries a move to the period in which it starts" {
   expect places(tab) == ["2002 Q1", "2009 Q1", "2016 Q1"]
 }
 
+test "a look at annual figures on another subject leaves a seam where it was moved" {
+  tab = open_tab("/")
+  tab.type("Link by", "One period")
+  tab.type("CON-V00 takes over in", "2002 Q3")
+  tab.click("Half a century of harvests")
+  tab.reload()
+  tab.click("Thirty years of building")
+  expect places(tab)[0] == "2002 Q3" and saved_row(tab, "1996-Q1")[1] == "9439.05"
+}
+
+test "a move is kept as it was picked, until another period is" {
+  tab = open_tab("/")
+  tab.type("CON-V00 takes over in", "2002 Q3")
+  tab.click("Annual")
+  tab.click(css("button.more"))
+  open_chain(tab, "CON-V78 → CON-V00 → CON-V08 → CON-V16")
+  expect places(tab)[0] == "2002"
+  tab.click("Quarterly")
+  expect places(tab)[0] == "2002 Q3"
+  tab.click("Annual")
+  tab.type("CON-V00 takes over in", "2001")
+  tab.click("Quarterly")
+  expect places(tab)[0] == "2001 Q1"
+  tab.back()
+  tab.back()
+  tab.back()
+  expect places(tab)[0] == "2002 Q3"
+}
+
+test "a move to a month is kept, even through a year in which it's the usual seam" {
+  tab = open_tab("/?frequency=monthly&from=2006-01&to=2010-12")
+  open_chain(tab, "CON-V00 → CON-V09")
+  tab.type("CON-V09 takes over in", "Dec 2007")
+  for (frequency, place) in [
+    ("Quarterly", "2007 Q4"),
+    ("Annual", "2007"),
+    ("Quarterly", "2007 Q4"),
+    ("Monthly", "Dec 2007"),
+  ] {
+    tab.click(frequency)
+    expect places(tab) == [place]
+  }
+}
+
 test "a monthly seam rests on the nearer year, on either side of a gap" {
   tab = open_tab("/?subject=manufacturing&frequency=monthly&from=2000-01&to=2015-12&link=year")
   expect tab.texts(css(".finalist .codes")) == ["MAN-V93 → MAN-V09"]
