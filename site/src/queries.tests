@@ -98,7 +98,7 @@ fn carried(from: Frequency, to: Frequency) -> List<Int> {
   })
 }
 
-test "the method and the moves come back from the address, carried to its frequency" (
+test "the method and the moves come back from the address as they were, at any frequency" (
   method: Method,
   frequency: Frequency,
   moves: List<(Index, Index, Index)>,
@@ -111,9 +111,7 @@ test "the method and the moves come back from the address, carried to its freque
 
   query = with_frequency(first_query(), frequency)
   written = "{address(query, Linking { method, moves: asked })}"
-  months = 12 / frequency.per_year
-  carried_moves = asked.map(move => Move { ..move, month: move.month - move.month % months })
-  expect linking_in(written[1..]) == Linking { method, moves: carried_moves }
+  expect linking_in(written[1..]) == Linking { method, moves: asked }
   expect read(written[1..]) == query
 }
 

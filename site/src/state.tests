@@ -9,8 +9,8 @@ with test_tabs
 // Editions of three subjects and both price bases.
 const distrusted = "CON-V08.CON-V01.CON-C04.MAN-V86.RET-V88"
 
-// These moves are to the start of a year, so a change of frequency leaves them as they are.
-const relinked = "&link=year&moves=CON-V78_CON-V00_2002.MAN-V93_MAN-V09_2010"
+// These moves are partway through a year, so they'd show if a step rounded them to its frequency.
+const relinked = "&link=year&moves=CON-V78_CON-V00_2002-08.MAN-V93_MAN-V09_2009-Q3"
 
 // Finalists, a dead end that an edition would mend, one that takes more, and nothing of its own
 // out.
