@@ -90,8 +90,9 @@ included. It stays inside your period, and short of the seams on either side.
 - A move belongs to its pair of editions, in any finalist that joins them, and in the chain that's
   traced at a dead end. Picking the usual period drops it, and "Put the seams back" drops all of the
   open finalist's, whether or not they fit.
-- A change of frequency carries a move to the period in which it starts. So 2002 Q3 becomes 2002,
-  and then 2002 Q1.
+- A move is kept as you picked it, until you pick another period or drop it. At any frequency, it
+  applies to the period in which your pick starts. So 2002 Q3 is 2002 in annual figures, Jul 2002 in
+  monthly ones, and still 2002 Q3 when you come back.
 - Moves are settled from the last seam back. If one doesn't fit, the seam takes its usual place, and
   the card and the source note say so. The move is remembered, and applies again when it fits. The
   list already shows the usual period then, so the card has a button to forget the move.
@@ -189,8 +190,7 @@ The rest is only tested.
 - **The catalog:** that its codes differ, that each code and unit agrees with its price basis, and
   that the gaps are where editions.csv says. A row that can't be read stops the build.
 - **Dates and the address:** reading and writing dates, turning the form into a search, and getting
-  the same search, method and moves back from its address. That's also where a move is carried to
-  another frequency.
+  the same search, method and moves back from its address.
 - **That an unticked edition stays out** as you use the page. From four searches, tests press every
   button that has words on it, and change the subject, the price basis, the years, the limits and
   each tick. They also pick every edition from the catalog. No step may tick or untick an edition

@@ -100,12 +100,15 @@ pub fn address(query: Query, linking: Linking, chosen: [Text] = []) -> Href {
   (from, to) = (query.frequency.code(query.span.first), query.frequency.code(query.span.last))
   basis = query.basis?.name else "either"
   (without, chain) = (query.left_out.join("."), chosen.join("."))
-
-  // Writing a move at the query's frequency is what carries it to the period in which it starts.
-  moves = linking.moves
-    .map(move => "{move.older}_{move.newer}_{query.frequency.code(move.period(query.frequency))}")
-    .join(".")
+  moves = linking.moves.map(move_code).join(".")
   "?subject={query.subject.name}&frequency={query.frequency.name}&from={from}&to={to}&basis={basis}&joins={query.most_joins}&overlap={query.least_overlap}&order={query.order.name}&without={without}&chain={chain}&link={linking.method.name}&moves={moves}"
+}
+
+// The date is that of the longest period that starts in the move's month, so it loses nothing.
+fn move_code(move: Move) -> Text {
+  frequency = Frequency.all.last_where(it => move.month % (12 / it.per_year) == 0)
+    else panic("the month itself starts then")
+  "{move.older}_{move.newer}_{frequency.code(move.period(frequency))}"
 }
 
 // An address may have been edited by hand, so a part that makes no sense gets its usual value.
@@ -135,7 +138,7 @@ pub fn read_linking(parameter: fn(Str) -> Text) -> Linking {
   }
 }
 
-// The date can be at any frequency, in case the address's own was changed by hand.
+// The date can be at any frequency, whatever the address's own is.
 fn read_move(text: Str) -> Move? {
   [older, newer, date] = text.split('_').list() else return none
   for frequency in Frequency.all {

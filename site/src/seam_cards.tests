@@ -203,7 +203,7 @@ test "seams stop short of each other, and a move that doesn't fit is remembered"
   expect places(tab) == ["2002 Q1", "2003 Q1", "2008 Q1"]
 }
 
-test "a change of frequency carries a move to the period in which it starts" {
+test "at another frequency, a move applies to the period in which it starts" {
   tab = open_tab("/")
   tab.type("CON-V00 takes over in", "2002 Q3")
   tab.type("CON-V08 takes over in", "2009 Q2")
@@ -214,7 +214,7 @@ test "a change of frequency carries a move to the period in which it starts" {
   expect card(tab, 2, ".move-note")
     == ["The move to 2009 doesn't fit, so the seam is in its usual place, 2008."]
   tab.click("Quarterly")
-  expect places(tab) == ["2002 Q1", "2009 Q1", "2016 Q1"]
+  expect places(tab) == ["2002 Q3", "2009 Q2", "2016 Q1"]
 }
 
 test "a look at annual figures on another subject leaves a seam where it was moved" {

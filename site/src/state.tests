@@ -106,12 +106,12 @@ test "no pick from the catalog changes another edition" {
   }
 }
 
-test "a suggestion or a catalog pick at another frequency carries a move" {
+test "a suggestion or a catalog pick at another frequency keeps a move" {
   tab = open_tab("/?frequency=monthly&link=period&moves=CON-V78_CON-V00_2002-08")
   tab.click("Use quarterly figures")
   expect tab.texts(css(".flag"))[0] == "A 2002 Q3" and tab.value("Link by") == "period"
   tab.click("Browse the catalog")
   tab.click("Plot CON-V12")
   tab.click("Thirty years of building")
-  expect tab.texts(css(".flag"))[0] == "A 2002 Q1" and tab.value("Link by") == "period"
+  expect tab.texts(css(".flag"))[0] == "A 2002 Q3" and tab.value("Link by") == "period"
 }

@@ -82,7 +82,7 @@ pub fn fallback_note(link: Link, asked: Method) -> Text? {
   "The two editions share no unbroken year, so the whole overlap was used."
 }
 
-// It's none if the seam has no move, or one that a change of frequency took to the usual period.
+// It's none if the seam has no move, or one that falls in the usual period at this frequency.
 pub fn move_note(chain: Chain, linking: Linking, seam: Int) -> Text? {
   wish = try linking.wish(chain, seam)
   (to, usual) = (chain.frequency.label(wish), chain.frequency.label(chain.usual_seam(seam)))
