@@ -73,3 +73,28 @@ test "an end that was pushed comes back" {
   tab.type("To year", "2019")
   expect heading(tab) == "Construction output, Feb 2018 – Jan 2019"
 }
+
+// What the "Least overlap" list shows.
+fn overlap(tab: BrowserTab) -> Text {
+  tab.texts(css(".pair label:last-child option[value='{tab.value("Least overlap")}']"))[0]
+}
+
+test "a look at another frequency doesn't shorten the least overlap" {
+  tab = open_tab("/")
+  tab.type("Least overlap", "8 quarters")
+  tab.click("Annual")
+  expect overlap(tab) == "2 years"
+  tab.reload()
+  tab.click("Monthly")
+  expect overlap(tab) == "24 months"
+  tab.click("Quarterly")
+  expect overlap(tab) == "8 quarters"
+
+  tab.click("Annual")
+  tab.type("Least overlap", "5 years")
+  expect tab.texts(css(".tally")) == ["Nothing covers all 30 years."]
+  tab.click("Quarterly")
+  expect overlap(tab) == "12 quarters"
+  tab.click("Annual")
+  expect overlap(tab) == "5 years" and tab.texts(css(".tally")) == ["Nothing covers all 30 years."]
+}
