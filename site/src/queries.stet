@@ -45,6 +45,13 @@ pub fn with_frequency(query: Query, frequency: Frequency) -> Query {
   Query { ..query, frequency, span, least_overlap: carried_overlap(query, frequency) }
 }
 
+// Coming back to a frequency finds the least overlap as it was left.
+pub proof fn a_look_elsewhere_keeps_the_overlap(query: Query, other: Frequency) {
+  require overlap_choices(query.frequency).has(query.least_overlap)
+  claim with_frequency(with_frequency(query, other), query.frequency).least_overlap
+    == query.least_overlap
+}
+
 // The usual overlap stays the usual one, and any other becomes the nearest that's no shorter.
 fn carried_overlap(query: Query, frequency: Frequency) -> LeastOverlap {
   if query.least_overlap == usual_overlap(query.frequency) { return usual_overlap(frequency) }

@@ -98,3 +98,40 @@ test "a look at another frequency doesn't shorten the least overlap" {
   tab.click("Annual")
   expect overlap(tab) == "5 years" and tab.texts(css(".tally")) == ["Nothing covers all 30 years."]
 }
+
+test "whatever frequencies have been looked at, the overlap that's shown follows from the pick" {
+  set_time_limit(5m)
+
+  // Each choice on the form, and what it is in months, quarters and years.
+  picks: List<(Frequency, Text, List<Text>)> = [
+    (:monthly, "3 months", ["3", "2", "2"]),
+    (:monthly, "6 months", ["6", "2", "2"]),
+    (:monthly, "12 months", ["12", "4", "2"]),
+    (:monthly, "24 months", ["24", "8", "2"]),
+    (:monthly, "36 months", ["36", "12", "3"]),
+    (:quarterly, "2 quarters", ["6", "2", "2"]),
+    (:quarterly, "4 quarters", ["12", "4", "2"]),
+    (:quarterly, "8 quarters", ["24", "8", "2"]),
+    (:quarterly, "12 quarters", ["36", "12", "3"]),
+    (:annual, "2 years", ["12", "4", "2"]),
+    (:annual, "3 years", ["36", "12", "3"]),
+    (:annual, "4 years", ["36", "12", "4"]),
+    (:annual, "5 years", ["36", "12", "5"]),
+  ]
+
+  // This goes from each frequency to each other.
+  tour: List<Frequency> = [:annual, :quarterly, :monthly, :annual, :monthly, :quarterly, :annual]
+  tab = open_tab("/?from=2024-Q1")
+  for (own, pick, counts) in picks {
+    // A list that already shows the pick would report no change.
+    tab.click(own.title)
+    tab.type("Least overlap", own.count_label(overlap_choices(own)[0]))
+    tab.type("Least overlap", own.count_label(overlap_choices(own)[1]))
+    tab.type("Least overlap", pick)
+
+    for frequency in tour {
+      tab.click(frequency.title)
+      expect (pick, tab.value("Least overlap")) == (pick, counts[Int(frequency)])
+    }
+  }
+}
