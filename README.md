@@ -50,8 +50,11 @@ The brief leaves these open, so they're the owner's or this page's own choices.
   sales lack April 2020, and no other edition has it, so nothing that takes it in is offered.
 - Two editions' *overlap* is every period that both have, even outside the ones that you asked for.
   It must be at least two periods, since one would always agree perfectly. The page starts at
-  12 months, 4 quarters or 2 years. If you choose another, a change of frequency keeps it as nearly
-  as it can.
+  12 months, 4 quarters or 2 years.
+- "Least overlap" is kept as you picked it, in the address too. At another frequency, the form shows,
+  and the search uses, the shortest choice that's no shorter, or else the longest there is. Picking
+  12 months, 4 quarters or 2 years gives each frequency's starting overlap, as does an example or a
+  pick from the catalog. An example counts as the current search by the overlap that the form shows.
 - The older edition is multiplied by a *factor,* the ratio of the two totals over the overlap, or
   over the part of it that "Link by" picks. So a chain is in the units and price year of its newest
   edition. Its chart is titled by its subject, while a single series keeps its own title.
@@ -168,7 +171,8 @@ These are proved for any catalog and any search.
 | Before rounding, a step is exactly the difference of the two changes on its card. It's unknown just when the older edition lacks the seam's period. A finalist shows its largest step, if that rounds to 1.0 or more. | `step`, `notable_step` |
 | Each search that's suggested at a dead end finds something, and leaves other subjects' editions ticked or unticked as they were. | `remedies` |
 | The line above the results names just the unticked editions of your subject. Its button ticks those, and changes nothing else. | `unticked`, `with_subject_ticked` |
-| One change of frequency never shortens a "Least overlap" that differs from the page's starting one, except to cut it to three years. Two changes can: 8 quarters becomes 2 years, and comes back as 4 quarters (a bug, in REVIEWS.md). | `with_frequency` |
+| A change of frequency never alters your pick of "Least overlap", so it's as you left it when you come back. | `with_frequency` |
+| At another frequency, the search uses the shortest choice that's no shorter than your pick, or else the longest. A starting overlap gives that frequency's own. | `OverlapPick.at` |
 | The open finalist's own figure is never outside the band. There's a band just when another finalist is on its price basis, and then it has every period. | `band` |
 | The band's edges are the lowest and the highest figure of the finalists on that basis, each multiplied by its one ratio. Nothing on the other basis sets an edge. | `band` |
 | In the last period, both edges are the open finalist's figure, to 14 digits. | band.stet |
@@ -190,7 +194,7 @@ The rest is only tested.
 - **The catalog:** that its codes differ, that each code and unit agrees with its price basis, and
   that the gaps are where editions.csv says. A row that can't be read stops the build.
 - **Dates and the address:** reading and writing dates, turning the form into a search, and getting
-  the same search, method and moves back from its address.
+  the same search, least overlap, method and moves back from its address.
 - **That an unticked edition stays out** as you use the page. From four searches, tests press every
   button that has words on it, and change the subject, the price basis, the years, the limits and
   each tick. They also pick every edition from the catalog. No step may tick or untick an edition
@@ -230,7 +234,7 @@ It's all in site/src, where each file's tests and styles are beside it. The page
 
 | | Files |
 |-|-|
-| The rules | periods, series, link, chain, search, ties, linking, changes, band |
+| The rules | periods, series, link, chain, overlaps, search, ties, linking, changes, band |
 | The catalog, which is made up as the page is built | editions.csv, economy, catalog |
 | Plain functions for the page | queries, diagnosis, remedies, plot, traces, wording, report |
 | The state, which is the address | state |

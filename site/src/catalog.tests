@@ -1,3 +1,4 @@
+import ./overlaps { OverlapPick }
 import ./search { Query, search }
 
 test "every edition has its own code" {
@@ -43,7 +44,7 @@ test "thirty years of quarterly construction take three joins" {
     span: Frequency.quarterly.years(1996, 2025),
     basis: :constant,
     most_joins: 3,
-    least_overlap: 4,
+    overlap: OverlapPick { count: 4, frequency: :quarterly },
   }
 
   chains = search(catalog, query)

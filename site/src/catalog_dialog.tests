@@ -48,3 +48,11 @@ test "a pick only brings back the edition that's picked, and says so" with test_
   tab.back()
   expect not tab.is_checked("Use CON-V08") and not tab.is_checked("Use CON-V01")
 }
+
+test "a pick goes back to the starting overlap" with test_tabs {
+  tab = open_tab("/?overlap=8")
+  tab.click("Browse the catalog")
+  tab.click("Plot CON-V12")
+  tab.click("Quarterly")
+  expect tab.value("Least overlap") == "4"
+}

@@ -2,8 +2,9 @@ import random
 import ./diagnosis { Diagnosis }
 import ./economy { first_year, last_year }
 import ./model
+import ./overlaps { OverlapPick, overlap_choices }
 import ./periods { Frequency, Span }
-import ./queries { first_query, overlap_choices, with_frequency }
+import ./queries { first_query, with_frequency, with_overlap }
 import ./search { Joins, furthest, search }
 import ./series { Basis, Subject }
 
@@ -40,7 +41,7 @@ test "a limit that's too tight is loosened no more than it has to be" {
     .has("CON-V00 goes further back, but that takes another join.")
   expect labels(few_joins)[0] == "Allow 3 joins"
 
-  exports = Query { ..first_query(), subject: :exports, least_overlap: 12 }
+  exports = with_overlap(Query { ..first_query(), subject: :exports }, 12)
   expect diagnose(catalog, exports).reasons
     .has("EXP-V80 goes further back, but it has only 2 quarters in common with EXP-V05.")
   expect labels(exports)[0] == "Accept an overlap of 2 quarters"
@@ -140,7 +141,8 @@ fn random_dead_ends(count: Int) -> List<Query> {
   bases: List<Basis?> = [:constant, :current, none]
   while found.size < count {
     frequency = Frequency.all[rng.below(Frequency.all.size)]
-    (all, overlaps) = (frequency.years(first_year, last_year), overlap_choices(frequency))
+    picked_at = Frequency.all[rng.below(Frequency.all.size)]
+    (all, overlaps) = (frequency.years(first_year, last_year), overlap_choices(picked_at))
     (a, b) = (rng.between(all.first, all.last), rng.between(all.first, all.last))
     distrust = if rng.chance(0.7) { 0.25 } else { 0.8 }
     query = Query {
@@ -149,7 +151,7 @@ fn random_dead_ends(count: Int) -> List<Query> {
       span: Span { first: min(a, b), last: max(a, b) },
       basis: bases[rng.below(bases.size)],
       most_joins: rng.between(0, 4),
-      least_overlap: overlaps[rng.below(overlaps.size)],
+      overlap: OverlapPick { count: overlaps[rng.below(overlaps.size)], frequency: picked_at },
       left_out: catalog.filter(_ => rng.chance(distrust)).map(series => series.code),
     }
 
@@ -200,6 +202,7 @@ test "a suggestion only accepts a shorter overlap if it says so" {
   var at_new_frequency = 0
   for query in random_dead_ends(400) {
     for remedy in remedies(catalog, query).filter(it => not it.label.contains("overlap")) {
+      expect remedy.query.overlap == query.overlap
       expect overlap_in_months(remedy.query) >= overlap_in_months(query)
       if remedy.query.frequency != query.frequency { at_new_frequency += 1 }
     }
@@ -208,4 +211,4 @@ test "a suggestion only accepts a shorter overlap if it says so" {
   expect at_new_frequency >= 50
 }
 
-fn overlap_in_months(query: Query) -> Int { query.least_overlap * 12 / query.frequency.per_year }
+fn overlap_in_months(query: Query) -> Int { query.least_overlap() * 12 / query.frequency.per_year }

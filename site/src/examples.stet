@@ -47,6 +47,13 @@ fn examples(left_out: [Text]) -> List<Example> {
   ]
 }
 
+// It goes by the overlap that the form shows, however that was picked.
+fn Example.is_current(self, query: Query) -> Bool {
+  Query { ..@query, overlap: query.overlap } == query
+    and @query.least_overlap() == query.least_overlap()
+    and unticked(catalog, query).is_empty()
+}
+
 pub view Examples(query: Query) {
   <nav class="examples" aria-labelledby="examples-title">
     <h2 id="examples-title">"Try a search"</h2>
@@ -54,7 +61,7 @@ pub view Examples(query: Query) {
       <button
         class="plain"
         aria-label={example.title}
-        aria-pressed={example.query == query and unticked(catalog, query).is_empty()}
+        aria-pressed={example.is_current(query)}
         on.click={show(example.query)}
       >
         <b>{example.title}</b>

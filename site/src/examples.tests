@@ -61,3 +61,17 @@ test "the method and the moves stay through the examples, which still show as cu
   expect tab.texts(css(".examples [aria-pressed=true] b")) == ["Thirty years of building"]
   expect tab.texts(css(".seam-card h3"))[0] == "2002 Q3"
 }
+
+test "an example is current by the overlap that's shown, and goes back to the starting one" {
+  tab = open_tab("/?subject=farming&basis=either&from=1975-Q1")
+  tab.type("Least overlap", "8 quarters")
+  tab.click("Annual")
+  expect tab.texts(css(".examples [aria-pressed=true] b")) == ["Half a century of harvests"]
+  tab.click("Half a century of harvests")
+  tab.click("Quarterly")
+  expect tab.value("Least overlap") == "4"
+
+  tab.click("Thirty years of building")
+  tab.type("Least overlap", "8 quarters")
+  expect tab.count(css(".examples [aria-pressed=true]")) == 0
+}

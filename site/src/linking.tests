@@ -3,6 +3,7 @@ import ./catalog { catalog }
 import ./changes { step }
 import ./helpers { edition, joined }
 import ./model
+import ./overlaps { OverlapPick }
 import ./search { Query, as_offer, random_search, search }
 import ./series { Series, Subject }
 
@@ -105,8 +106,8 @@ test "so are the chains of the page's own catalog" {
   var moved = 0
   for subject in Subject.all {
     for (first, last) in [(1985, 2025), (2000, 2018), (2005, 2012), (2008, 2025)] {
-      span = frequency.years(first, last)
-      query = Query { subject, frequency, span, basis: none, most_joins: 4, least_overlap: 2 }
+      (span, overlap) = (frequency.years(first, last), OverlapPick { count: 2, frequency })
+      query = Query { subject, frequency, span, basis: none, most_joins: 4, overlap }
       moved += compare_with_model(catalog, query, first).count(case => case == :moved)
     }
   }

@@ -30,6 +30,16 @@ fn totals(series: Series, frequency: Frequency) -> Map<Int, Int> {
   sums
 }
 
+fn least_overlap(query: Query) -> Int {
+  (pick, length) = (query.overlap, 12 / query.frequency.per_year)
+  if pick.frequency == query.frequency { return pick.count }
+  is_two_years = pick.frequency == :annual and pick.count == 2
+  months = if is_two_years { 12 } else { pick.count * 12 / pick.frequency.per_year }
+  longest = if query.frequency == :annual { 60 } else { 36 }
+  offered = [3, 6, 12, 24, 36, 48, 60].filter(it => 2 * length <= it <= longest)
+  (offered.first_where(it => it >= months) else longest) / length
+}
+
 fn join(older: Edition, newer: Edition, query: Query) -> Join? {
   var shared = List<Int>(), pairs = List<(Int, Int)>()
   for period, total in older.totals {
@@ -39,7 +49,7 @@ fn join(older: Edition, newer: Edition, query: Query) -> Join? {
 
   can_join = older.series.basis == newer.series.basis
     and older.series.introduced < newer.series.introduced
-    and shared.size >= query.least_overlap
+    and shared.size >= least_overlap(query)
   if not can_join { return none }
 
   (before, after) = (pairs.sum(pair => pair.0), pairs.sum(pair => pair.1))

@@ -4,6 +4,7 @@ import ./chain { LeastOverlap }
 import ./economy { first_year, last_year }
 import ./link { Method }
 import ./linking { Linking, Move }
+import ./overlaps { OverlapPick, overlap_choices, usual_overlap }
 import ./periods { Frequency, Period, Span }
 import ./search { Joins, Order, Query }
 import ./series { Basis, Series, Subject }
@@ -15,50 +16,36 @@ pub fn first_query() -> Query {
     span: Frequency.quarterly.years(1996, last_year),
     basis: :constant,
     most_joins: 3,
-    least_overlap: usual_overlap(:quarterly),
-  }
-}
-
-// A whole year takes in every season.
-pub fn usual_overlap(frequency: Frequency) -> LeastOverlap { max(frequency.per_year, 2) }
-
-// The shortest overlaps that a person can insist on, from the least.
-pub fn overlap_choices(frequency: Frequency) -> List<LeastOverlap> {
-  match frequency {
-    :monthly => [3, 6, 12, 24, 36]
-    :quarterly => [2, 4, 8, 12]
-    :annual => [2, 3, 4, 5]
+    overlap: OverlapPick { count: usual_overlap(:quarterly), frequency: :quarterly },
   }
 }
 
 pub fn with_frequency(query: Query, frequency: Frequency) -> Query {
+  claim identical(result, Query { ..query, frequency, span: result.span })
+
   // An overlap that the person chose never gets shorter, up to the three years that every frequency
   // offers. Nor does the usual one, unless the periods do.
-  spec months = query.least_overlap * 12 / query.frequency.per_year
-  claim if query.least_overlap != usual_overlap(query.frequency)
-      or frequency.per_year <= query.frequency.per_year {
-    result.least_overlap * 12 / frequency.per_year >= min(months, 36)
+  spec pick = query.overlap
+  spec months = pick.count * 12 / pick.frequency.per_year
+  claim if pick.count != usual_overlap(pick.frequency)
+      or frequency.per_year <= pick.frequency.per_year {
+    result.least_overlap() * 12 / frequency.per_year >= min(months, 36)
   }
 
-  if frequency == query.frequency { return query }
-  span = query.span.convert(query.frequency, frequency)
-  Query { ..query, frequency, span, least_overlap: carried_overlap(query, frequency) }
+  Query { ..query, frequency, span: query.span.convert(query.frequency, frequency) }
 }
 
 // Coming back to a frequency finds the least overlap as it was left.
 pub proof fn a_look_elsewhere_keeps_the_overlap(query: Query, other: Frequency) {
-  require overlap_choices(query.frequency).has(query.least_overlap)
-  claim with_frequency(with_frequency(query, other), query.frequency).least_overlap
-    == query.least_overlap
+  require query.frequency.year_of(query.span.last) <= 9999
+  claim with_frequency(with_frequency(query, other), query.frequency).least_overlap()
+    == query.least_overlap()
 }
 
-// The usual overlap stays the usual one, and any other becomes the nearest that's no shorter.
-fn carried_overlap(query: Query, frequency: Frequency) -> LeastOverlap {
-  if query.least_overlap == usual_overlap(query.frequency) { return usual_overlap(frequency) }
-  choices = overlap_choices(frequency)
-  months = query.least_overlap * 12 / query.frequency.per_year
-  choices.first_where(count => count * 12 / frequency.per_year >= months)
-    else choices[choices.size - 1]
+pub fn with_overlap(query: Query, count: LeastOverlap) -> Query {
+  claim result.least_overlap() == count
+
+  Query { ..query, overlap: OverlapPick { count, frequency: query.frequency } }
 }
 
 // An end that's moved past the other one takes it along.
@@ -106,9 +93,10 @@ pub spec fn is_on_subject(code: Text, catalog: [Frozen<Series>], query: Query) -
 pub fn address(query: Query, linking: Linking, chosen: [Text] = []) -> Href {
   (from, to) = (query.frequency.code(query.span.first), query.frequency.code(query.span.last))
   basis = query.basis?.name else "either"
+  overlap = "{query.overlap.count}-{query.overlap.frequency.name}"
   (without, chain) = (query.left_out.join("."), chosen.join("."))
   moves = linking.moves.map(move_code).join(".")
-  "?subject={query.subject.name}&frequency={query.frequency.name}&from={from}&to={to}&basis={basis}&joins={query.most_joins}&overlap={query.least_overlap}&order={query.order.name}&without={without}&chain={chain}&link={linking.method.name}&moves={moves}"
+  "?subject={query.subject.name}&frequency={query.frequency.name}&from={from}&to={to}&basis={basis}&joins={query.most_joins}&overlap={overlap}&order={query.order.name}&without={without}&chain={chain}&link={linking.method.name}&moves={moves}"
 }
 
 // The date is that of the longest period that starts in the move's month, so it loses nothing.
@@ -125,14 +113,13 @@ pub fn read_query(parameter: fn(Str) -> Text) -> Query {
   first = read_period(parameter("from"), frequency) else usual.span.first
   last = read_period(parameter("to"), frequency) else usual.span.last
   basis = parameter("basis")
-  overlap = overlap_choices(frequency).first_where(count => "{count}" == parameter("overlap"))
   Query {
     subject: Subject.from_name(parameter("subject")) else usual.subject,
     frequency,
     span: Span { first: min(first, last), last: max(first, last) },
     basis: if basis == "either" { none } else { Basis.from_name(basis) else :constant },
     most_joins: read_joins(parameter("joins")) else usual.most_joins,
-    least_overlap: overlap else usual.least_overlap,
+    overlap: read_overlap(parameter("overlap"), frequency) else usual.overlap,
     order: Order.from_name(parameter("order")) else usual.order,
     left_out: read_codes(parameter("without")),
   }
@@ -165,6 +152,14 @@ pub fn read_codes(text: Str) -> List<Text> {
 }
 
 fn read_joins(text: Str) -> Joins? { Joins.of(try text.to_int()) }
+
+// Reads "8-quarterly". A bare count was picked at the address's own frequency.
+fn read_overlap(text: Str, own: Frequency) -> OverlapPick? {
+  (digits, name) = text.cut('-')
+  frequency = try Frequency.from_name(name else own.name)
+  count = try overlap_choices(frequency).first_where(choice => "{choice}" == digits)
+  OverlapPick { count, frequency }
+}
 
 fn read_period(text: Str, frequency: Frequency) -> Period? {
   years = frequency.years(first_year, last_year)

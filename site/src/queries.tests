@@ -23,7 +23,7 @@ test "each part of an address is read into its own part of the search" {
       span: Span { first: 2001 * 12 + 1, last: 2003 * 12 + 10 },
       basis: :current,
       most_joins: 1,
-      least_overlap: 24,
+      overlap: OverlapPick { count: 24, frequency: :monthly },
       order: :agreement,
       left_out: ["RET-C85", "RET-V10"],
     }
@@ -36,19 +36,20 @@ test "any search that the form can make comes back from its address" (
   basis: Basis?,
   most_joins: Joins,
   overlap: Index,
+  picked_at: Frequency,
   order: Order,
   left_out: List<Index>,
 ) {
   years = frequency.years(first_year, last_year)
   (a, b) = (years.first + ends.0 % years.length(), years.first + ends.1 % years.length())
-  choices = overlap_choices(frequency)
+  choices = overlap_choices(picked_at)
   query = Query {
     subject,
     frequency,
     span: Span { first: min(a, b), last: max(a, b) },
     basis,
     most_joins,
-    least_overlap: choices[overlap % choices.size],
+    overlap: OverlapPick { count: choices[overlap % choices.size], frequency: picked_at },
     order,
     left_out: left_out.map(index => catalog[index % catalog.size].code),
   }
@@ -59,8 +60,8 @@ test "any search that the form can make comes back from its address" (
 
 test "the usual overlap is 12 months, 4 quarters or 2 years, and an address can't go under two" {
   for (frequency, usual) in [("monthly", 12), ("quarterly", 4), ("annual", 2)] {
-    for overlap in ["", "1", "0", "-4"] {
-      expect read("frequency={frequency}&overlap={overlap}").least_overlap == usual
+    for overlap in ["", "1", "0", "-4", "1-annual", "3-weekly", "3-", "36-annual"] {
+      expect read("frequency={frequency}&overlap={overlap}").least_overlap() == usual
     }
   }
 }
@@ -90,11 +91,20 @@ test "each overlap has its counterpart at another frequency" {
   expect carried(:annual, :quarterly) == [4, 12, 12, 12]
 }
 
+test "an address with a bare count of periods has that as its pick" {
+  for frequency in Frequency.all {
+    for count in overlap_choices(frequency) {
+      expect read("frequency={frequency.name}&overlap={count}").overlap
+        == OverlapPick { count, frequency }
+    }
+  }
+}
+
 // What each of the form's overlaps turns into.
 fn carried(from: Frequency, to: Frequency) -> List<Int> {
   overlap_choices(from).map(least_overlap => {
-    query = Query { ..with_frequency(first_query(), from), least_overlap }
-    Int(with_frequency(query, to).least_overlap)
+    query = with_overlap(with_frequency(first_query(), from), least_overlap)
+    Int(with_frequency(query, to).least_overlap())
   })
 }
 

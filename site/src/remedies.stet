@@ -1,7 +1,8 @@
 // When nothing is found, the nearby searches that would work.
 import ./economy { first_year, last_year }
+import ./overlaps { overlap_choices }
 import ./periods { Frequency, Span }
-import ./queries { is_on_subject, overlap_choices, with_frequency, with_last }
+import ./queries { is_on_subject, with_frequency, with_last, with_overlap }
 import ./search { Query, answers, can_be_met, furthest, join_limit, search }
 import ./series { Basis, Series }
 import ./wording { listed }
@@ -60,10 +61,10 @@ fn more_joins(query: Query) -> List<Remedy> {
 }
 
 fn shorter_overlaps(query: Query) -> List<Remedy> {
-  shorter = overlap_choices(query.frequency).filter(count => count < query.least_overlap)
+  shorter = overlap_choices(query.frequency).filter(count => count < query.least_overlap())
   shorter.reversed().map(least_overlap => Remedy {
     label: "Accept an overlap of {query.frequency.count_label(least_overlap)}",
-    query: Query { ..query, least_overlap },
+    query: with_overlap(query, least_overlap),
   })
 }
 

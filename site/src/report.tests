@@ -1,6 +1,7 @@
 import ./catalog { catalog }
 import ./helpers { edition, joined }
 import ./model
+import ./overlaps { OverlapPick }
 import ./periods { Frequency }
 import ./search { Query, search }
 import ./series { Basis, Subject }
@@ -68,8 +69,8 @@ test "every line of the CSV is the model's, on each subject" {
   var files = 0
   for subject in Subject.all {
     for (first, last) in [(1985, 2025), (2005, 2025), (1998, 2018)] {
-      span = frequency.years(first, last)
-      files += read_back(Query { subject, frequency, span, basis, most_joins: 4, least_overlap: 2 })
+      (span, overlap) = (frequency.years(first, last), OverlapPick { count: 2, frequency })
+      files += read_back(Query { subject, frequency, span, basis, most_joins: 4, overlap })
     }
   }
 

@@ -1,5 +1,6 @@
 // Finds and ranks the chains that answer a query.
 import ./chain { Chain, LeastOverlap }
+import ./overlaps { OverlapPick }
 import ./periods { Frequency, Span }
 import ./series { Basis, Series, Subject }
 import ./ties { is_twin, twins_rank_alike }
@@ -20,11 +21,14 @@ pub data Query {
   // With none, either basis will do, though each chain still keeps to one.
   basis: Basis?,
   most_joins: Joins,
-  least_overlap: LeastOverlap,
+  overlap: OverlapPick,
   order: Order = :joins,
   // The codes of editions that the person doesn't trust.
   left_out: List<Text> = [],
 }
+
+// In the query's own periods. It's what the form shows, and what the search uses.
+pub fn Query.least_overlap(self) -> LeastOverlap { @overlap.at(@frequency) }
 
 pub fn Query.admits(self, series: Series) -> Bool {
   series.subject == @subject
@@ -35,7 +39,7 @@ pub fn Query.admits(self, series: Series) -> Bool {
 // Whether a chain keeps to the query, though it may not reach all the way back.
 spec fn keeps_to(chain: Chain, query: Query, catalog: [Frozen<Series>]) -> Bool {
   chain.frequency == query.frequency
-    and chain.least_overlap == query.least_overlap
+    and chain.least_overlap == query.least_overlap()
     and chain.goes_back_toward(query.span.first)
     and chain.span.last == query.span.last
     and every piece in chain.pieces {
@@ -86,7 +90,7 @@ fn attempts(catalog: [Frozen<Series>], query: Query) -> List<Chain> {
 
   var longest = catalog.filter_map(series => {
     if not query.admits(series) { return none }
-    Chain.start(series, query.frequency, query.span, query.least_overlap)
+    Chain.start(series, query.frequency, query.span, query.least_overlap())
   })
 
   var found = longest

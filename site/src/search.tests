@@ -2,6 +2,7 @@ import random
 import ./catalog
 import ./helpers { edition }
 import ./model { Ground, Offer }
+import ./queries { with_overlap }
 import ./series { Amount }
 
 fn query() -> Query {
@@ -11,7 +12,7 @@ fn query() -> Query {
     span: Span { first: 2000, last: 2007 },
     basis: none,
     most_joins: 3,
-    least_overlap: 2,
+    overlap: OverlapPick { count: 2, frequency: :annual },
   }
 }
 
@@ -36,7 +37,7 @@ test "fewer joins come first, unless agreement is to" {
 test "the query's limits rule chains out" {
   expect found(shortcut(), Query { ..query(), most_joins: 1 }) == ["A C"]
   expect found(shortcut(), Query { ..query(), left_out: ["B"] }) == ["A C"]
-  expect found(shortcut(), Query { ..query(), least_overlap: 3 }).is_empty()
+  expect found(shortcut(), with_overlap(query(), 3)).is_empty()
   expect found(shortcut(), Query { ..query(), basis: :current }).is_empty()
   expect found(shortcut(), Query { ..query(), subject: :retail }).is_empty()
   expect found([], query()).is_empty()
@@ -171,7 +172,7 @@ pub fn random_search(seed: Int, frequency: Frequency) -> (List<Frozen<Series>>, 
     span: Span { first, last: first + rng.below(24) },
     basis: bases[rng.below(bases.size)],
     most_joins: rng.between(0, 4),
-    least_overlap: rng.between(2, 3),
+    overlap: OverlapPick { count: rng.between(2, 3), frequency },
     order: if rng.chance(0.5) { :joins } else { :agreement },
     left_out: List.filled_by(rng.below(3), _ => "E{rng.below(8)}"),
   }
@@ -215,9 +216,9 @@ test "it does so for the page's own catalog" {
   for subject in Subject.all {
     for frequency in Frequency.all {
       for (first, last) in [(1975, 2025), (1985, 2019), (1996, 2025), (2005, 2012), (2015, 2025)] {
-        span = frequency.years(first, last)
+        (span, overlap) = (frequency.years(first, last), OverlapPick { count: 2, frequency })
         for order in Order.all {
-          wanted = Query { ..query(), subject, frequency, span, most_joins: 4, order }
+          wanted = Query { ..query(), subject, frequency, span, most_joins: 4, overlap, order }
           most_seen = max(most_seen, compare_with_model(catalog.catalog, wanted).size)
         }
       }

@@ -3,8 +3,9 @@ import widgets/range_slider { Range }
 import ./economy { first_year, last_year }
 import ./link { Method }
 import ./linking { Linking }
+import ./overlaps { overlap_choices }
 import ./periods { Frequency, Period }
-import ./queries { overlap_choices, with_first, with_frequency, with_last }
+import ./queries { with_first, with_frequency, with_last, with_overlap }
 import ./search { Query, join_limit }
 import ./series { Basis, Subject }
 import ./state { ask, move_end, set_linking }
@@ -70,10 +71,7 @@ pub view SearchForm(query: Query, linking: Linking) {
       </label>
       <label>
         "Least overlap"
-        <select
-          value={query.least_overlap}
-          on.change={ask(Query { ..query, least_overlap: value })}
-        >
+        <select value={query.least_overlap()} on.change={ask(with_overlap(query, value))}>
           for count in overlap_choices(query.frequency) {
             <option value="{count}">{query.frequency.count_label(count)}</option>
           }
