@@ -1,4 +1,5 @@
 import random
+import test_tabs { css, open_tab }
 import ./diagnosis { Diagnosis }
 import ./economy { first_year, last_year }
 import ./model
@@ -73,6 +74,42 @@ test "what has to be brought back is named, even beside another change" {
   expect labels(query) == ["Bring back CON-V78, CON-V00, CON-V08 and CON-V16"]
   expect labels(Query { ..query, subject: :retail })
     == ["Bring back RET-V88 and RET-V10, and use quarterly figures for 1988 Q1 – 2020 Q1"]
+}
+
+const retail = "/?subject=retail&basis=current"
+
+test "a suggestion that takes two changes keeps to the wanted period" with test_tabs {
+  months = "frequency=monthly&from=1980-01&to=2009-12"
+  for period in ["from=1980-Q1&to=2009-Q4", months] {
+    tab = open_tab("{retail}&{period}&without=RET-C85.RET-C15")
+    expect tab.texts(css(".dead-end button"))
+      == ["Bring back RET-C85, and use quarterly figures for 1985 Q1 – 2009 Q4"]
+    tab.click(css(".dead-end button"))
+    expect tab.texts(css(".ribbon li")) == ["RET-C85"] and not tab.is_checked("Use RET-C15")
+  }
+
+  expect open_tab("{retail}&{months}").texts(css(".dead-end button"))
+    == ["Use quarterly figures for 1985 Q1 – 2009 Q4"]
+}
+
+test "other years are offered if the period can't be had, or to bring nothing back" with test_tabs {
+  tab = open_tab("{retail}&from=1975-Q1&to=1980-Q4&without=RET-C85.RET-C15")
+  expect tab.texts(css(".dead-end button"))
+    == ["Bring back RET-C85 and RET-C15, and use quarterly figures for 1985 Q1 – 2025 Q4"]
+  tab.visit("{retail}&from=1980-Q1&to=2009-Q4&without=RET-C85")
+  expect tab.texts(css(".dead-end button")) == ["Use quarterly figures for 2020 Q3 – 2025 Q4"]
+}
+
+test "of two parts that are as long, it takes the one that brings fewer editions back" {
+  // CON-C04 and CON-C14 together have the other fourteen years.
+  query = Query {
+    ..first_query(),
+    basis: :current,
+    span: Frequency.quarterly.years(1990, 2017),
+    left_out: catalog.map(series => series.code),
+  }
+
+  expect labels(query) == ["Bring back CON-C80, and use quarterly figures for 1990 Q1 – 2003 Q4"]
 }
 
 test "every dead end has a way on, and each one works" (
