@@ -1,5 +1,6 @@
 import random
 import test_tabs { css, open_tab }
+import ./chain { Chain }
 import ./diagnosis { Diagnosis }
 import ./economy { first_year, last_year }
 import ./model
@@ -231,6 +232,60 @@ test "a suggestion only brings back an edition that it names, and can't do witho
   }
 
   expect brought_back >= 100 and with_new_period >= 10
+}
+
+// The searches within which a suggestion of more than one change looks, in order.
+fn places_to_look(query: Query) -> List<Query> {
+  var places = List<Query>()
+  for left_out in [query.left_out, List<Text>()] {
+    for span in [query.span, query.frequency.years(first_year, last_year)] {
+      for frequency in Frequency.all.filter(it => it.per_year <= query.frequency.per_year) {
+        places.push(with_frequency(Query { ..query, span, left_out }, frequency))
+      }
+    }
+  }
+
+  places
+}
+
+// Every chain for any stretch of the query's period that's this long.
+fn chains_of_length(query: Query, length: Int) -> List<Chain> {
+  editions = catalog.filter(series => series.subject == query.subject)
+  var chains = List<Chain>()
+  for first in query.span.first..=query.span.last - length + 1 {
+    span = Span { first, last: first + length - 1 }
+    chains.append(search(editions, Query { ..query, span }))
+  }
+
+  chains
+}
+
+test "where no single change is enough, the first place with any figures gives its longest part" {
+  set_time_limit(5m)
+
+  // Whether a suggestion was for other years, at another frequency, or brought something back.
+  var kinds_seen = Set<(Bool, Bool, Bool)>()
+  for query in random_dead_ends(400) {
+    [remedy] = remedies(catalog, query) else continue
+    if not remedy.label.contains("figures for") { continue }
+    place = places_to_look(query).first_where(it => not chains_of_length(it, 1).is_empty())
+      else panic("every subject has some figures")
+    part = remedy.query.span
+    expect remedy.query == Query { ..place, span: part, left_out: remedy.query.left_out }
+    expect place.span.has(part.first) and place.span.has(part.last)
+    expect chains_of_length(place, part.length() + 1).is_empty()
+
+    brought_back = query.left_out.size - remedy.query.left_out.size
+    needs = chains_of_length(place, part.length())
+      .map(chain => chain.codes().count(code => query.left_out.has(code)))
+    expect needs.min() == brought_back
+
+    is_elsewhere = place.span != query.span.convert(query.frequency, place.frequency)
+    kinds_seen.add((is_elsewhere, place.frequency != query.frequency, brought_back > 0))
+  }
+
+  // The eighth kind would be a single change.
+  expect kinds_seen.size == 7
 }
 
 test "a suggestion only accepts a shorter overlap if it says so" {

@@ -1,7 +1,7 @@
 // When nothing is found, the nearby searches that would work.
 import ./economy { first_year, last_year }
 import ./overlaps { overlap_choices }
-import ./periods { Frequency, Span }
+import ./periods { Frequency, Period, Span }
 import ./queries { is_on_subject, with_frequency, with_last, with_overlap }
 import ./search { Query, answers, can_be_met, furthest, join_limit, search }
 import ./series { Basis, Series }
@@ -13,6 +13,9 @@ pub data Remedy { key label: Text, query: Query }
 pub fn remedies(catalog: [Frozen<Series>], query: Query) -> List<Remedy> {
   claim every remedy in result { can_be_met(catalog, remedy.query) }
   claim every remedy in result { spares_other_subjects(remedy.query, query, catalog) }
+  claim if can_be_partly_met(catalog, Query { ..query, left_out: [] }) {
+    every remedy in result { brings_back_only_for(query, remedy.query, catalog) }
+  }
 
   kinds = [
     fewest_brought_back(catalog, query),
@@ -32,6 +35,29 @@ pub fn remedies(catalog: [Frozen<Series>], query: Query) -> List<Remedy> {
 spec fn spares_other_subjects(eased: Query, query: Query, catalog: [Frozen<Series>]) -> Bool {
   every code: Text {
     is_on_subject(code, catalog, query) or eased.left_out.has(code) == query.left_out.has(code)
+  }
+}
+
+// Whether an edition has a figure in the query's period, at its frequency or a coarser one.
+spec fn has_figure_in(series: Series, query: Query) -> Bool {
+  any frequency: Frequency {
+    frequency.per_year <= query.frequency.per_year and any period: Period {
+      query.span.convert(query.frequency, frequency).has(period)
+        and series.has_figure(frequency, period)
+    }
+  }
+}
+
+// One figure is enough to cover a part.
+spec fn can_be_partly_met(catalog: [Frozen<Series>], query: Query) -> Bool {
+  any series in catalog { query.admits(series) and has_figure_in(series, query) }
+}
+
+// Whether each edition that `eased` brings back has a figure in the query's period.
+spec fn brings_back_only_for(query: Query, eased: Query, catalog: [Frozen<Series>]) -> Bool {
+  every code in query.left_out {
+    eased.left_out.has(code)
+      or any series in catalog { series.code == code and has_figure_in(series, query) }
   }
 }
 
