@@ -35,6 +35,10 @@ compared, and the caption says how many are left out.
 - If nothing covers your period, the page says where it got stuck and why, and offers searches that
   work. It traces the chain that goes furthest back from the end of your period with the fewest
   joins, and of several, the one that would rank first.
+- Where no single change is enough, the suggestion keeps to the longest part of your period that can
+  be covered, at your frequency or else the nearest coarser one. It offers other years only if
+  there's no such part. It looks among the ticked editions first, even in other years, and only then
+  brings back the fewest that it can.
 - "Browse the catalog" lists all 35 editions.
 
 ## How editions are linked
@@ -170,6 +174,7 @@ These are proved for any catalog and any search.
 | Choosing a period on a seam's card sets the move for that pair of editions, or drops it if the period is the usual one. "Put the seams back" drops the open finalist's moves. Neither changes the method, or adds or drops another pair's move. | `Linking` |
 | Before rounding, a step is exactly the difference of the two changes on its card. It's unknown just when the older edition lacks the seam's period. A finalist shows its largest step, if that rounds to 1.0 or more. | `step`, `notable_step` |
 | Each search that's suggested at a dead end finds something, and leaves other subjects' editions ticked or unticked as they were. | `remedies` |
+| A suggestion brings back an edition with no figure in your period only if no part of that period can be covered, on your price basis and at your frequency or a coarser one. | `remedies` |
 | The line above the results names just the unticked editions of your subject. Its button ticks those, and changes nothing else. | `unticked`, `with_subject_ticked` |
 | A change of frequency never alters your pick of "Least overlap", so it's as you left it when you come back. | `with_frequency` |
 | At another frequency, the search uses the shortest choice that's no shorter than your pick, or else the longest. A starting overlap gives that frequency's own. | `OverlapPick.at` |
@@ -204,8 +209,10 @@ The rest is only tested.
 - **That the method and the moves stay** through those same steps, and that the page lists the
   relinked finalists in the search's order. The search itself is never given the method or a move.
 - **The rest of a dead end:** the reasons, that there's always some suggestion, and that it's the
-  smallest change of its kind. So is the rule that a suggestion never brings back an edition, or
-  accepts a shorter overlap, without saying so.
+  smallest change of its kind. Where no single change is enough, a test tries every stretch of
+  periods, to check that the part is the longest and brings the fewest editions back. It's also only
+  tested that a suggestion never brings back an edition, or accepts a shorter overlap, without
+  saying so.
 - **Which seam a move belongs to.** The claims and the code share the function that matches a move
   to a pair of editions, so only the model checks it.
 - **That comparing changes no finalist.** The compiler lets `band` only read them, and the search and

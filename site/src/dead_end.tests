@@ -74,7 +74,7 @@ test "what has to be brought back is named, even beside another change" {
   query = Query { ..first_query(), left_out: catalog.map(series => series.code) }
   expect labels(query) == ["Bring back CON-V78, CON-V00, CON-V08 and CON-V16"]
   expect labels(Query { ..query, subject: :retail })
-    == ["Bring back RET-V88 and RET-V10, and use quarterly figures for 1988 Q1 – 2020 Q1"]
+    == ["Bring back RET-V88 and RET-V10, and use quarterly figures for 1996 Q1 – 2020 Q1"]
 }
 
 const retail = "/?subject=retail&basis=current"
@@ -265,7 +265,7 @@ test "where no single change is enough, the first place with any figures gives i
 
   // Whether a suggestion was for other years, at another frequency, or brought something back.
   var kinds_seen = Set<(Bool, Bool, Bool)>()
-  for query in random_dead_ends(400) {
+  for query in random_dead_ends(2000) {
     [remedy] = remedies(catalog, query) else continue
     if not remedy.label.contains("figures for") { continue }
     place = places_to_look(query).first_where(it => not chains_of_length(it, 1).is_empty())

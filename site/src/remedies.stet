@@ -2,7 +2,7 @@
 import ./economy { first_year, last_year }
 import ./overlaps { overlap_choices }
 import ./periods { Frequency, Period, Span }
-import ./queries { is_on_subject, with_frequency, with_last, with_overlap }
+import ./queries { is_on_subject, unticked, with_frequency, with_last, with_overlap }
 import ./search { Query, answers, can_be_met, furthest, join_limit, search }
 import ./series { Basis, Series }
 import ./wording { listed }
@@ -25,6 +25,13 @@ pub fn remedies(catalog: [Frozen<Series>], query: Query) -> List<Remedy> {
     coarser_frequencies(query),
     other_bases(query),
   ]
+  prove every kind in kinds {
+    every remedy in kind {
+      spares_other_subjects(remedy.query, query, catalog)
+        and brings_back_only_for(query, remedy.query, catalog)
+    }
+  }
+
   found = kinds.filter_map(
     kind => kind.first_where(remedy => not search(catalog, remedy.query).is_empty())
   )
@@ -61,10 +68,37 @@ spec fn brings_back_only_for(query: Query, eased: Query, catalog: [Frozen<Series
   }
 }
 
+// Whether `part` asks for some of the query's period, at its frequency or a coarser one.
+spec fn is_part_of(part: Query, query: Query) -> Bool {
+  part.frequency.per_year <= query.frequency.per_year
+    and query.span.convert(query.frequency, part.frequency).has(part.span.first)
+    and query.span.convert(query.frequency, part.frequency).has(part.span.last)
+}
+
+proof fn a_parts_figures_are_wanted(series: Series, part: Query, query: Query) {
+  about has_figure_in(series, part), is_part_of(part, query)
+  claim if is_part_of(part, query) and has_figure_in(series, part) { has_figure_in(series, query) }
+}
+
+proof fn a_parts_editions_are_wanted(
+  part: Query,
+  query: Query,
+  eased: Query,
+  catalog: [Frozen<Series>],
+) {
+  about brings_back_only_for(part, eased, catalog), is_part_of(part, query)
+  claim if is_part_of(part, query)
+      and part.left_out == query.left_out
+      and brings_back_only_for(part, eased, catalog) {
+    brings_back_only_for(query, eased, catalog)
+  }
+}
+
 // Brings back the editions of the chain that needs the fewest. The rest are still distrusted.
 fn fewest_brought_back(catalog: [Frozen<Series>], query: Query) -> List<Remedy> {
   claim every remedy in result { can_be_met(catalog, remedy.query) }
   claim every remedy in result { spares_other_subjects(remedy.query, query, catalog) }
+  claim every remedy in result { brings_back_only_for(query, remedy.query, catalog) }
 
   chain = search(catalog, Query { ..query, left_out: [] })
       .min_by(it => it.codes().count(code => query.left_out.has(code)))
@@ -72,6 +106,12 @@ fn fewest_brought_back(catalog: [Frozen<Series>], query: Query) -> List<Remedy> 
   codes = chain.codes()
   eased = Query { ..query, left_out: query.left_out.filter(code => not codes.has(code)) }
   prove answers(chain, eased, catalog)
+  prove every piece in chain.pieces { has_figure_in(piece.series, query) } by {
+    prove chain.span.has(piece.span.first)
+    prove piece.series.has_figure(query.frequency, piece.span.first)
+    prove query.span.convert(query.frequency, query.frequency).has(piece.span.first)
+  }
+
   needed = codes.filter(code => query.left_out.has(code))
   [Remedy { label: "Bring back {listed(needed)}", query: eased }]
 }
@@ -95,7 +135,9 @@ fn shorter_overlaps(query: Query) -> List<Remedy> {
 }
 
 fn shorter_span(catalog: [Frozen<Series>], query: Query) -> List<Remedy> {
-  part = longest_part(catalog, query) else return []
+  claim every remedy in result { remedy.query.left_out == query.left_out }
+
+  part = longest_parts(catalog, query).first() else return []
   [Remedy { label: "Settle for {part.frequency.span_label(part.span)}", query: part }]
 }
 
@@ -117,18 +159,36 @@ fn coarser_than(frequency: Frequency) -> List<Frequency> {
   Frequency.all.filter(other => other.per_year < frequency.per_year)
 }
 
-// The query for the longest part of its span that can be covered. That part can only end where the
-// span does, or where some edition's figures stop.
-fn longest_part(catalog: [Frozen<Series>], query: Query) -> Query? {
-  claim if result is some(part) { can_be_met(catalog, part) }
-  claim if result is some(part) {
+// The queries for the longest parts of its span that can be covered, from the latest. Such a part
+// can only end where the span does, or where some edition's figures stop.
+fn longest_parts(catalog: [Frozen<Series>], query: Query) -> List<Query> {
+  claim every part in result { can_be_met(catalog, part) }
+  claim every part in result {
     part.subject == query.subject and part.left_out == query.left_out
+  }
+
+  claim every part in result {
+    part.frequency == query.frequency
+      and query.span.has(part.span.first)
+      and query.span.has(part.span.last)
+  }
+
+  claim if result.is_empty() {
+    every period: Period {
+      if query.span.has(period) { not has_any_figure(catalog, query, period) }
+    }
   }
 
   editions = catalog.filter(series => query.admits(series))
   var parts = List<Span>()
   for last in reverse query.span.first..=query.span.last {
     invariant every span in parts { can_be_met(catalog, Query { ..query, span }) }
+    invariant every span in parts { query.span.has(span.first) and query.span.has(span.last) }
+    invariant if parts.is_empty() {
+      every period: Period {
+        if last < period <= query.span.last { not has_any_figure(catalog, query, period) }
+      }
+    }
 
     is_end = last == query.span.last
       or editions.any(
@@ -141,34 +201,76 @@ fn longest_part(catalog: [Frozen<Series>], query: Query) -> Query? {
     }
   }
 
-  Query { ..query, span: try parts.max_by(part => part.length()) }
+  most = parts.map(span => span.length()).max() else return []
+  parts.filter(span => span.length() == most).map(span => Query { ..query, span })
 }
 
-// When no single change is enough, this offers the most that the catalog has on the subject. It
-// only brings an edition back if all that could help were left out.
+spec fn has_any_figure(catalog: [Frozen<Series>], query: Query, period: Period) -> Bool {
+  any series in catalog {
+    query.admits(series) and series.has_figure(query.frequency, period)
+  }
+}
+
+// When no single change is enough, this offers the most that the ticked editions have. It only
+// brings an edition back if all that could help were left out.
 fn last_resort(catalog: [Frozen<Series>], query: Query) -> List<Remedy> {
-  if most_there_is(catalog, query) is some(part) {
+  claim every remedy in result { can_be_met(catalog, remedy.query) }
+  claim every remedy in result { spares_other_subjects(remedy.query, query, catalog) }
+  claim if can_be_partly_met(catalog, Query { ..query, left_out: [] }) {
+    every remedy in result { brings_back_only_for(query, remedy.query, catalog) }
+  }
+
+  if most_there_is(catalog, query).first() is some(part) {
     return [Remedy { label: "Use {figures_label(part)}", query: part }]
   }
 
-  part = most_there_is(catalog, Query { ..query, left_out: [] }) else return []
-  fewest_brought_back(catalog, Query { ..part, left_out: query.left_out })
-    .map(remedy => Remedy { ..remedy, label: "{remedy.label}, and use {figures_label(part)}" })
+  parts = most_there_is(catalog, Query { ..query, left_out: [] })
+    .map(part => Query { ..part, left_out: copy query.left_out })
+  ways = parts.flat_map(part => fewest_brought_back(catalog, part))
+  prove every way in ways {
+    any part in parts { brings_back_only_for(part, way.query, catalog) }
+  }
+
+  prove if can_be_partly_met(catalog, Query { ..query, left_out: [] }) {
+    every part in parts { is_part_of(part, query) and part.left_out == query.left_out }
+  }
+
+  remedy = ways.max_by(way => unticked(catalog, way.query).size) else return []
+  [Remedy { ..remedy, label: "{remedy.label}, and use {figures_label(remedy.query)}" }]
 }
 
-// The longest stretch of any years that can be covered, at the nearest frequency that has one.
-fn most_there_is(catalog: [Frozen<Series>], query: Query) -> Query? {
-  claim if result is some(part) { can_be_met(catalog, part) }
-  claim if result is some(part) {
+// The longest parts of the query's period that can be covered, or if there are none, of any years.
+fn most_there_is(catalog: [Frozen<Series>], query: Query) -> List<Query> {
+  claim every part in result { can_be_met(catalog, part) }
+  claim every part in result {
     part.subject == query.subject and part.left_out == query.left_out
   }
 
-  everything = Query { ..query, span: query.frequency.years(first_year, last_year) }
-  for frequency in [query.frequency] + coarser_than(query.frequency) {
-    return longest_part(catalog, with_frequency(everything, frequency)) else continue
+  claim if can_be_partly_met(catalog, query) {
+    every part in result { is_part_of(part, query) }
   }
 
-  none
+  parts = nearest_parts(catalog, query)
+  if not parts.is_empty() { return parts }
+  nearest_parts(catalog, Query { ..query, span: query.frequency.years(first_year, last_year) })
+}
+
+// The longest parts at the query's frequency, or else at the nearest coarser one that has any.
+fn nearest_parts(catalog: [Frozen<Series>], query: Query) -> List<Query> {
+  claim every part in result { can_be_met(catalog, part) }
+  claim every part in result {
+    part.subject == query.subject and part.left_out == query.left_out
+  }
+
+  claim every part in result { is_part_of(part, query) }
+  claim if can_be_partly_met(catalog, query) { not result.is_empty() }
+
+  for frequency in [query.frequency] + coarser_than(query.frequency) {
+    parts = longest_parts(catalog, with_frequency(query, frequency))
+    if not parts.is_empty() { return parts }
+  }
+
+  []
 }
 
 fn figures_label(query: Query) -> Text {

@@ -218,6 +218,13 @@ pub fn furthest(catalog: [Frozen<Series>], query: Query) -> Chain? {
     }
   }
 
+  // An edition that has the last period is a chain by itself.
+  claim every series in catalog {
+    if query.admits(series) and series.has_figure(query.frequency, query.span.last) {
+      result is not none
+    }
+  }
+
   // Among the chains that get as far, it has the fewest joins, and none with as many outranks it.
   claim every other: Chain {
     if keeps_to(other, query, catalog) and result is some(chain) and other.span == chain.span {
@@ -227,6 +234,17 @@ pub fn furthest(catalog: [Frozen<Series>], query: Query) -> Chain? {
   }
 
   ranked = best_first(attempts(catalog, query), query.order)
+  prove every series in catalog {
+    if query.admits(series) and series.has_figure(query.frequency, query.span.last) {
+      not ranked.is_empty()
+    }
+  } by {
+    if query.admits(series)
+        and Chain.start(series, query.frequency, query.span, query.least_overlap()) is some(chain) {
+      prove keeps_to(chain, query, catalog) and chain.joins() == 0
+    }
+  }
+
   best = try ranked.min_by(chain => (chain.span.first, chain.joins()))
   prove every twin in ranked {
     every other: Chain {
