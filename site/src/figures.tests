@@ -182,6 +182,37 @@ test "a change that falls on a half is rounded away from zero" {
   expect table_cells(tab)[9] == "+1.5%" and download(tab).1[2].ends_with(",1.45,,4058.00,4058.00")
 }
 
+// One period's yearly change, as the table and then the readout give it.
+fn yearly_changes(tab: BrowserTab, label: Str, index: Int) -> (Text, Text) {
+  tab.press_in(css(".plot"), "home")
+  for _ in 0..index { tab.press("right") }
+  readout = tab.texts(css(".readout dd"))
+  expect readout[0] == label
+  loop {
+    cells = table_cells(tab)
+    if cells.find(label) is some(at) { return (cells[at + 3], readout[5]) }
+    tab.click("Next page")
+  }
+}
+
+test "so is a yearly change, by any method" {
+  set_time_limit(120s)
+
+  // CON-V01 goes from 4,000 to 4,046, which is exactly 1.15%.
+  method = each("Whole overlap", "One year", "One period")
+  tab = open_tab("/")
+  tab.click(css(".finalist .codes", text: "CON-V78 → CON-V01 → CON-V09 → CON-V16"))
+  tab.type("CON-V09 takes over in", "2011 Q3")
+  tab.type("Link by", method)
+  expect yearly_changes(tab, "2011 Q2", 61) == ("+1.2%", "+1.2%")
+
+  // CON-V00 goes from 2,704 to 2,873, which is exactly 6.25%.
+  tab.visit("/?frequency=monthly&from=2006-01&to=2010-12&chain=CON-V00.CON-V09")
+  tab.type("CON-V09 takes over in", "Dec 2007")
+  tab.type("Link by", method)
+  expect yearly_changes(tab, "Sep 2007", 20) == ("+6.3%", "+6.3%")
+}
+
 test "no column of the table is cut off on a laptop" {
   tab = open_tab("/?from=1999-Q4")
   for width in [1280, 1366, 1440, 1920] {
