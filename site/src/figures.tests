@@ -1,5 +1,13 @@
 // The expected figures were worked out from the catalog's raw ones, apart from this code.
+import big { Integer }
+import random
 import test_tabs { BrowserTab, css, open_tab }
+import ./chain { Point }
+import ./link { Method }
+import ./linking { random_moves, relink }
+import ./model
+import ./periods { Frequency }
+import ./search { random_search, search }
 
 with test_tabs
 
@@ -211,6 +219,61 @@ test "so is a yearly change, by any method" {
   tab.type("CON-V09 takes over in", "Dec 2007")
   tab.type("Link by", method)
   expect yearly_changes(tab, "Sep 2007", 20) == ("+6.3%", "+6.3%")
+}
+
+// A linked figure as a fraction, with nothing rounded.
+fn exact_figure(chain: Chain, point: Point) -> (Integer, Integer) {
+  var top = Integer.from_int(point.published), bottom = Integer.from_int(1)
+  for link in chain.links[point.piece..] {
+    top = top.mul_int(link.base.sum(shared => Int(shared.newer)))
+    bottom = bottom.mul_int(link.base.sum(shared => Int(shared.older)))
+  }
+
+  (top, bottom)
+}
+
+// The change between two linked figures as it should be shown, and whether it falls on a half.
+fn exact_change(chain: Chain, earlier: Point, later: Point) -> (Text, Bool) {
+  (from, to) = (exact_figure(chain, earlier), exact_figure(chain, later))
+  (before, after) = (from.0.mul(to.1), to.0.mul(from.1))
+  division = after.sub(before).abs().mul_int(2000).div_rem_floor(before) else panic("it's positive")
+  twentieths = division.quotient.to_int() else panic("the figures are small")
+  tenths = (twentieths + 1) / 2
+  sign = if tenths == 0 { "" } else if after.compare(before) < 0 { "−" } else { "+" }
+  ("{sign}{tenths / 10}.{tenths % 10}%", twentieths % 2 == 1 and division.remainder.is_zero())
+}
+
+test "every change in the table is the exact one, for random editions, methods and moves" {
+  set_time_limit(5m)
+
+  frequency = each(Frequency.monthly, Frequency.quarterly, Frequency.annual)
+  var halves = 0, across_seams = 0
+  for seed in 0..3000 {
+    (editions, query) = random_search(seed, frequency)
+    var rng = random.new(seed)
+    moves = random_moves(edit rng, model.offers(editions, query), frequency)
+    for found in search(editions, query) {
+      chain = relink(found, Linking { method: Method.all[seed % 3], moves })
+      points = chain.points()
+      for index, row in figures(chain) {
+        shown = [(1, row.change), (frequency.per_year, row.growth)]
+        for (periods_back, change) in shown {
+          label = change.map(signed_percent) else "–"
+          earlier = points.get(index - periods_back) else {
+            expect label == "–"
+            continue
+          }
+
+          (expected, is_half) = exact_change(chain, earlier, points[index])
+          expect label == expected
+          if is_half { halves += 1 }
+          if earlier.piece != points[index].piece { across_seams += 1 }
+        }
+      }
+    }
+  }
+
+  expect halves >= 100 and across_seams >= 100
 }
 
 test "no column of the table is cut off on a laptop" {
