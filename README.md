@@ -78,8 +78,8 @@ The brief leaves these open, so they're the owner's or this page's own choices.
 A seam's *step* is the linked series' change on the period before, less the older edition's own
 change, in points. It's unknown if the older edition lacks the seam's period.
 
-- Changes and steps are rounded only at the end, with a half going away from zero. So a step may be
-  a tenth off the difference of the two changes that are shown.
+- Every change and step that's shown, yearly changes included, is the exact one, rounded with a half
+  going away from zero. So a step may be a tenth off the difference of the two changes on its card.
 - A finalist shows its largest known step, up or down, if that rounds to 1.0 or more.
 - The table and the CSV give each change on the period before, apart from the first row's.
 
@@ -188,9 +188,8 @@ The proofs stop here.
 - They start from the search that the page passes in, and end at the values that it gets back. So
   where a rule names a card, a line or a button, what's proved is the calculation behind it.
 - Factors, scales and linked figures are floats, so each product and ratio is rounded to about 16
-  digits. The mismatch, the step and the change on the period before are worked out in whole
-  numbers. The change on a year earlier isn't, so an exact half can be shown a tenth too low (a bug,
-  in REVIEWS.md).
+  digits. The mismatch, the step and every change that's written out are worked out in whole
+  numbers.
 - Only the search, the relinking and the linked figures are proved never to crash. The rules for the
   rest, such as steps, suggestions and the band, say what's true of an answer if there is one.
 
@@ -220,7 +219,8 @@ The rest is only tested.
   figures stay as they were. It's also only tested that the page hands `band` every finalist, linked
   by your method and moves, that the caption counts them, and that the axis holds the band.
 - **The changes themselves:** on a year earlier, on the period before, and the older edition's own at
-  a seam. So is showing a change or a step to the right number of decimals.
+  a seam. So is showing a change or a step to the right number of decimals. A test compares every
+  change in the table with exact fractions, on 9,000 random catalogs.
 - **Whether a mismatch is called close, fair or poor.**
 - **All that's drawn or saved.** Page tests read back the finalists, the lines, the band, the
   seams, the table, the CSV and the source note, and compare them with figures that were worked out

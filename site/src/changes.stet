@@ -1,54 +1,84 @@
-// Changes on the period before, and the step that a seam makes up. They're exact fractions, since
-// floats could round a half either way, and so show two equal changes a tenth apart.
+// Changes on the period or the year before, and the step that a seam makes up. They're exact
+// fractions, since floats could round a half either way, and so show two equal changes a tenth
+// apart.
+import big { Integer }
 import ./chain { Chain, Point, scales_follow_the_links }
 import ./link { has_run }
 import ./periods { Period }
 import ./series { Total }
 
-// The fraction `gain / per`, so a rise of 3% is 3 per 100.
-pub data Change { gain: i128, per: i128 } where per > 0
+// The fraction `gain / per`, so a rise of 3% is 3 per 100. A year may have several seams, whose
+// factors together could outgrow an i128.
+pub data Change { gain: Integer, per: Integer } where per.sign() > 0
 
 // A finalist only shows a step of at least this many tenths of a point.
 const notable_tenths = 10
 
 // How many of `parts` to the whole it comes to, with a half going away from zero.
-fn Change.rounded(self, parts: Int) -> i128 {
+fn Change.rounded(self, parts: Int) -> Integer {
   require parts > 0
-  claim (2 * result.abs() - 1) * @per <= 2 * parts * @gain.abs() < (2 * result.abs() + 1) * @per
-  claim result == 0 or (result < 0) == (@gain < 0)
+  spec gain = @gain.value()
+  spec per = @per.value()
+  spec size = result.value().abs()
+  claim (2 * size - 1) * per <= 2 * parts * gain.abs() < (2 * size + 1) * per
+  claim size == 0 or (result.value() < 0) == (gain < 0)
 
-  size = (2 * parts * @gain.abs() + @per) / (2 * @per)
-  if @gain < 0 { -size } else { size }
+  @gain.mul_int(parts).div_rounded(@per, :half_up) else panic("`per` is positive")
 }
 
 // In tenths of a percent, or of a point.
-pub fn Change.tenths(self) -> i128 { @rounded(1000) }
+pub fn Change.tenths(self) -> i128 {
+  claim result == @rounded(1000).value()
+
+  tenths = @rounded(1000)
+  size = tenths.abs().to_i128() else panic("no step is that large")
+  if tenths.negative { -size } else { size }
+}
 
 // In percent or in points, rounded so that it can be printed with this many decimals.
 pub fn Change.percent(self, decimals: Int) -> F64 {
   parts = 10.pow(decimals)
-  F64(@rounded(100 * parts)) / F64(parts)
+  (@rounded(100 * parts).to_float() else panic("no change is that large")) / F64(parts)
 }
 
 // Near enough to sort by.
-fn Change.share(self) -> F64 { F64(@gain) / F64(@per) }
+fn Change.share(self) -> F64 {
+  @gain.divide_to_float(@per) else panic("no step is that large")
+}
 
-fn between(before: i128, after: i128) -> Change { Change { gain: after - before, per: before } }
+fn between(before: Integer, after: Integer) -> Change {
+  Change { gain: after.sub(before), per: before }
+}
 
 // A piece's own figure, for a period that the chain takes from it.
-fn supplied(chain: Chain, piece: Int, period: Period) -> i128 {
+fn supplied(chain: Chain, piece: Int, period: Period) -> Integer {
   require chain.pieces[piece].span.has(period)
 
-  chain.pieces[piece].series.figure(chain.frequency, period)
-    else panic("a piece has all its figures")
+  figure = chain.pieces[piece].series.figure(chain.frequency, period)
+  Integer.from_int(figure else panic("a piece has all its figures"))
 }
 
 // The linked series' change on the period before. It's none unless the chain has both.
 pub fn linked_change(chain: Chain, period: Period) -> Change? {
-  if period == chain.span.first { return none }
-  piece = try chain.pieces.find_where(it => it.span.has(period))
-  if period == chain.pieces[piece].span.first { return seam_change(chain, piece - 1) }
-  between(supplied(chain, piece, period - 1), supplied(chain, piece, period))
+  change_on(chain, period - 1, period)
+}
+
+// The same, on the period a year before.
+pub fn yearly_change(chain: Chain, period: Period) -> Change? {
+  change_on(chain, period - chain.frequency.per_year, period)
+}
+
+// Only the factors of the seams between the two periods count, since later ones rescale both alike.
+fn change_on(chain: Chain, earlier: Int, later: Period) -> Change? {
+  from = try chain.pieces.find_where(it => it.span.has(earlier))
+  to = try chain.pieces.find_where(it => it.span.has(later))
+  var before = supplied(chain, from, earlier), after = supplied(chain, to, later)
+  for link in chain.links[from..to] {
+    before = before.mul_int(link.totals.newer)
+    after = after.mul_int(link.totals.older)
+  }
+
+  between(before, after)
 }
 
 // The linked series' change at a seam. Later factors rescale both sides alike, so they drop out.
@@ -57,8 +87,8 @@ pub fn seam_change(chain: Chain, seam: Int) -> Change {
 
   (period, totals) = (chain.seam(seam), chain.links[seam].totals)
   between(
-    supplied(chain, seam, period - 1) * totals.newer,
-    supplied(chain, seam + 1, period) * totals.older,
+    supplied(chain, seam, period - 1).mul_int(totals.newer),
+    supplied(chain, seam + 1, period).mul_int(totals.older),
   )
 }
 
@@ -68,7 +98,7 @@ pub fn older_change(chain: Chain, seam: Int) -> Change? {
 
   period = chain.seam(seam)
   after = try chain.pieces[seam].series.figure(chain.frequency, period)
-  between(supplied(chain, seam, period - 1), after)
+  between(supplied(chain, seam, period - 1), Integer.from_int(after))
 }
 
 // The linked series' change at a seam, less the older edition's own.
@@ -81,12 +111,17 @@ pub fn step(chain: Chain, seam: Int) -> Change? {
   }
 
   (linked, own) = (seam_change(chain, seam), try older_change(chain, seam))
-  Change { gain: linked.gain - own.gain * chain.links[seam].totals.newer, per: linked.per }
+  Change {
+    gain: linked.gain.sub(own.gain.mul_int(chain.links[seam].totals.newer)),
+    per: linked.per,
+  }
 }
 
 // Whether `rest` is exactly `a` less `b`.
 spec fn is_difference(rest: Change, a: Change, b: Change) -> Bool {
-  rest.gain * a.per * b.per == (a.gain * b.per - b.gain * a.per) * rest.per
+  (a_per, b_per) = (a.per.value(), b.per.value())
+  rest.gain.value() * a_per * b_per
+    == (a.gain.value() * b_per - b.gain.value() * a_per) * rest.per.value()
 }
 
 // The largest known step, up or down, if it rounds to a point or more.
@@ -111,7 +146,7 @@ pub fn notable_step(chain: Chain) -> Change? {
 pub proof fn one_period_leaves_no_step(chain: Chain, seam: Int) {
   require 0 <= seam < chain.joins()
   require chain.links[seam].follows(:period, chain.frequency, chain.seam(seam))
-  claim if step(chain, seam) is some(size) { size.gain == 0 }
+  claim if step(chain, seam) is some(size) { size.gain.value() == 0 }
 
   one_period_is_the_seams(chain, seam)
 }

@@ -1,4 +1,5 @@
-import ./helpers { edition, joined }
+import ./helpers { change_of, edition, joined }
+import ./series { Amount, Series }
 
 // The older edition is doubled, since the totals over 2002 and 2003 are 1,000 and 2,000.
 fn doubled(newer_start: Int) -> Chain {
@@ -22,7 +23,7 @@ test "each period but the first has a change" {
 }
 
 test "a half is rounded away from zero, and only at the end" {
-  expect [1, -1, 3, -3].map(gain => Change { gain, per: 2000 }.tenths()) == [1, -1, 2, -2]
+  expect [1, -1, 3, -3].map(gain => change_of(gain, 2000).tenths()) == [1, -1, 2, -2]
 
   // The changes are 0.14% and 0.06%, which both show as 0.1.
   chain =
@@ -63,4 +64,23 @@ test "the largest figures don't overflow" {
   (small, large) = (1, 1_000_000_000)
   chain = joined([edition("A", 2000, [small, large, large]), edition("B", 2001, [large, small])])
   expect seam_change(chain, 0).percent(2) == 199_999_999_700.0
+}
+
+test "nor do they in a year that has four seams" {
+  // Each edition starts a month after the last, and lasts for two years. The newest rises by
+  // exactly 1.15% on the others, once they're rescaled to it.
+  editions = List.filled_by(5, i => {
+    var figures = List<Amount?>.filled(24, 800_000_000)
+    if i == 4 {
+      figures[8] = 809_200_000
+      figures[9] = 790_800_000
+    }
+
+    Series { ..edition("E{i}", 2000 + i, figures, frequency: :monthly), first: 2000 * 12 + i }
+  })
+
+  chain = joined(editions)
+  expect chain.joins() == 4 and yearly_change(chain, 2000 * 12 + 11) is none
+  expect yearly_change(chain, 2001 * 12)?.percent(1) == 1.2
+  expect yearly_change(chain, 2001 * 12 + 1)?.percent(1) == -1.2
 }

@@ -1,10 +1,11 @@
 // A chain, plotted with its seams.
 import ./band { Bounds, band }
 import ./chain { Chain }
+import ./changes { yearly_change }
 import ./periods { Period }
 import ./plot { Frame, edge, label_rows, middle, period_at, time_labels, width }
-import ./traces { Mode, growth, hue, outline, seams, traces, whole_line }
-import ./wording { comparison_note, factor, signed_percent, whole }
+import ./traces { Mode, hue, outline, seams, traces, whole_line }
+import ./wording { change_label, comparison_note, factor, whole }
 
 // The share of the plot's width that a seam's label may take, in percent.
 const flag_width = 13.0
@@ -184,7 +185,7 @@ view Readout(chain: Chain, period: Period, mode: Mode, bounds: List<Bounds>) {
     <div><dt>"Linked"</dt><dd>{whole(point.linked)}</dd></div>
     <div>
       <dt>"On a year earlier"</dt>
-      <dd>{growth(@points, index, chain.frequency.per_year).map(signed_percent) else "–"}</dd>
+      <dd>{yearly_change(chain, period).map(change_label) else "–"}</dd>
     </div>
     if mode == :compare {
       <div><dt>"Lowest"</dt><dd>{bounds.get(index).map(it => whole(it.lowest)) else "–"}</dd></div>

@@ -5,11 +5,11 @@ import icons { Icon }
 import extra/data_table
 import widgets/toasts
 import ./chain { Chain }
-import ./changes { linked_change }
+import ./changes { linked_change, yearly_change }
 import ./linking { Linking }
 import ./report { as_csv, file_name, source_note }
 import ./traces { growth, seams }
-import ./wording { factor, signed_percent, whole }
+import ./wording { change_label, factor, whole }
 
 data Figure {
   period: Int,
@@ -17,9 +17,11 @@ data Figure {
   // The seam's letter, if this is the first period after one.
   seam: Text?,
   linked: F64,
-  // In percent, and already rounded, so that it's the same as on a seam's card.
+  // These two are in percent, and only for sorting. The table shows their labels.
   change: F64?,
   growth: F64?,
+  change_label: Text?,
+  growth_label: Text?,
   edition: Text,
   published: Int,
   scale: F64,
@@ -31,13 +33,16 @@ fn figures(chain: Chain) -> List<Figure> {
   (points, joins) = (chain.points(), seams(chain))
   List.filled_by(points.size, index => {
     point = points[index]
+    change = linked_change(chain, point.period)
     Figure {
       period: point.period,
       label: chain.frequency.label(point.period),
       seam: joins.first_where(seam => seam.period == point.period)?.letter,
       linked: point.linked,
-      change: linked_change(chain, point.period).map(change => change.percent(1)),
+      change: change?.percent(1),
       growth: growth(points, index, chain.frequency.per_year),
+      change_label: change.map(change_label),
+      growth_label: yearly_change(chain, point.period).map(change_label),
       edition: chain.pieces[point.piece].series.code,
       published: point.published,
       scale: chain.scale(point.piece),
@@ -118,8 +123,8 @@ view FigureTable(chain: Chain) {
             <span>{figure.label}</span>
           </span>
           "linked" => <b>{whole(figure.linked)}</b>
-          "change" => "{figure.change.map(signed_percent) else "–"}"
-          "growth" => "{figure.growth.map(signed_percent) else "–"}"
+          "change" => "{figure.change_label else "–"}"
+          "growth" => "{figure.growth_label else "–"}"
           "published" => "{figure.published.with_commas()}"
           "scale" => "{factor(figure.scale)}"
           else => "{figure.edition}"

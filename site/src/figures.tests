@@ -256,11 +256,10 @@ test "every change in the table is the exact one, for random editions, methods a
       chain = relink(found, Linking { method: Method.all[seed % 3], moves })
       points = chain.points()
       for index, row in figures(chain) {
-        shown = [(1, row.change), (frequency.per_year, row.growth)]
-        for (periods_back, change) in shown {
-          label = change.map(signed_percent) else "–"
+        shown = [(1, row.change_label), (frequency.per_year, row.growth_label)]
+        for (periods_back, label) in shown {
           earlier = points.get(index - periods_back) else {
-            expect label == "–"
+            expect label is none
             continue
           }
 

@@ -1,5 +1,7 @@
+import big { Integer }
 import test_tabs { BrowserTab }
 import ./chain { Chain }
+import ./changes { Change }
 import ./periods { Frequency, Span }
 import ./series { Amount, Basis, Series }
 
@@ -25,6 +27,10 @@ pub fn joined(editions: [Series]) -> Chain {
   }
 
   chain
+}
+
+pub fn change_of(gain: Int, per: Int) -> Change {
+  Change { gain: Integer.from_int(gain), per: Integer.from_int(per) }
 }
 
 // The cells of one period's row, in a CSV that's downloaded for the purpose.

@@ -19,8 +19,8 @@ fn check_steps(chain: Chain, method: Method) {
 
     made_up = points[at].linked / points[at - 1].linked - F64(own) / F64(points[at - 1].published)
     size = step(chain, seam) else panic("both editions have the period")
-    expect (F64(size.gain) / F64(size.per) - made_up).abs() < 1e-9
-    if method == :period { expect size.gain == 0 }
+    expect ((size.gain.divide_to_float(size.per) else panic("it's small")) - made_up).abs() < 1e-9
+    if method == :period { expect size.gain.is_zero() }
   }
 }
 

@@ -14,7 +14,8 @@ pub table Mode | title: Str {
 // One edition's lines: the figures that the chain uses, and all that it has in the same years.
 pub data Trace { used: List<Mark>, available: List<Mark> }
 
-// The change on the same period a year before, in percent. It's none in the first year.
+// The change on the same period a year before, in percent. It's none in the first year. It's near
+// enough to draw and to sort by, but what's written is `yearly_change`.
 pub fn growth(points: [Point], index: Int, per_year: Int) -> F64? {
   before = try points.get(index - per_year)
   100.0 * (points[index].linked / before.linked - 1.0)

@@ -10,19 +10,19 @@ import ./series { Series }
 
 pub fn percent(mismatch: Mismatch) -> Text { "{mismatch / 100}.{(mismatch % 100).zero_pad(2)}%" }
 
-fn signed(value: F64) -> Text {
+// Only a Change can be written this way, so none is shown by rounding a float.
+fn signed(change: Change) -> Text {
+  value = change.percent(1)
   digits = value.abs().to_fixed(1)
   sign = if digits == "0.0" { "" } else if value < 0.0 { "−" } else { "+" }
   "{sign}{digits}"
 }
 
-pub fn signed_percent(change: F64) -> Text { "{signed(change)}%" }
-
-pub fn change_label(change: Change) -> Text { signed_percent(change.percent(1)) }
+pub fn change_label(change: Change) -> Text { "{signed(change)}%" }
 
 pub fn step_label(step: Change?) -> Text {
   size = step else return "unknown"
-  "{signed(size.percent(1))} points"
+  "{signed(size)} points"
 }
 
 pub fn whole(value: F64) -> Text {

@@ -1,7 +1,9 @@
-import ./helpers { edition }
+import ./helpers { change_of, edition }
 
 expect [0, 7, 250, 1234].map(percent) == ["0.00%", "0.07%", "2.50%", "12.34%"]
-expect [-0.04, 1.26, -12.0].map(signed_percent) == ["0.0%", "+1.3%", "−12.0%"]
+
+expect [-4, 126, -1200].map(gain => change_label(change_of(gain, 10_000)))
+  == ["0.0%", "+1.3%", "−12.0%"]
 
 test "a note names the missing months, and each period that they spoil once" {
   series = edition("M", 2000, [1, none, none, 4, none, 6], frequency: :monthly)
