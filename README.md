@@ -12,13 +12,6 @@ only been tried in Chromium. It needs Node 22.15 or later to build.
     stet prove          # proves the claims
     stet release        # writes the site to site/dist
 
-## A question for the owner
-
-Should "Compare" mix price bases? A search for either basis has finalists of both kinds, and the band
-was asked to take in them all. But bringing one kind to the other's level is a link by one period,
-and the brief says that the two are never linked. So only finalists on the open one's basis are
-compared, and the caption says how many are left out.
-
 ## Using it
 
 - **Search** with the form, or try one of the examples under it. The search is kept in the address,
@@ -39,7 +32,9 @@ compared, and the caption says how many are left out.
   be covered, at your frequency or else the nearest coarser one. It offers other years only if
   there's no such part. It looks among the ticked editions first, even in other years, and only then
   brings back the fewest that it can.
-- "Browse the catalog" lists all 35 editions.
+- A dead end may name an untick that isn't the only obstacle.
+- "Browse the catalog" lists all 35 editions. A pick plots the edition's longest run without a gap.
+- High contrast isn't supported.
 
 ## How editions are linked
 
@@ -113,7 +108,8 @@ change which finalists are offered, their mismatches, their order, or which exam
 runs from the lowest to the highest figure of the finalists on its price basis. They include the
 open one, and those beyond the best four.
 
-- Each is linked by your method and moves, as it would be if it were open.
+- "Compare" never mixes price bases. The caption says how many finalists that leaves out.
+- Each finalist is linked by your method and moves, as it would be if it were open.
 - All of its figures are then multiplied by one ratio: the open one's figure for your last period,
   over its own. So the band is in the open one's unit, and closes at the last period.
 - The open finalist's own figure is never outside the band. Comparing never changes a finalist's own
