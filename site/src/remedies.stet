@@ -75,6 +75,7 @@ spec fn is_part_of(part: Query, query: Query) -> Bool {
     and query.span.convert(query.frequency, part.frequency).has(part.span.last)
 }
 
+// These two carry what `fewest_brought_back` claims of a part over to the whole period.
 proof fn a_parts_figures_are_wanted(series: Series, part: Query, query: Query) {
   about has_figure_in(series, part), is_part_of(part, query)
   claim if is_part_of(part, query) and has_figure_in(series, part) { has_figure_in(series, query) }
@@ -106,6 +107,7 @@ fn fewest_brought_back(catalog: [Frozen<Series>], query: Query) -> List<Remedy> 
   codes = chain.codes()
   eased = Query { ..query, left_out: query.left_out.filter(code => not codes.has(code)) }
   prove answers(chain, eased, catalog)
+  prove every code in codes { is_on_subject(code, catalog, query) }
   prove every piece in chain.pieces { has_figure_in(piece.series, query) } by {
     prove chain.span.has(piece.span.first)
     prove piece.series.has_figure(query.frequency, piece.span.first)
