@@ -108,10 +108,10 @@ change which finalists are offered, their mismatches, their order, or which exam
 runs from the lowest to the highest figure of the finalists on its price basis. They include the
 open one, and those beyond the best four.
 
-- "Compare" never mixes price bases. The caption says how many finalists that leaves out.
-- Each finalist is linked by your method and moves, as it would be if it were open.
+- Each is linked by your method and moves, as it would be if it were open.
 - All of its figures are then multiplied by one ratio: the open one's figure for your last period,
   over its own. So the band is in the open one's unit, and closes at the last period.
+- "Compare" never mixes price bases. The caption says how many finalists that leaves out.
 - The open finalist's own figure is never outside the band. Comparing never changes a finalist's own
   figures, its seams or its rank.
 - The readout gives the lowest and the highest, and the caption counts the others that are compared.
@@ -199,15 +199,17 @@ The rest is only tested.
   button that has words on it, and change the subject, the price basis, the years, the limits and
   each tick. They also pick every edition from the catalog. No step may tick or untick an edition
   that it doesn't name or sit beside.
-- **That a box stays where it is,** to two pixels. Tests click boxes at the top, middle and bottom of
-  four windows, from 360 to 1,920 pixels wide, while dead ends come and go.
 - **That the method and the moves stay** through those same steps, and that the page lists the
   relinked finalists in the search's order. The search itself is never given the method or a move.
+- **That a box stays where it is,** to two pixels. Tests click boxes at the top, middle and bottom of
+  four windows, from 360 to 1,920 pixels wide, while dead ends come and go.
 - **The rest of a dead end:** the reasons, that there's always some suggestion, and that it's the
   smallest change of its kind. Where no single change is enough, a test tries every stretch of
   periods, to check that the part is the longest and brings the fewest editions back. It's also only
   tested that a suggestion never brings back an edition, or accepts a shorter overlap, without
   saying so.
+- **The lists of overlaps,** and which one each frequency starts at. The claims and the code share
+  them, so a test takes each choice to every frequency and back.
 - **Which seam a move belongs to.** The claims and the code share the function that matches a move
   to a pair of editions, so only the model checks it.
 - **That comparing changes no finalist.** The compiler lets `band` only read them, and the search and
