@@ -114,6 +114,10 @@ fn fewest_brought_back(catalog: [Frozen<Series>], query: Query) -> List<Remedy> 
     prove query.span.convert(query.frequency, query.frequency).has(piece.span.first)
   }
 
+  prove every code in codes {
+    any series in catalog { series.code == code and has_figure_in(series, query) }
+  }
+
   needed = codes.filter(code => query.left_out.has(code))
   [Remedy { label: "Bring back {listed(needed)}", query: eased }]
 }
