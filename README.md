@@ -31,7 +31,9 @@ only been tried in Chromium. It needs Node 22.15 or later to build.
 - Where no single change is enough, the suggestion keeps to the longest part of your period that can
   be covered, at your frequency or else the nearest coarser one. It offers other years only if
   there's no such part. It looks among the ticked editions first, even in other years, and only then
-  brings back the fewest that it can.
+  brings back the fewest that it can. Of two parts that are as long, a suggestion takes the one that
+  brings fewer editions back, and then the later.
+- Picking what a list already shows changes nothing, so "2 years" can go on standing for 8 quarters.
 - A dead end may name an untick that isn't the only obstacle.
 - "Browse the catalog" lists all 35 editions. A pick plots the edition's longest run without a gap.
 - High contrast isn't supported.
