@@ -135,6 +135,25 @@ test "a second click in the same place ticks the same edition again" {
   expect tab.count(css(".reminder")) == 0 and tab.count(css(".finalist")) == 4
 }
 
+test "a box that's toggled from the keyboard keeps its place and the focus" {
+  tab = open_tab("/")
+  tab.resize(1280, 900)
+  point_at_box(tab, "CON-V78", 450.0)
+  tab.focus(box("CON-V78"))
+  before = tab.bounding_box(box("CON-V78"))
+  for (tally, finalists) in [
+    ("Nothing covers all 120 quarters.", 0),
+    ("4 chains cover all 120 quarters.", 4),
+  ] {
+    tab.press("space")
+    wait(1s)
+    after = tab.bounding_box(box("CON-V78"))
+    expect tab.texts(css(".tally")) == [tally] and tab.count(css(".finalist")) == finalists
+    expect tab.is_focused(box("CON-V78"))
+    expect (after.y - before.y).abs() <= 2.0 and (after.x - before.x).abs() <= 2.0
+  }
+}
+
 test "a box stays where it is, in any window, wherever the page is scrolled to" {
   set_time_limit(5m)
 

@@ -77,6 +77,41 @@ test "what has to be brought back is named, even beside another change" {
     == ["Bring back RET-V88 and RET-V10, and use quarterly figures for 1996 Q1 – 2020 Q1"]
 }
 
+test "of two parts that are as long, the later is the one to settle for" with test_tabs {
+  tab = open_tab("/")
+  tab.type("Price basis", "Current prices")
+  tab.type("From year", "1990")
+  tab.type("To year", "2017")
+  expect tab.texts(css(".dead-end button"))
+    == ["Settle for 2004 Q1 – 2017 Q4", "Use figures that are inflation-adjusted"]
+}
+
+test "each single change that's enough has a button, in a fixed order" with test_tabs {
+  tab = open_tab("/")
+  tab.type("From year", "2001")
+  tab.type("Most joins", "2")
+  tab.type("Least overlap", "12 quarters")
+  tab.click("Use CON-V01")
+  tab.click("Use CON-V09")
+  expect tab.texts(css(".dead-end button")) == [
+    "Bring back CON-V09",
+    "Accept an overlap of 8 quarters",
+    "Settle for 2008 Q1 – 2025 Q4",
+    "Use annual figures",
+  ]
+  expect tab.texts(css(".dead-end li"))
+    .has("CON-V09 goes further back, but it isn't an older edition than CON-V08.")
+}
+
+test "with nothing for the last period, it names the editions that have it" with test_tabs {
+  tab = open_tab("/")
+  tab.click("Use CON-V16")
+  expect tab.texts(css(".dead-end h3"))
+    == ["No edition that fits your search has a figure for 2025 Q4."]
+  expect tab.texts(css(".dead-end li"))
+    == ["CON-V16 has one, but you've left it out.", "CON-C14 has one, but it's in current prices."]
+}
+
 const retail = "/?subject=retail&basis=current"
 
 test "a suggestion that takes two changes keeps to the wanted period" with test_tabs {

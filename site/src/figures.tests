@@ -38,6 +38,23 @@ test "the table sorts by a figure's value" {
   expect table_cells(tab)[3] == "−16.0%"
 }
 
+test "changes on the period before sort as they're shown, and yearly ones before they're rounded" {
+  tab = open_tab("/")
+  tab.type("From year", "2017")
+  tab.type("To year", "2019")
+  tab.click(css(".figure-table th button", text: "On period before"))
+  rows = table_cells(tab).chunks(7).map(row => "{row[0]} {row[2]}")
+  expect rows[..3] == ["2018 Q4 −2.5%", "2019 Q4 −2.3%", "2019 Q1 −1.1%"]
+  expect rows[6..9] == ["2017 Q3 +2.7%", "2018 Q3 +2.7%", "2019 Q2 +2.7%"]
+
+  // The later of these rose by 1.69%, and the earlier by 1.74%.
+  tab.visit("/?from=2016-Q1")
+  tab.click(css(".figure-table th button", text: "Yearly change"))
+  tab.click("Next page")
+  expect table_cells(tab).chunks(7).map(row => "{row[0]} {row[3]}")[1..3]
+    == ["2025 Q4 +1.7%", "2019 Q2 +1.7%"]
+}
+
 test "the download has every quarter once" {
   tab = open_tab("/")
   tab.click("Download CSV")

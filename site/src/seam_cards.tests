@@ -261,6 +261,39 @@ test "a move to a month is kept, even through a year in which it's the usual sea
   }
 }
 
+test "a move to a month that starts a quarter is written as that quarter, and read as the month" {
+  tab = open_tab("/")
+  tab.click("Monthly")
+  tab.type("From year", "2006")
+  tab.type("To year", "2010")
+  open_chain(tab, "CON-V00 → CON-V09")
+  tab.type("CON-V09 takes over in", "Jul 2007")
+  expect tab.address().contains("&overlap=4-quarterly&")
+  expect tab.address().ends_with("&moves=CON-V00_CON-V09_2007-Q3")
+  tab.reload()
+  expect card(tab, 1, ".move-note") == ["The seam was moved from Jun 2006 to Jul 2007."]
+}
+
+test "a yearly change takes in both of a year's seams, by any method" {
+  tab = open_tab("/")
+  tab.type("To year", "2018")
+  tab.click(css("button.more"))
+  open_chain(tab, "CON-V78 → CON-V00 → CON-V01 → CON-V08")
+  tab.type("CON-V00 takes over in", "2000 Q4")
+  tab.press_in(css(".plot"), "home")
+  for _ in 0..20 { tab.press("right") }
+  for (method, yearly, size) in [
+    ("Whole overlap", "+2.2%", "+2.1 points"),
+    ("One year", "−2.0%", "−1.8 points"),
+    ("One period", "−0.4%", "0.0 points"),
+  ] {
+    tab.type("Link by", method)
+    readout = tab.texts(css(".readout dd"))
+    expect readout[0] == "2001 Q1" and readout[5] == yearly
+    expect card(tab, 2, ".growth dd")[2] == size
+  }
+}
+
 test "a monthly seam rests on the nearer year, on either side of a gap" {
   tab = open_tab("/?subject=manufacturing&frequency=monthly&from=2000-01&to=2015-12&link=year")
   expect tab.texts(css(".finalist .codes")) == ["MAN-V93 → MAN-V09"]

@@ -99,6 +99,15 @@ test "a look at another frequency doesn't shorten the least overlap" {
   expect overlap(tab) == "5 years" and tab.texts(css(".tally")) == ["Nothing covers all 30 years."]
 }
 
+test "picking the overlap that the list already shows changes nothing" {
+  tab = open_tab("/")
+  tab.type("Least overlap", "8 quarters")
+  tab.click("Annual")
+  tab.type("Least overlap", "2 years")
+  tab.click("Quarterly")
+  expect overlap(tab) == "8 quarters"
+}
+
 test "whatever frequencies have been looked at, the overlap that's shown follows from the pick" {
   set_time_limit(5m)
 
