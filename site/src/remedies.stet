@@ -1,6 +1,7 @@
 // When nothing is found, the nearby searches that would work.
 import ./economy { first_year, last_year }
 import ./overlaps { overlap_choices }
+import ./parts { has_no_part, longest_parts }
 import ./periods { Frequency, Period, Span }
 import ./queries { is_on_subject, unticked, with_frequency, with_last, with_overlap }
 import ./search { Query, answers, can_be_met, furthest, join_limit, search }
@@ -9,7 +10,9 @@ import ./wording { listed }
 
 pub data Remedy { key label: Text, query: Query }
 
-// Each is the smallest change of its kind that finds something.
+// The buttons at a dead end. There's one for each kind of single change that can find something, in
+// the order of `kinds`. A kind lists its changes from the smallest, and offers the first that
+// works. Only if no kind has one is there a `last_resort`, which changes several things at once.
 pub fn remedies(catalog: [Frozen<Series>], query: Query) -> List<Remedy> {
   claim every remedy in result { can_be_met(catalog, remedy.query) }
   claim every remedy in result { spares_other_subjects(remedy.query, query, catalog) }
@@ -18,7 +21,7 @@ pub fn remedies(catalog: [Frozen<Series>], query: Query) -> List<Remedy> {
   }
 
   kinds = [
-    fewest_brought_back(catalog, query),
+    more_editions(catalog, query),
     more_joins(query),
     shorter_overlaps(query),
     shorter_span(catalog, query),
@@ -38,88 +41,9 @@ pub fn remedies(catalog: [Frozen<Series>], query: Query) -> List<Remedy> {
   if found.is_empty() { last_resort(catalog, query) } else { found }
 }
 
-// Whether `eased` leaves out just what `query` does, apart from editions of the query's subject.
-spec fn spares_other_subjects(eased: Query, query: Query, catalog: [Frozen<Series>]) -> Bool {
-  every code: Text {
-    is_on_subject(code, catalog, query) or eased.left_out.has(code) == query.left_out.has(code)
-  }
-}
-
-// Whether an edition has a figure in the query's period, at its frequency or a coarser one.
-spec fn has_figure_in(series: Series, query: Query) -> Bool {
-  any frequency: Frequency {
-    frequency.per_year <= query.frequency.per_year and any period: Period {
-      query.span.convert(query.frequency, frequency).has(period)
-        and series.has_figure(frequency, period)
-    }
-  }
-}
-
-// One figure is enough to cover a part.
-spec fn can_be_partly_met(catalog: [Frozen<Series>], query: Query) -> Bool {
-  any series in catalog { query.admits(series) and has_figure_in(series, query) }
-}
-
-// Whether each edition that `eased` brings back has a figure in the query's period.
-spec fn brings_back_only_for(query: Query, eased: Query, catalog: [Frozen<Series>]) -> Bool {
-  every code in query.left_out {
-    eased.left_out.has(code)
-      or any series in catalog { series.code == code and has_figure_in(series, query) }
-  }
-}
-
-// Whether `part` asks for some of the query's period, at its frequency or a coarser one.
-spec fn is_part_of(part: Query, query: Query) -> Bool {
-  part.frequency.per_year <= query.frequency.per_year
-    and query.span.convert(query.frequency, part.frequency).has(part.span.first)
-    and query.span.convert(query.frequency, part.frequency).has(part.span.last)
-}
-
-// These two carry what `fewest_brought_back` claims of a part over to the whole period.
-proof fn a_parts_figures_are_wanted(series: Series, part: Query, query: Query) {
-  about has_figure_in(series, part), is_part_of(part, query)
-  claim if is_part_of(part, query) and has_figure_in(series, part) { has_figure_in(series, query) }
-}
-
-proof fn a_parts_editions_are_wanted(
-  part: Query,
-  query: Query,
-  eased: Query,
-  catalog: [Frozen<Series>],
-) {
-  about brings_back_only_for(part, eased, catalog), is_part_of(part, query)
-  claim if is_part_of(part, query)
-      and part.left_out == query.left_out
-      and brings_back_only_for(part, eased, catalog) {
-    brings_back_only_for(query, eased, catalog)
-  }
-}
-
-// Brings back the editions of the chain that needs the fewest. The rest are still distrusted.
-fn fewest_brought_back(catalog: [Frozen<Series>], query: Query) -> List<Remedy> {
-  claim every remedy in result { can_be_met(catalog, remedy.query) }
-  claim every remedy in result { spares_other_subjects(remedy.query, query, catalog) }
-  claim every remedy in result { brings_back_only_for(query, remedy.query, catalog) }
-
-  chain = search(catalog, Query { ..query, left_out: [] })
-      .min_by(it => it.codes().count(code => query.left_out.has(code)))
-    else return []
-  codes = chain.codes()
-  eased = Query { ..query, left_out: query.left_out.filter(code => not codes.has(code)) }
-  prove answers(chain, eased, catalog)
-  prove every code in codes { is_on_subject(code, catalog, query) }
-  prove every piece in chain.pieces { has_figure_in(piece.series, query) } by {
-    prove chain.span.has(piece.span.first)
-    prove piece.series.has_figure(query.frequency, piece.span.first)
-    prove query.span.convert(query.frequency, query.frequency).has(piece.span.first)
-  }
-
-  prove every code in codes {
-    any series in catalog { series.code == code and has_figure_in(series, query) }
-  }
-
-  needed = codes.filter(code => query.left_out.has(code))
-  [Remedy { label: "Bring back {listed(needed)}", query: eased }]
+fn more_editions(catalog: [Frozen<Series>], query: Query) -> List<Remedy> {
+  back = fewest_brought_back(catalog, query) else return []
+  [Remedy { label: "Bring back {listed(back.codes)}", query: back.eased }]
 }
 
 fn more_joins(query: Query) -> List<Remedy> {
@@ -141,10 +65,13 @@ fn shorter_overlaps(query: Query) -> List<Remedy> {
 }
 
 fn shorter_span(catalog: [Frozen<Series>], query: Query) -> List<Remedy> {
-  claim every remedy in result { remedy.query.left_out == query.left_out }
-
-  part = longest_parts(catalog, query).first() else return []
-  [Remedy { label: "Settle for {part.frequency.span_label(part.span)}", query: part }]
+  span = longest_parts(catalog, query).first() else return []
+  [
+    Remedy {
+      label: "Settle for {query.frequency.span_label(span)}",
+      query: Query { ..query, span },
+    },
+  ]
 }
 
 fn coarser_frequencies(query: Query) -> List<Remedy> {
@@ -165,60 +92,7 @@ fn coarser_than(frequency: Frequency) -> List<Frequency> {
   Frequency.all.filter(other => other.per_year < frequency.per_year)
 }
 
-// The queries for the longest parts of its span that can be covered, from the latest. Such a part
-// can only end where the span does, or where some edition's figures stop.
-fn longest_parts(catalog: [Frozen<Series>], query: Query) -> List<Query> {
-  claim every part in result { can_be_met(catalog, part) }
-  claim every part in result {
-    part.subject == query.subject and part.left_out == query.left_out
-  }
-
-  claim every part in result {
-    part.frequency == query.frequency
-      and query.span.has(part.span.first)
-      and query.span.has(part.span.last)
-  }
-
-  claim if result.is_empty() {
-    every period: Period {
-      if query.span.has(period) { not has_any_figure(catalog, query, period) }
-    }
-  }
-
-  editions = catalog.filter(series => query.admits(series))
-  var parts = List<Span>()
-  for last in reverse query.span.first..=query.span.last {
-    invariant every span in parts { can_be_met(catalog, Query { ..query, span }) }
-    invariant every span in parts { query.span.has(span.first) and query.span.has(span.last) }
-    invariant if parts.is_empty() {
-      every period: Period {
-        if last < period <= query.span.last { not has_any_figure(catalog, query, period) }
-      }
-    }
-
-    is_end = last == query.span.last
-      or editions.any(
-        series => series.has_figure(query.frequency, last)
-          and not series.has_figure(query.frequency, last + 1)
-      )
-    if is_end and furthest(editions, with_last(query, last)) is some(chain) {
-      prove answers(chain, Query { ..query, span: chain.span }, catalog)
-      parts.push(chain.span)
-    }
-  }
-
-  most = parts.map(span => span.length()).max() else return []
-  parts.filter(span => span.length() == most).map(span => Query { ..query, span })
-}
-
-spec fn has_any_figure(catalog: [Frozen<Series>], query: Query, period: Period) -> Bool {
-  any series in catalog {
-    query.admits(series) and series.has_figure(query.frequency, period)
-  }
-}
-
-// When no single change is enough, this offers the most that the ticked editions have. It only
-// brings an edition back if all that could help were left out.
+// Offers a longest part from the first place that has any.
 fn last_resort(catalog: [Frozen<Series>], query: Query) -> List<Remedy> {
   claim every remedy in result { can_be_met(catalog, remedy.query) }
   claim every remedy in result { spares_other_subjects(remedy.query, query, catalog) }
@@ -226,59 +100,156 @@ fn last_resort(catalog: [Frozen<Series>], query: Query) -> List<Remedy> {
     every remedy in result { brings_back_only_for(query, remedy.query, catalog) }
   }
 
-  if most_there_is(catalog, query).first() is some(part) {
-    return [Remedy { label: "Use {figures_label(part)}", query: part }]
+  (place, parts) = first_place_with_parts(catalog, query) else return []
+  choices = parts.map(span => Query { ..place, span, left_out: copy query.left_out })
+  if place.left_out == query.left_out {
+    return [Remedy { label: "Use {figures_label(choices[0])}", query: choices[0] }]
   }
 
-  parts = most_there_is(catalog, Query { ..query, left_out: [] })
-    .map(part => Query { ..part, left_out: copy query.left_out })
-  ways = parts.flat_map(part => fewest_brought_back(catalog, part))
+  // The parts are equally long, so the best is the one that needs the fewest distrusted editions.
+  // They're listed from the latest, and `min_by` takes the first of a tie.
+  ways = choices.filter_map(choice => fewest_brought_back(catalog, choice))
   prove every way in ways {
-    any part in parts { brings_back_only_for(part, way.query, catalog) }
+    any choice in choices { brings_back_only_for(choice, way.eased, catalog) }
   }
 
   prove if can_be_partly_met(catalog, Query { ..query, left_out: [] }) {
-    every part in parts { is_part_of(part, query) and part.left_out == query.left_out }
+    every choice in choices { is_within(choice, query) and choice.left_out == query.left_out }
   }
 
-  remedy = ways.max_by(way => unticked(catalog, way.query).size) else return []
-  [Remedy { ..remedy, label: "{remedy.label}, and use {figures_label(remedy.query)}" }]
+  back = ways.min_by(way => way.codes.size) else return []
+  label = "Bring back {listed(back.codes)}, and use {figures_label(back.eased)}"
+  [Remedy { label, query: back.eased }]
 }
 
-// The longest parts of the query's period that can be covered, or if there are none, of any years.
-fn most_there_is(catalog: [Frozen<Series>], query: Query) -> List<Query> {
-  claim every part in result { can_be_met(catalog, part) }
-  claim every part in result {
-    part.subject == query.subject and part.left_out == query.left_out
+// The order in which a last resort looks. The person's ticks matter most, then her years, and then
+// her frequency, so the outer loop is the last to give way. A place is the search that's left.
+fn first_place_with_parts(catalog: [Frozen<Series>], query: Query) -> (Query, List<Span>)? {
+  claim if result is some((place, parts)) {
+    place.subject == query.subject
+      and not parts.is_empty()
+      and every span in parts { can_be_met(catalog, Query { ..place, span }) }
   }
 
-  claim if can_be_partly_met(catalog, query) {
-    every part in result { is_part_of(part, query) }
+  // Her years only give way along with her ticks if no edition at all has a figure for them.
+  claim if can_be_partly_met(catalog, Query { ..query, left_out: [] }) {
+    result is some((place, parts))
+      and (place.left_out == query.left_out
+        or every span in parts { is_within(Query { ..place, span }, query) })
   }
 
-  parts = nearest_parts(catalog, query)
-  if not parts.is_empty() { return parts }
-  nearest_parts(catalog, Query { ..query, span: query.frequency.years(first_year, last_year) })
-}
+  frequencies = [query.frequency] + coarser_than(query.frequency)
+  for ticks_tried, left_out in [query.left_out, List<Text>()] {
+    invariant ticks_tried < 2 or not can_be_partly_met(catalog, Query { ..query, left_out: [] })
 
-// The longest parts at the query's frequency, or else at the nearest coarser one that has any.
-fn nearest_parts(catalog: [Frozen<Series>], query: Query) -> List<Query> {
-  claim every part in result { can_be_met(catalog, part) }
-  claim every part in result {
-    part.subject == query.subject and part.left_out == query.left_out
+    for spans_tried, span in [query.span, query.frequency.years(first_year, last_year)] {
+      invariant spans_tried == 0 or not can_be_partly_met(catalog, Query { ..query, left_out })
+
+      for tried, frequency in frequencies {
+        invariant every other in frequencies[..tried] {
+          has_no_part(catalog, with_frequency(Query { ..query, span, left_out }, other))
+        }
+
+        place = with_frequency(Query { ..query, span, left_out }, frequency)
+        parts = longest_parts(catalog, place)
+        if not parts.is_empty() { return (place, parts) }
+      }
+    }
   }
 
-  claim every part in result { is_part_of(part, query) }
-  claim if can_be_partly_met(catalog, query) { not result.is_empty() }
-
-  for frequency in [query.frequency] + coarser_than(query.frequency) {
-    parts = longest_parts(catalog, with_frequency(query, frequency))
-    if not parts.is_empty() { return parts }
-  }
-
-  []
+  none
 }
 
 fn figures_label(query: Query) -> Text {
   "{query.frequency.name} figures for {query.frequency.span_label(query.span)}"
+}
+
+// Some unticked editions, and the search with those ticked again.
+data BroughtBack { codes: List<Text>, eased: Query }
+
+// Brings back the editions of the chain that needs the fewest. The rest are still distrusted.
+fn fewest_brought_back(catalog: [Frozen<Series>], query: Query) -> BroughtBack? {
+  claim if result is some(back) {
+    can_be_met(catalog, back.eased)
+      and spares_other_subjects(back.eased, query, catalog)
+      and brings_back_only_for(query, back.eased, catalog)
+  }
+
+  chain = try search(catalog, Query { ..query, left_out: [] })
+    .min_by(it => it.codes().count(code => query.left_out.has(code)))
+  codes = chain.codes()
+  eased = Query { ..query, left_out: query.left_out.filter(code => not codes.has(code)) }
+  prove answers(chain, eased, catalog)
+  prove every code in codes { is_on_subject(code, catalog, query) }
+  prove every piece in chain.pieces { reaches_into(piece.series, query) } by {
+    prove chain.span.has(piece.span.first)
+    prove piece.series.has_figure(query.frequency, piece.span.first)
+    prove query.span.convert(query.frequency, query.frequency).has(piece.span.first)
+  }
+
+  prove every code in codes {
+    any series in catalog { series.code == code and reaches_into(series, query) }
+  }
+
+  BroughtBack { codes: codes.filter(code => query.left_out.has(code)), eased }
+}
+
+// Whether `eased` leaves out just what `query` does, apart from editions of the query's subject.
+spec fn spares_other_subjects(eased: Query, query: Query, catalog: [Frozen<Series>]) -> Bool {
+  every code: Text {
+    is_on_subject(code, catalog, query) or eased.left_out.has(code) == query.left_out.has(code)
+  }
+}
+
+// Whether an edition has a figure anywhere in the query's period, at its frequency or a coarser
+// one.
+spec fn reaches_into(series: Series, query: Query) -> Bool {
+  any frequency: Frequency {
+    frequency.per_year <= query.frequency.per_year and any period: Period {
+      query.span.convert(query.frequency, frequency).has(period)
+        and series.has_figure(frequency, period)
+    }
+  }
+}
+
+// One figure is enough to cover a part.
+spec fn can_be_partly_met(catalog: [Frozen<Series>], query: Query) -> Bool {
+  any series in catalog { query.admits(series) and reaches_into(series, query) }
+}
+
+// Whether each edition that `eased` brings back has a figure in the query's period.
+spec fn brings_back_only_for(query: Query, eased: Query, catalog: [Frozen<Series>]) -> Bool {
+  every code in query.left_out {
+    eased.left_out.has(code)
+      or any series in catalog { series.code == code and reaches_into(series, query) }
+  }
+}
+
+// Whether `narrower` asks for some of the query's period, at its frequency or a coarser one.
+spec fn is_within(narrower: Query, query: Query) -> Bool {
+  narrower.frequency.per_year <= query.frequency.per_year
+    and query.span.convert(query.frequency, narrower.frequency).has(narrower.span.first)
+    and query.span.convert(query.frequency, narrower.frequency).has(narrower.span.last)
+}
+
+// These two carry what `fewest_brought_back` claims of a part over to the whole period.
+proof fn a_parts_figures_are_wanted(series: Series, narrower: Query, query: Query) {
+  about reaches_into(series, narrower), is_within(narrower, query)
+  claim if is_within(narrower, query) and reaches_into(series, narrower) {
+    reaches_into(series, query)
+  }
+}
+
+proof fn a_parts_editions_are_wanted(
+  narrower: Query,
+  query: Query,
+  eased: Query,
+  catalog: [Frozen<Series>],
+) {
+  about brings_back_only_for(narrower, eased, catalog), is_within(narrower, query)
+  claim if is_within(narrower, query)
+      and narrower.left_out == query.left_out
+      and brings_back_only_for(narrower, eased, catalog) {
+    brings_back_only_for(query, eased, catalog)
+  }
 }
