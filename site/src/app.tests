@@ -1,12 +1,7 @@
 import test_tabs { BrowserTab, css, open_tab }
+import ./page_helpers { heading, offered, open_finalist, status }
 
 with test_tabs
-
-fn offered(tab: BrowserTab) -> List<Text> { tab.texts(css(".finalist .codes")) }
-
-fn heading(tab: BrowserTab) -> Text { tab.texts(css("#results-title"))[0] }
-
-fn status(tab: BrowserTab) -> Text { tab.texts(css(".tally"))[0] }
 
 test "the page opens on thirty years of construction" {
   tab = open_tab("/")
@@ -113,28 +108,31 @@ test "of two chains with the same worst seam, the one with the better second-wor
     "CON-V78 → CON-V00 → CON-V01 → CON-V08",
     "CON-V78 → CON-V00 → CON-V01 → CON-V09",
   ]
-  expect seams_of(tab, 8) == ["Close 0.43%", "Close 0.85%", "Poor 2.88%"]
-  expect seams_of(tab, 9) == ["Close 0.43%", "Poor 2.78%", "Poor 2.88%"]
+  open_finalist(tab, "8")
+  expect seam_badges(tab) == ["Close 0.43%", "Close 0.85%", "Poor 2.88%"]
+  open_finalist(tab, "9")
+  expect seam_badges(tab) == ["Close 0.43%", "Poor 2.78%", "Poor 2.88%"]
 }
 
-// Opens a finalist, and reads its seams' badges, in alphabetical order.
-fn seams_of(tab: BrowserTab, rank: Int) -> List<Text> {
-  tab.click(css(".finalists li:nth-child({rank}) button"))
-  tab.texts(css(".seam-card .badge")).sorted()
-}
+// The badges of the open finalist's seams, in alphabetical order.
+fn seam_badges(tab: BrowserTab) -> List<Text> { tab.texts(css(".seam-card .badge")).sorted() }
 
 test "the second-worst seam breaks a tie in either order, and outranks nothing else" {
   tied: List<Text> = ["CON-V00 → CON-V01 → CON-V08", "CON-V00 → CON-V01 → CON-V09"]
   tab = open_tab("/?from=2000-Q1&to=2018-Q4")
   tab.click("Show all 12")
   expect offered(tab)[6..8] == tied
-  expect seams_of(tab, 7) == ["Poor 2.51%", "Poor 3.64%"]
-  expect seams_of(tab, 8) == ["Poor 3.03%", "Poor 3.64%"]
+  open_finalist(tab, "7")
+  expect seam_badges(tab) == ["Poor 2.51%", "Poor 3.64%"]
+  open_finalist(tab, "8")
+  expect seam_badges(tab) == ["Poor 3.03%", "Poor 3.64%"]
   tab.click("Best agreement")
   expect offered(tab)[8..10] == tied
   expect offered(tab)[..2] == ["CON-V00 → CON-V08", "CON-V00 → CON-V08 → CON-V16"]
-  expect seams_of(tab, 1) == ["Close 0.66%"]
-  expect seams_of(tab, 2) == ["Close 0.34%", "Close 0.66%"]
+  open_finalist(tab, "1")
+  expect seam_badges(tab) == ["Close 0.66%"]
+  open_finalist(tab, "2")
+  expect seam_badges(tab) == ["Close 0.34%", "Close 0.66%"]
 }
 
 test "single series that came out in the same year are in the order of their codes" {
@@ -146,7 +144,7 @@ test "the search and the chosen finalist outlast a reload, and Back undoes a cha
   tab = open_tab("/")
   tab.type("From year", "1980")
   third = offered(tab)[2]
-  tab.click(css(".finalists li:nth-child(3) button"))
+  open_finalist(tab, "3")
   tab.reload()
   expect heading(tab) == "Construction output, 1980 Q1 – 2025 Q4"
   expect tab.texts(css(".finalist[aria-pressed=true] .codes")) == [third]
@@ -178,7 +176,7 @@ test "a long list is cut to the best four, and the one that's open" {
   tab = open_tab("/?joins=4")
   expect tab.texts(css(".rank")) == ["1", "2", "3", "4"]
   tab.click("Show all 6")
-  tab.click(css(".finalists li:nth-child(6) button"))
+  open_finalist(tab, "6")
   tab.click("Show only the best 4")
   expect tab.texts(css(".rank")) == ["1", "2", "3", "4", "6"]
 }

@@ -1,4 +1,5 @@
 import test_tabs { css, open_tab, wait }
+import ./page_helpers { heading }
 import ./search { search }
 
 test "any edition that's picked is offered as a single series" {
@@ -18,7 +19,7 @@ test "the catalog is searched by its definitions too, and plots what's picked" w
   expect tab.texts(css("dialog td"))[2..] == ["Monthly", "Current prices", "2002", "2019"]
   tab.click("Plot TOU-C02")
   expect tab.count(css("dialog")) == 0
-  expect tab.texts(css("#results-title")) == ["Visitor spending, Jun 2010 – Dec 2019"]
+  expect heading(tab) == "Visitor spending, Jun 2010 – Dec 2019"
   expect tab.texts(css(".ribbon li")) == ["TOU-C02"]
 }
 
@@ -27,7 +28,7 @@ test "closing the catalog leaves the search as it was" with test_tabs {
   tab.click("Browse the catalog")
   tab.press("escape")
   expect tab.count(css("dialog")) == 0
-  expect tab.texts(css("#results-title")) == ["Construction output, 2004 Q2 – 2025 Q4"]
+  expect heading(tab) == "Construction output, 2004 Q2 – 2025 Q4"
 }
 
 test "a pick only brings back the edition that's picked, and says so" with test_tabs {

@@ -1,5 +1,6 @@
 // The expected figures were worked out from the catalog's raw ones, apart from this code.
 import test_tabs { BrowserTab, css, open_tab }
+import ./page_helpers { labeled, open_finalist }
 
 with test_tabs
 
@@ -14,7 +15,7 @@ test "every seam is marked, on the chart and on each finalist" {
   expect tab.count(css(".sparkline .stitch")) == 12
 
   // The tax returns begin in 2005, but May 2006 is missing, so they take over after that quarter.
-  tab.click(css(".finalists li:nth-child(2) button"))
+  open_finalist(tab, "2")
   expect tab.texts(css(".flag")) == ["A 2000 Q1", "B 2006 Q3", "C 2016 Q1"]
 }
 
@@ -102,7 +103,7 @@ test "the pointer reads the figure under it, and a new period doesn't strand it"
   expect (dot.y + dot.height / 2.0 - area.y - area.height * 0.4133).abs() < 1.0
 
   tab.type("From year", "2016")
-  expect readout(tab)[0] == "2016 Q1"
+  expect labeled(tab, ".readout", ["Period"]) == ["2016 Q1"]
 }
 
 test "growth needs more than a year" {
@@ -110,7 +111,7 @@ test "growth needs more than a year" {
   tab.click("Growth")
   expect tab.is_visible("Growth is measured on a year earlier, so ask for more than one year.")
   tab.type("From year", "2024")
-  expect readout(tab)[5] == "+1.7%"
+  expect labeled(tab, ".readout", ["On a year earlier"]) == ["+1.7%"]
   tab.type("To year", "2024")
   expect tab.is_visible("Growth is measured on a year earlier, so ask for more than one year.")
 }
@@ -127,7 +128,7 @@ test "the growth line compares with a year before, for months and for years" {
 test "a chain is titled by its subject, and a single series by its own name" {
   tab = open_tab("/?subject=exports&basis=current&from=1980-Q1")
   expect tab.texts(css(".chart h3")) == ["Exports cleared by customs"]
-  tab.click(css(".finalist .codes", text: "EXP-C75 → EXP-C95"))
+  open_finalist(tab, "EXP-C75 → EXP-C95")
   expect tab.texts(css(".chart h3")) == ["Exports of goods"]
 }
 

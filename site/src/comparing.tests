@@ -1,26 +1,16 @@
 // Compares the finalists on the page. The expected figures are the owner's, or were worked out from
 // the catalog's raw ones, apart from this code.
 import test_tabs { BrowserTab, css, open_tab }
-import ./helpers { saved_row }
+import ./page_helpers { download, labeled, open_finalist }
 
 with test_tabs
-
-// A period's `lowest` and `highest`, in the CSV.
-fn saved_band(tab: BrowserTab, period: Str) -> List<Text> { saved_row(tab, period)[8..] }
-
-// The cells of every line of the CSV, apart from its header.
-fn saved_rows(tab: BrowserTab) -> List<List<Text>> {
-  tab.click("Download CSV")
-  text = (tab.downloads().last() else panic("a file was saved")).text()
-  text.lines()[1..].map(line => line.split(',').list().map(cell => Text(cell)))
-}
 
 fn caption(tab: BrowserTab) -> Text { tab.texts(css(".compared")).join("") }
 
 // The lowest and the highest that the readout gives for the first period.
 fn first_readout(tab: BrowserTab) -> List<Text> {
   tab.press_in(css(".plot"), "home")
-  tab.texts(css(".readout dd"))[6..]
+  labeled(tab, ".readout", ["Lowest", "Highest"])
 }
 
 // The band's corners, each as "x,y".
@@ -29,30 +19,29 @@ fn corners(tab: BrowserTab) -> List<Text> {
   points.split(' ').list().map(corner => Text(corner))
 }
 
-fn open_finalist(tab: BrowserTab, rank: Int) { tab.click(css(".finalist .rank", text: "{rank}")) }
-
 test "the band closes where the finalists share an edition, whichever of them is open" {
   tab = open_tab("/")
-  rows = saved_rows(tab)
-  expect rows[0][..2] == ["1996-Q1", "9651.10"] and rows[0][8..] == ["9107.99", "10569.38"]
-  expect saved_band(tab, "2008-Q1") == ["13556.80", "13866.59"]
-  expect rows[80][0] == "2016-Q1" and rows[80][8..] == ["13961.00", "13961.00"]
-  expect rows[80..].all(row => row[8] == row[1] and row[9] == row[1])
+  rows = download(tab).rows
+  expect rows[0].period == "1996-Q1" and rows[0].linked == "9651.10"
+  expect rows[0].band() == ["9107.99", "10569.38"]
+  expect download(tab).row("2008-Q1").band() == ["13556.80", "13866.59"]
+  expect rows[80].period == "2016-Q1" and rows[80].band() == ["13961.00", "13961.00"]
+  expect rows[80..].all(row => row.lowest == row.linked and row.highest == row.linked)
 
-  open_finalist(tab, 3)
-  expect saved_row(tab, "1996-Q1")[1] != "9651.10"
-  expect saved_rows(tab).map(row => row[8..].list()) == rows.map(row => row[8..].list())
+  open_finalist(tab, "3")
+  expect download(tab).row("1996-Q1").linked != "9651.10"
+  expect download(tab).rows.map(row => row.band()) == rows.map(row => row.band())
 }
 
 test "the band follows the method, and a move in a finalist that isn't open" {
   tab = open_tab("/")
   tab.type("Link by", "One period")
-  expect saved_band(tab, "1996-Q1") == ["9103.54", "9945.88"]
-  open_finalist(tab, 3)
+  expect download(tab).row("1996-Q1").band() == ["9103.54", "9945.88"]
+  open_finalist(tab, "3")
   tab.type("CON-V01 takes over in", "2002 Q3")
-  open_finalist(tab, 1)
-  expect saved_band(tab, "1996-Q1") == ["9103.54", "10000.52"]
-  expect saved_row(tab, "1996-Q1")[1] == "9654.93"
+  open_finalist(tab, "1")
+  expect download(tab).row("1996-Q1").band() == ["9103.54", "10000.52"]
+  expect download(tab).row("1996-Q1").linked == "9654.93"
 }
 
 test "the band takes in finalists beyond the best four, at the open one's level" {
@@ -62,20 +51,20 @@ test "the band takes in finalists beyond the best four, at the open one's level"
   expect tab.texts(css(".rank")) == ["1", "2", "3", "4"]
   expect caption(tab) == "9 other finalists are compared."
   expect first_readout(tab) == ["7,210", "8,466"]
-  expect saved_band(tab, "1996-Q1") == ["7209.93", "8465.53"]
-  expect saved_band(tab, "2018-Q4") == ["12832.00", "12832.00"]
+  expect download(tab).row("1996-Q1").band() == ["7209.93", "8465.53"]
+  expect download(tab).row("2018-Q4").band() == ["12832.00", "12832.00"]
 
-  open_finalist(tab, 2)
+  open_finalist(tab, "2")
   expect tab.texts(css(".ribbon li")) == ["CON-V78", "CON-V00", "CON-V09"]
   expect first_readout(tab) == ["9,728", "11,422"]
-  expect saved_band(tab, "1996-Q1") == ["9728.24", "11422.40"]
-  expect saved_band(tab, "2018-Q4") == ["17314.00", "17314.00"]
+  expect download(tab).row("1996-Q1").band() == ["9728.24", "11422.40"]
+  expect download(tab).row("2018-Q4").band() == ["17314.00", "17314.00"]
 
   // The seventh is the highest in 1996 Q1.
   tab.click("Show all 10")
-  open_finalist(tab, 7)
-  row = saved_row(tab, "1996-Q1")
-  expect row[9] == row[1]
+  open_finalist(tab, "7")
+  row = download(tab).row("1996-Q1")
+  expect row.highest == row.linked
 }
 
 test "an unticked edition has no part in the band" {
@@ -83,7 +72,7 @@ test "an unticked edition has no part in the band" {
   tab.click("Compare")
   tab.click("Use CON-V01")
   expect caption(tab) == "1 other finalist is compared."
-  expect saved_band(tab, "1996-Q1") == ["9107.99", "9651.10"]
+  expect download(tab).row("1996-Q1").band() == ["9107.99", "9651.10"]
 }
 
 test "the CSV has the band for years too, in any mode" {
@@ -92,25 +81,25 @@ test "the CSV has the band for years too, in any mode" {
   expect tab.texts(css(".ribbon li")) == ["CON-V12", "CON-V16"]
   for mode in tab.texts(css(".chart button")) {
     tab.click(css(".chart button", text: mode))
-    row = saved_row(tab, "1996")
-    expect row[1] == "38812.94" and row[8..] == ["37004.18", "42943.10"]
+    row = download(tab).row("1996")
+    expect row.linked == "38812.94" and row.band() == ["37004.18", "42943.10"]
   }
 }
 
 test "a single series and a chain are compared with each other" {
   tab = open_tab("/?subject=exports&basis=current&from=1980-Q1")
   expect tab.texts(css(".ribbon li")) == ["EXP-C75"]
-  expect saved_band(tab, "1980-Q1") == ["2709.67", "2754.00"]
+  expect download(tab).row("1980-Q1").band() == ["2709.67", "2754.00"]
   tab.click("Compare")
   expect tab.texts(css(".legend li")) == ["Lowest to highest of the finalists"]
-  tab.click(css(".finalist .codes", text: "EXP-C75 → EXP-C95"))
-  expect saved_band(tab, "1980-Q1") == ["2958.02", "3006.41"]
+  open_finalist(tab, "EXP-C75 → EXP-C95")
+  expect download(tab).row("1980-Q1").band() == ["2958.02", "3006.41"]
 }
 
 test "a lone finalist has no band" {
   tab = open_tab("/?subject=manufacturing&frequency=monthly&from=2000-01&to=2015-12")
-  rows = saved_rows(tab)
-  expect rows.size == 192 and rows.all(row => row[8..] == ["", ""])
+  rows = download(tab).rows
+  expect rows.size == 192 and rows.all(row => row.band() == ["", ""])
 
   tab.click("Compare")
   expect caption(tab) == "There's no other finalist to compare."
@@ -124,11 +113,11 @@ test "asking for either price basis doesn't mix them in the band" {
   tab.click("Compare")
   expect caption(tab)
     == "1 other finalist is compared. 1 is on the other price basis, and left out."
-  expect saved_band(tab, "1975") == ["2758.36", "2765.00"]
-  open_finalist(tab, 3)
+  expect download(tab).row("1975").band() == ["2758.36", "2765.00"]
+  open_finalist(tab, "3")
   expect caption(tab)
     == "There's no other finalist to compare. 2 are on the other price basis, and left out."
-  expect saved_band(tab, "1975") == ["", ""] and tab.count(css(".plot .band")) == 0
+  expect download(tab).row("1975").band() == ["", ""] and tab.count(css(".plot .band")) == 0
 }
 
 test "Compare draws the linked line and its seams over the band" {
@@ -142,8 +131,11 @@ test "Compare draws the linked line and its seams over the band" {
   expect tab.texts(css(".flag")) == ["A 2000 Q1", "B 2008 Q1", "C 2016 Q1"]
   expect tab.texts(css(".legend li"))
     == ["Lowest to highest of the finalists", "Seam", "Overlap of two editions"]
-  expect tab.texts(css(".readout dt"))[6..] == ["Lowest", "Highest"]
-  expect tab.texts(css(".readout dd"))[6..] == ["17,173", "17,173"]
+  expect tab.texts(css(".readout dt")) == [
+    "Period", "Edition", "Sum of 3 months", "Rescaled by", "Linked", "On a year earlier", "Lowest",
+    "Highest",
+  ]
+  expect labeled(tab, ".readout", ["Lowest", "Highest"]) == ["17,173", "17,173"]
   expect first_readout(tab) == ["9,108", "10,569"]
 
   // 10,569 is 74.31% of the way down from 18,000 to 8,000, and 9,108 is 88.92%.
@@ -158,7 +150,7 @@ test "the axis makes room for the whole band" {
   for year in ["2007", "2018"] {
     tab.type("To year", year)
     for rank in 1..=3 {
-      open_finalist(tab, rank)
+      open_finalist(tab, "{rank}")
       tab.click(css(".chart button", text: "Linked"))
       usual = tab.texts(css(".tick"))
       tab.click("Compare")
@@ -178,10 +170,10 @@ test "the axis makes room for the whole band" {
 test "comparing leaves the finalists, the seams, the figures and the other modes as they were" {
   tab = open_tab("/?to=2018-Q4&link=year&moves=CON-V78_CON-V00_2002-Q3")
   rest = css(".finalist, .flag, .seam-card, .figure-table td, .source-note p")
-  (shown, saved) = (tab.texts(rest), saved_rows(tab))
+  (shown, saved) = (tab.texts(rest), download(tab).rows)
   for mode in ["Linked", "As published", "Growth"] {
     tab.click("Compare")
-    expect tab.texts(rest) == shown and saved_rows(tab) == saved
+    expect tab.texts(rest) == shown and download(tab).rows == saved
     tab.click(css(".chart button", text: mode))
     expect tab.count(css(".plot .band, .key-band, .compared")) == 0
     expect tab.count(css(".readout dd")) == 6

@@ -1,19 +1,18 @@
 import random
 import test_tabs { BrowserTab, css, open_tab, wait }
+import ./page_helpers { offered, open_finalist, status }
 
 with test_tabs
-
-fn best(tab: BrowserTab) -> Text { tab.texts(css(".finalist .codes"))[0] }
 
 test "an edition that's unticked is left out until it's ticked again" {
   tab = open_tab("/")
   tab.click("Use CON-V00")
-  expect best(tab) == "CON-V78 → CON-V01 → CON-V08 → CON-V16"
+  expect offered(tab)[0] == "CON-V78 → CON-V01 → CON-V08 → CON-V16"
   tab.click("Use CON-V08")
   tab.reload()
-  expect tab.texts(css(".finalist .codes")) == ["CON-V78 → CON-V01 → CON-V09 → CON-V16"]
+  expect offered(tab) == ["CON-V78 → CON-V01 → CON-V09 → CON-V16"]
   tab.click("Use CON-V00")
-  expect best(tab) == "CON-V78 → CON-V00 → CON-V09 → CON-V16"
+  expect offered(tab)[0] == "CON-V78 → CON-V00 → CON-V09 → CON-V16"
   expect tab.is_checked("Use CON-V00") and not tab.is_checked("Use CON-V08")
 }
 
@@ -23,7 +22,7 @@ test "an edition stays out through a change of subject" {
   tab.type("Subject", "Retail sales")
   tab.type("Subject", "Construction output")
   expect not tab.is_checked("Use CON-V00")
-  expect best(tab) == "CON-V78 → CON-V01 → CON-V08 → CON-V16"
+  expect offered(tab)[0] == "CON-V78 → CON-V01 → CON-V08 → CON-V16"
 }
 
 test "leaving out the only way through is named as the reason" {
@@ -39,7 +38,7 @@ test "a suggestion for another period keeps out what was unticked" {
   tab = open_tab("/?subject=retail&from=1975-Q1&to=1980-Q4")
   tab.click("Use RET-V88")
   tab.click(css(".dead-end button"))
-  expect tab.texts(css(".finalist .codes")) == ["RET-V10"] and not tab.is_checked("Use RET-V88")
+  expect offered(tab) == ["RET-V10"] and not tab.is_checked("Use RET-V88")
 }
 
 test "only the edition that's needed is brought back" {
@@ -50,7 +49,7 @@ test "only the edition that's needed is brought back" {
 
 test "leaving out part of the open chain opens the best one that's left" {
   tab = open_tab("/")
-  tab.click(css(".finalists li:nth-child(4) button"))
+  open_finalist(tab, "4")
   tab.click("Use CON-V01")
   expect tab.texts(css(".ribbon li")) == ["CON-V78", "CON-V00", "CON-V08", "CON-V16"]
 }
@@ -121,7 +120,7 @@ fn click_in_place(tab: BrowserTab, code: Str) {
 test "a second click in the same place ticks the same edition again" {
   set_time_limit(120s)
 
-  (code, tally) = each(
+  (code, expected) = each(
     ("CON-V00", "2 chains cover all 120 quarters."),
     ("CON-V08", "2 chains cover all 120 quarters."),
     ("CON-V16", "Nothing covers all 120 quarters."),
@@ -130,7 +129,7 @@ test "a second click in the same place ticks the same edition again" {
   tab.resize(1280, 900)
   point_at_box(tab, code, 450.0)
   click_in_place(tab, code)
-  expect tab.texts(css(".tally")) == [tally]
+  expect status(tab) == expected
   click_in_place(tab, code)
   expect tab.count(css(".reminder")) == 0 and tab.count(css(".finalist")) == 4
 }
@@ -141,14 +140,14 @@ test "a box that's toggled from the keyboard keeps its place and the focus" {
   point_at_box(tab, "CON-V78", 450.0)
   tab.focus(box("CON-V78"))
   before = tab.bounding_box(box("CON-V78"))
-  for (tally, finalists) in [
+  for (expected, finalists) in [
     ("Nothing covers all 120 quarters.", 0),
     ("4 chains cover all 120 quarters.", 4),
   ] {
     tab.press("space")
     wait(1s)
     after = tab.bounding_box(box("CON-V78"))
-    expect tab.texts(css(".tally")) == [tally] and tab.count(css(".finalist")) == finalists
+    expect status(tab) == expected and tab.count(css(".finalist")) == finalists
     expect tab.is_focused(box("CON-V78"))
     expect (after.y - before.y).abs() <= 2.0 and (after.x - before.x).abs() <= 2.0
   }

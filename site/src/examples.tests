@@ -1,5 +1,5 @@
 import test_tabs { css, open_tab }
-import ./helpers { saved_row }
+import ./page_helpers { download, labeled, offered, open_finalist }
 
 with test_tabs
 
@@ -21,13 +21,12 @@ test "each example shows what it says" {
   expect tab.texts(css(".dead-end li"))[0].contains("no quarter in common with CON-C04")
 
   tab.click("Half a century of harvests")
-  expect tab.texts(css(".finalist .codes"))
-    == ["FAR-C75", "FAR-C75 → FAR-C05", "FAR-V75 → FAR-V97 → FAR-V14"]
+  expect offered(tab) == ["FAR-C75", "FAR-C75 → FAR-C05", "FAR-V75 → FAR-V97 → FAR-V14"]
 }
 
 test "an example opens on its best finalist, whichever was chosen before" {
   tab = open_tab("/")
-  tab.click(css(".finalists li:nth-child(4) button"))
+  open_finalist(tab, "4")
   tab.click("Thirty years of building")
   expect tab.texts(css(".finalist[aria-pressed=true] .rank")) == ["1"]
 }
@@ -39,7 +38,7 @@ test "an edition stays out through the examples" {
   expect tab.texts(css(".examples [aria-pressed=true] b")) == ["A tempting shortcut"]
   tab.click("Thirty years of building")
   tab.reload()
-  expect tab.texts(css(".finalist .codes"))
+  expect offered(tab)
     == ["CON-V78 → CON-V00 → CON-V09 → CON-V16", "CON-V78 → CON-V01 → CON-V09 → CON-V16"]
   expect tab.texts(css(".finalist .badge")) == ["Fair 1.45%", "Poor 3.03%"]
 
@@ -54,9 +53,10 @@ test "the method and the moves stay through the examples, which still show as cu
   tab.click("A tempting shortcut")
   expect tab.texts(css(".examples [aria-pressed=true] b")) == ["A tempting shortcut"]
   expect tab.value("Link by") == "period"
-  tab.click(css(".finalist .codes", text: "MAN-V86 → MAN-V93 → MAN-V09"))
+  open_finalist(tab, "MAN-V86 → MAN-V93 → MAN-V09")
   expect tab.texts(css(".seam-card h3"))[0] == "1993 Q1"
-  expect tab.texts(css(".growth dd"))[0] == "−1.6%" and saved_row(tab, "1985-Q1")[1] == "25477.64"
+  expect labeled(tab, ".seam-card:first-child", ["Linked change"]) == ["−1.6%"]
+  expect download(tab).row("1985-Q1").linked == "25477.64"
   tab.click("Thirty years of building")
   expect tab.texts(css(".examples [aria-pressed=true] b")) == ["Thirty years of building"]
   expect tab.texts(css(".seam-card h3"))[0] == "2002 Q3"

@@ -6,6 +6,7 @@ import ./chain { Point }
 import ./link { Method }
 import ./linking { random_moves, relink }
 import ./model
+import ./page_helpers { SavedFile, download, labeled, open_finalist }
 import ./periods { Frequency }
 import ./search { random_search, search }
 
@@ -13,15 +14,13 @@ with test_tabs
 
 fn table_cells(tab: BrowserTab) -> List<Text> { tab.texts(css(".figure-table td")) }
 
-fn note(tab: BrowserTab) -> List<Text> { tab.texts(css(".source-note p")) }
-
-// The file's name, and its lines.
-fn download(tab: BrowserTab) -> (Text, List<Text>) {
-  tab.click("Download CSV")
-  file = tab.downloads().last() else panic("a file was saved")
-  text = file.text()
-  (file.name, text.lines().map(line => Text(line)))
+// The cells under one of the table's headings, on the page of it that's shown.
+fn column(tab: BrowserTab, title: Str) -> List<Text> {
+  at = tab.texts(css(".figure-table th")).find(title) else panic("the table has no {title}")
+  tab.texts(css(".figure-table td:nth-child({at + 1})"))
 }
+
+fn note(tab: BrowserTab) -> List<Text> { tab.texts(css(".source-note p")) }
 
 test "the table has a row for each period, and marks the seam" {
   tab = open_tab("/?from=1999-Q4&to=2000-Q1&chain=CON-V78.CON-V00")
@@ -35,7 +34,7 @@ test "the table has a row for each period, and marks the seam" {
 test "the table sorts by a figure's value" {
   tab = open_tab("/")
   tab.click(css(".figure-table th button", text: "Yearly change"))
-  expect table_cells(tab)[3] == "−16.0%"
+  expect column(tab, "Yearly change")[0] == "−16.0%"
 }
 
 test "changes on the period before sort as they're shown, and yearly ones before they're rounded" {
@@ -43,25 +42,23 @@ test "changes on the period before sort as they're shown, and yearly ones before
   tab.type("From year", "2017")
   tab.type("To year", "2019")
   tab.click(css(".figure-table th button", text: "On period before"))
-  rows = table_cells(tab).chunks(7).map(row => "{row[0]} {row[2]}")
-  expect rows[..3] == ["2018 Q4 −2.5%", "2019 Q4 −2.3%", "2019 Q1 −1.1%"]
-  expect rows[6..9] == ["2017 Q3 +2.7%", "2018 Q3 +2.7%", "2019 Q2 +2.7%"]
+  (periods, changes) = (column(tab, "Period"), column(tab, "On period before"))
+  expect periods[..3] == ["2018 Q4", "2019 Q4", "2019 Q1"]
+  expect changes[..3] == ["−2.5%", "−2.3%", "−1.1%"]
+  expect periods[6..9] == ["2017 Q3", "2018 Q3", "2019 Q2"]
+  expect changes[6..9] == ["+2.7%", "+2.7%", "+2.7%"]
 
   // The later of these rose by 1.69%, and the earlier by 1.74%.
   tab.visit("/?from=2016-Q1")
   tab.click(css(".figure-table th button", text: "Yearly change"))
   tab.click("Next page")
-  expect table_cells(tab).chunks(7).map(row => "{row[0]} {row[3]}")[1..3]
-    == ["2025 Q4 +1.7%", "2019 Q2 +1.7%"]
+  expect column(tab, "Period")[1..3] == ["2025 Q4", "2019 Q2"]
+  expect column(tab, "Yearly change")[1..3] == ["+1.7%", "+1.7%"]
 }
 
 test "the download has every quarter once" {
-  tab = open_tab("/")
-  tab.click("Download CSV")
-  file = tab.downloads()[0]
-  text = file.text()
-  lines = text.lines()
-  expect file.name == "construction_constant_1996-Q1_2025-Q4.csv"
+  SavedFile { name, lines, .. } = download(open_tab("/"))
+  expect name == "construction_constant_1996-Q1_2025-Q4.csv"
   expect lines.size == 121
     and lines[0] == "period,linked,unit,edition,published,rescaled_by,change,seam,lowest,highest"
   for index in 0..120 {
@@ -78,9 +75,8 @@ test "the download has every quarter once" {
 
 test "the download follows the finalist that's open" {
   tab = open_tab("/")
-  tab.click(css(".finalists li:nth-child(3) button"))
-  tab.click("Download CSV")
-  expect tab.downloads()[0].text().count("CON-V01") == 28
+  open_finalist(tab, "3")
+  expect download(tab).rows.count(row => row.edition == "CON-V01") == 28
 }
 
 test "the source note says how each piece was made, and can be copied" {
@@ -103,7 +99,7 @@ test "the source note says how each piece was made, and can be copied" {
 
 test "a monthly table in current prices measures change on twelve months before" {
   tab = open_tab("/?subject=tourism&frequency=monthly&basis=current&from=2016-01&to=2017-02")
-  tab.click(css(".finalist .codes", text: "TOU-C02 → TOU-C17"))
+  open_finalist(tab, "TOU-C02 → TOU-C17")
   expect table_cells(tab)[..7] == ["Jan 2016", "1,408", "–", "–", "TOU-C02", "1,285", "× 1.0961"]
   tab.click(css(".figure-table th button", text: "Period"))
   expect table_cells(tab)[..21] == [
@@ -116,7 +112,7 @@ test "a monthly table in current prices measures change on twelve months before"
 
 test "a monthly download and note have every month once, and name both editions' gaps" {
   tab = open_tab("/?frequency=monthly&from=2000-01")
-  (name, lines) = download(tab)
+  SavedFile { name, lines, .. } = download(tab)
   expect name == "construction_constant_2000-01_2025-12.csv" and lines.size == 1 + 312
   for index in 0..312 {
     expect lines[index + 1].starts_with("{2000 + index / 12}-{(index % 12 + 1).zero_pad(2)},")
@@ -161,7 +157,7 @@ test "an annual search in current prices takes a year with a missing month from 
     "Seam A 2021", "122,448", "+14.8%", "+14.8%", "RET-C15", "122,448", "× 1.0000",
     "2022", "134,472", "+9.8%", "+9.8%", "RET-C15", "134,472", "× 1.0000",
   ]
-  (name, lines) = download(tab)
+  SavedFile { name, lines, .. } = download(tab)
   expect name == "retail_current_2019_2022.csv"
   expect lines[1..] == [
     "2019,112652.42,million crowns at current prices,RET-C85,93055,1.21060043,,,,",
@@ -186,14 +182,14 @@ test "an annual search in current prices takes a year with a missing month from 
 
 test "with either basis, what's taken away has the prices of the finalist that's open" {
   tab = open_tab("/?subject=farming&frequency=annual&basis=either&from=1975")
-  expect download(tab).0 == "farming_current_1975_2025.csv"
+  expect download(tab).name == "farming_current_1975_2025.csv"
   expect note(tab) == [
     "Farm output, annual, 1975 – 2025, in million crowns at current prices.",
     "1975 – 2025: Farm receipts (FAR-C75, Ministry of Agriculture).",
   ]
 
-  tab.click(css(".finalists li:nth-child(3) button"))
-  (name, lines) = download(tab)
+  open_finalist(tab, "3")
+  SavedFile { name, lines, .. } = download(tab)
   expect name == "farming_constant_1975_2025.csv" and lines.size == 1 + 51
   expect lines[1] == "1975,12649.07,million crowns at 2020 prices,FAR-V75,3697,3.42144204,,,,"
   expect table_cells(tab)[..7] == ["1975", "12,649", "–", "–", "FAR-V75", "3,697", "× 3.4214"]
@@ -204,18 +200,21 @@ test "with either basis, what's taken away has the prices of the finalist that's
 test "a change that falls on a half is rounded away from zero" {
   // CON-V01 rises by exactly 1.45%, which floats would round down.
   tab = open_tab("/?from=2010-Q2&to=2010-Q3&chain=CON-V01")
-  expect table_cells(tab)[9] == "+1.5%" and download(tab).1[2].ends_with(",1.45,,4058.00,4058.00")
+  expect column(tab, "On period before")[1] == "+1.5%"
+  expect download(tab).lines[2].ends_with(",1.45,,4058.00,4058.00")
 }
 
 // One period's yearly change, as the table and then the readout give it.
 fn yearly_changes(tab: BrowserTab, label: Str, index: Int) -> (Text, Text) {
   tab.press_in(css(".plot"), "home")
   for _ in 0..index { tab.press("right") }
-  readout = tab.texts(css(".readout dd"))
-  expect readout[0] == label
+  expect labeled(tab, ".readout", ["Period"]) == [label]
+  in_readout = labeled(tab, ".readout", ["On a year earlier"])[0]
   loop {
-    cells = table_cells(tab)
-    if cells.find(label) is some(at) { return (cells[at + 3], readout[5]) }
+    if column(tab, "Period").find(label) is some(at) {
+      return (column(tab, "Yearly change")[at], in_readout)
+    }
+
     tab.click("Next page")
   }
 }
@@ -226,7 +225,7 @@ test "so is a yearly change, by any method" {
   // CON-V01 goes from 4,000 to 4,046, which is exactly 1.15%.
   method = each("Whole overlap", "One year", "One period")
   tab = open_tab("/")
-  tab.click(css(".finalist .codes", text: "CON-V78 → CON-V01 → CON-V09 → CON-V16"))
+  open_finalist(tab, "CON-V78 → CON-V01 → CON-V09 → CON-V16")
   tab.type("CON-V09 takes over in", "2011 Q3")
   tab.type("Link by", method)
   expect yearly_changes(tab, "2011 Q2", 61) == ("+1.2%", "+1.2%")

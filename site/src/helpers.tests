@@ -1,5 +1,5 @@
+// Small editions and chains, for tests whose answers are worked out by hand.
 import big { Integer }
-import test_tabs { BrowserTab }
 import ./chain { Chain }
 import ./changes { Change }
 import ./periods { Frequency, Span }
@@ -31,12 +31,4 @@ pub fn joined(editions: [Series]) -> Chain {
 
 pub fn change_of(gain: Int, per: Int) -> Change {
   Change { gain: Integer.from_int(gain), per: Integer.from_int(per) }
-}
-
-// The cells of one period's row, in a CSV that's downloaded for the purpose.
-pub fn saved_row(tab: BrowserTab, period: Str) -> List<Text> {
-  tab.click("Download CSV")
-  text = (tab.downloads().last() else panic("a file was saved")).text()
-  line = text.lines().first_where(it => it.starts_with("{period},")) else panic("it has the period")
-  line.split(',').list().map(cell => Text(cell))
 }

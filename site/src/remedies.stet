@@ -114,7 +114,9 @@ fn last_resort(catalog: [Frozen<Series>], query: Query) -> List<Remedy> {
   }
 
   prove if can_be_partly_met(catalog, Query { ..query, left_out: [] }) {
-    every choice in choices { is_within(choice, query) and choice.left_out == query.left_out }
+    every choice in choices {
+      is_within(choice, query) and choice.left_out == query.left_out
+    }
   }
 
   back = ways.min_by(way => way.codes.size) else return []

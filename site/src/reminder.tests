@@ -1,4 +1,5 @@
 import test_tabs { BrowserTab, css, open_tab }
+import ./page_helpers { open_finalist }
 
 with test_tabs
 
@@ -55,7 +56,7 @@ test "the line names each edition once, on either price basis, and nothing that 
 
 test "the line's button keeps the open finalist, moves the focus and is one step for Back" {
   tab = open_tab("/?without=CON-V08.CON-V00")
-  tab.click(css(".finalist"))
+  open_finalist(tab, "1")
   tab.click("Tick them again")
   expect tab.texts(css(".finalist[aria-pressed=true] .rank")) == ["4"]
   expect tab.is_focused(css("#results-title"))

@@ -1,6 +1,6 @@
 // The expected figures were worked out from the catalog's raw ones, apart from this code.
 import test_tabs { BrowserTab, css, open_tab }
-import ./helpers { saved_row }
+import ./page_helpers { download, labeled, offered, open_finalist }
 
 with test_tabs
 
@@ -8,6 +8,13 @@ with test_tabs
 fn card(tab: BrowserTab, number: Int, part: Str) -> List<Text> {
   tab.texts(css(".seam-card:nth-child({number}) {part}"))
 }
+
+// What a card gives for each of these labels.
+fn facts(tab: BrowserTab, number: Int, labels: [Text]) -> List<Text> {
+  labeled(tab, ".seam-card:nth-child({number})", labels)
+}
+
+const factor_facts: List<Text> = ["Link factor", "Linked by", "Rests on"]
 
 // Where the seams are. Each card's list has to show the same period as its heading.
 fn places(tab: BrowserTab) -> List<Text> {
@@ -25,8 +32,6 @@ fn choices(tab: BrowserTab, number: Int) -> (Text, Text, Int) {
   listed = card(tab, number, "option")
   (listed[0], listed[listed.size - 1], listed.size)
 }
-
-fn open_chain(tab: BrowserTab, codes: Str) { tab.click(css(".finalist .codes", text: codes)) }
 
 fn note(tab: BrowserTab, piece: Int) -> Text { tab.texts(css(".source-note p"))[piece] }
 
@@ -78,16 +83,17 @@ test "a close seam can make up a step, which a nearer base takes out" {
         + "In 1995 Q1 the linked series changes by {linked} and EXP-C75 by +3.5%, "
         + "so the step is {size} points."
     )
-    opening = saved_row(tab, "1980-Q1")
-    expect opening[1] == first and opening[6..8] == ["", ""]
-    expect saved_row(tab, "1995-Q1")[6..8] == [change, "A"]
-    expect tab.downloads()[0].text().lines().count(line => line.split(',').list()[7] != "") == 1 + 1
+    saved = download(tab)
+    (opening, at_seam) = (saved.row("1980-Q1"), saved.row("1995-Q1"))
+    expect opening.linked == first and opening.change == "" and opening.seam == ""
+    expect at_seam.change == change and at_seam.seam == "A"
+    expect saved.rows.count(row => row.seam != "") == 1
   }
 }
 
 test "the method changes each finalist's step, and not its place or its badge" {
   tab = open_tab("/")
-  (codes, badges) = (tab.texts(css(".finalist .codes")), tab.texts(css(".finalist .badge")))
+  (codes, badges) = (offered(tab), tab.texts(css(".finalist .badge")))
   cases: List<(Text, List<Text>, Text)> = [
     ("Whole overlap", ["−2.3", "−4.3", "−2.5"], "9651.10"),
     ("One year", ["−2.0", "−3.0", "+3.7"], "9672.37"),
@@ -95,11 +101,11 @@ test "the method changes each finalist's step, and not its place or its badge" {
   ]
   for (method, steps, first) in cases {
     tab.type("Link by", method)
-    expect tab.texts(css(".finalist .codes")) == codes
+    expect offered(tab) == codes
     expect tab.texts(css(".finalist .badge")) == badges
     expect tab.count(css(".finalists li:first-child .step")) == 0
     expect tab.texts(css(".finalist .step")) == steps.map(size => "Largest step {size} points")
-    expect saved_row(tab, "1996-Q1")[1] == first
+    expect download(tab).row("1996-Q1").linked == first
   }
 
   tab.reload()
@@ -114,10 +120,12 @@ test "with no unbroken year, the card and the note say that the whole overlap wa
   expect not tab.is_visible(fallback)
   tab.type("Link by", "One year")
   expect tab.is_visible(fallback) and note(tab, 1).contains(fallback)
-  expect card(tab, 1, "dd")[..4] == ["2 quarters", "× 1.8010", "Whole overlap", "2005 Q3 – 2005 Q4"]
-  expect card(tab, 1, ".growth dd")[2] == "−0.3 points"
+  expect facts(tab, 1, ["Overlap"]) == ["2 quarters"]
+  expect facts(tab, 1, factor_facts) == ["× 1.8010", "Whole overlap", "2005 Q3 – 2005 Q4"]
+  expect facts(tab, 1, ["Step"]) == ["−0.3 points"]
   tab.type("Link by", "One period")
-  expect card(tab, 1, "dd")[..4] == ["2 quarters", "× 1.7959", "One period", "2005 Q3"]
+  expect facts(tab, 1, ["Overlap"]) == ["2 quarters"]
+  expect facts(tab, 1, factor_facts) == ["× 1.7959", "One period", "2005 Q3"]
   expect not tab.is_visible(fallback) and not note(tab, 1).contains(fallback)
 }
 
@@ -144,30 +152,32 @@ test "an edited address can't put a seam where it doesn't fit" {
   ]
   expect tab.texts(css(".move-note")) == refusals
   for index, refusal in refusals { expect note(tab, index + 1).contains(refusal) }
-  expect saved_row(tab, "1996-Q1")[1] == "9651.10"
+  expect download(tab).row("1996-Q1").linked == "9651.10"
 }
 
 test "a seam can be moved as far as the older edition goes without a gap, and put back" {
   tab = open_tab("/")
   expect choices(tab, 2) == ("2008 Q1", "2009 Q2", 6) and tab.is_disabled("Put the seams back")
   tab.type("CON-V08 takes over in", "2009 Q2")
-  expect saved_row(tab, "2009-Q1")[3] == "CON-V00" and saved_row(tab, "2009-Q2")[3] == "CON-V08"
-  expect saved_row(tab, "2008-Q1")[7] == "" and saved_row(tab, "2009-Q2")[7] == "B"
-  expect saved_row(tab, "1996-Q1")[1] == "9651.10" and saved_row(tab, "2009-Q1")[1] == "11868.40"
+  saved = download(tab)
+  expect saved.row("2009-Q1").edition == "CON-V00" and saved.row("2009-Q2").edition == "CON-V08"
+  expect saved.row("2008-Q1").seam == "" and saved.row("2009-Q2").seam == "B"
+  expect saved.row("1996-Q1").linked == "9651.10" and saved.row("2009-Q1").linked == "11868.40"
   expect tab.texts(css(".move-note")) == ["The seam was moved from 2008 Q1 to 2009 Q2."]
   expect note(tab, 2).starts_with("2000 Q1 – 2009 Q1: ")
   expect note(tab, 2).contains("The seam was moved from 2008 Q1 to 2009 Q2.")
 
   tab.type("Link by", "One year")
-  expect card(tab, 2, "dd")[1..4] == ["× 1.3525", "One year", "2009 Q4 – 2010 Q3"]
-  expect card(tab, 2, ".growth dd")[2] == "−0.2 points"
-  expect saved_row(tab, "1996-Q1")[1] == "9712.87"
+  expect facts(tab, 2, factor_facts) == ["× 1.3525", "One year", "2009 Q4 – 2010 Q3"]
+  expect facts(tab, 2, ["Step"]) == ["−0.2 points"]
+  expect download(tab).row("1996-Q1").linked == "9712.87"
 
   tab.type("Link by", "One period")
   before = tab.screen()
   tab.reload()
   expect tab.screen() == before
-  expect card(tab, 2, "dd")[1] == "× 1.3504" and saved_row(tab, "1996-Q1")[1] == "9686.78"
+  expect facts(tab, 2, ["Link factor"]) == ["× 1.3504"]
+  expect download(tab).row("1996-Q1").linked == "9686.78"
 
   tab.click("Put the seams back")
   expect places(tab) == ["2000 Q1", "2008 Q1", "2016 Q1"] and tab.value("Link by") == "period"
@@ -178,20 +188,20 @@ test "seams stop short of each other, and a move that doesn't fit is remembered"
   ninth = "CON-V78 → CON-V00 → CON-V01 → CON-V08"
   tab = open_tab("/?to=2018-Q4")
   tab.click(css("button.more"))
-  expect tab.texts(css(".finalist .codes"))[8] == ninth
-  open_chain(tab, ninth)
+  expect offered(tab)[8] == ninth
+  open_finalist(tab, ninth)
   expect choices(tab, 1) == ("2000 Q1", "2000 Q4", 4)
   tab.type("CON-V01 takes over in", "2003 Q1")
   expect choices(tab, 1) == ("2000 Q1", "2002 Q4", 12)
   tab.type("CON-V00 takes over in", "2002 Q1")
   expect choices(tab, 2) == ("2002 Q2", "2007 Q4", 23)
-  open_chain(tab, "CON-V78 → CON-V00 → CON-V08")
+  open_finalist(tab, "CON-V78 → CON-V00 → CON-V08")
   expect places(tab) == ["2002 Q1", "2008 Q1"]
 
   tab.type("To year", "2002")
-  open_chain(tab, "CON-V78 → CON-V00")
+  open_finalist(tab, "CON-V78 → CON-V00")
   expect places(tab) == ["2002 Q1"]
-  open_chain(tab, "CON-V78 → CON-V00 → CON-V01")
+  open_finalist(tab, "CON-V78 → CON-V00 → CON-V01")
   expect places(tab) == ["2000 Q1", "2001 Q1"]
   expect tab.texts(css(".move-note")) == [
     "The move to 2002 Q1 doesn't fit, so the seam is in its usual place, 2000 Q1.",
@@ -199,7 +209,7 @@ test "seams stop short of each other, and a move that doesn't fit is remembered"
   ]
 
   tab.type("To year", "2018")
-  open_chain(tab, ninth)
+  open_finalist(tab, ninth)
   expect places(tab) == ["2002 Q1", "2003 Q1", "2008 Q1"]
 }
 
@@ -209,8 +219,8 @@ test "at another frequency, a move applies to the period in which it starts" {
   tab.type("CON-V08 takes over in", "2009 Q2")
   tab.click("Annual")
   tab.click(css("button.more"))
-  open_chain(tab, "CON-V78 → CON-V00 → CON-V08 → CON-V16")
-  expect places(tab) == ["2002", "2008", "2016"] and card(tab, 1, ".growth dd")[2] == "−0.6 points"
+  open_finalist(tab, "CON-V78 → CON-V00 → CON-V08 → CON-V16")
+  expect places(tab) == ["2002", "2008", "2016"] and facts(tab, 1, ["Step"]) == ["−0.6 points"]
   expect card(tab, 2, ".move-note")
     == ["The move to 2009 doesn't fit, so the seam is in its usual place, 2008."]
   tab.click("Quarterly")
@@ -224,7 +234,7 @@ test "a look at annual figures on another subject leaves a seam where it was mov
   tab.click("Half a century of harvests")
   tab.reload()
   tab.click("Thirty years of building")
-  expect places(tab)[0] == "2002 Q3" and saved_row(tab, "1996-Q1")[1] == "9439.05"
+  expect places(tab)[0] == "2002 Q3" and download(tab).row("1996-Q1").linked == "9439.05"
 }
 
 test "a move is kept as it was picked, until another period is" {
@@ -232,7 +242,7 @@ test "a move is kept as it was picked, until another period is" {
   tab.type("CON-V00 takes over in", "2002 Q3")
   tab.click("Annual")
   tab.click(css("button.more"))
-  open_chain(tab, "CON-V78 → CON-V00 → CON-V08 → CON-V16")
+  open_finalist(tab, "CON-V78 → CON-V00 → CON-V08 → CON-V16")
   expect places(tab)[0] == "2002"
   tab.click("Quarterly")
   expect places(tab)[0] == "2002 Q3"
@@ -248,7 +258,7 @@ test "a move is kept as it was picked, until another period is" {
 
 test "a move to a month is kept, even through a year in which it's the usual seam" {
   tab = open_tab("/?frequency=monthly&from=2006-01&to=2010-12")
-  open_chain(tab, "CON-V00 → CON-V09")
+  open_finalist(tab, "CON-V00 → CON-V09")
   tab.type("CON-V09 takes over in", "Dec 2007")
   for (frequency, place) in [
     ("Quarterly", "2007 Q4"),
@@ -266,7 +276,7 @@ test "a move to a month that starts a quarter is written as that quarter, and re
   tab.click("Monthly")
   tab.type("From year", "2006")
   tab.type("To year", "2010")
-  open_chain(tab, "CON-V00 → CON-V09")
+  open_finalist(tab, "CON-V00 → CON-V09")
   tab.type("CON-V09 takes over in", "Jul 2007")
   expect tab.address().contains("&overlap=4-quarterly&")
   expect tab.address().ends_with("&moves=CON-V00_CON-V09_2007-Q3")
@@ -278,7 +288,7 @@ test "a yearly change takes in both of a year's seams, by any method" {
   tab = open_tab("/")
   tab.type("To year", "2018")
   tab.click(css("button.more"))
-  open_chain(tab, "CON-V78 → CON-V00 → CON-V01 → CON-V08")
+  open_finalist(tab, "CON-V78 → CON-V00 → CON-V01 → CON-V08")
   tab.type("CON-V00 takes over in", "2000 Q4")
   tab.press_in(css(".plot"), "home")
   for _ in 0..20 { tab.press("right") }
@@ -288,23 +298,22 @@ test "a yearly change takes in both of a year's seams, by any method" {
     ("One period", "−0.4%", "0.0 points"),
   ] {
     tab.type("Link by", method)
-    readout = tab.texts(css(".readout dd"))
-    expect readout[0] == "2001 Q1" and readout[5] == yearly
-    expect card(tab, 2, ".growth dd")[2] == size
+    expect labeled(tab, ".readout", ["Period", "On a year earlier"]) == ["2001 Q1", yearly]
+    expect facts(tab, 2, ["Step"]) == [size]
   }
 }
 
 test "a monthly seam rests on the nearer year, on either side of a gap" {
   tab = open_tab("/?subject=manufacturing&frequency=monthly&from=2000-01&to=2015-12&link=year")
-  expect tab.texts(css(".finalist .codes")) == ["MAN-V93 → MAN-V09"]
+  expect offered(tab) == ["MAN-V93 → MAN-V09"]
   expect choices(tab, 1) == ("Jan 2009", "Jan 2010", 13)
   for (month, ratio, base, size) in [
     ("Aug 2009", "× 1.5202", "Feb 2009 – Jan 2010", "+1.4 points"),
     ("Sep 2009", "× 1.5273", "Mar 2010 – Feb 2011", "+0.3 points"),
   ] {
     tab.type("MAN-V09 takes over in", month)
-    expect card(tab, 1, "dd")[1..4] == [ratio, "One year", base]
-    expect card(tab, 1, ".growth dd")[2] == size
+    expect facts(tab, 1, factor_facts) == [ratio, "One year", base]
+    expect facts(tab, 1, ["Step"]) == [size]
   }
 }
 
@@ -322,7 +331,7 @@ test "a move is dropped by picking the usual period, or by its button if it does
 test "putting the seams back leaves the moves of other finalists" {
   tab = open_tab("/?moves=CON-V78_CON-V00_2002-Q3.CON-V09_CON-V16_2017-Q1")
   tab.click("Put the seams back")
-  tab.click(css(".finalists li:nth-child(2) button"))
+  open_finalist(tab, "2")
   expect places(tab) == ["2000 Q1", "2006 Q3", "2017 Q1"]
 }
 

@@ -1,4 +1,5 @@
 import test_tabs { BrowserTab, css, open_tab }
+import ./page_helpers { heading, status }
 import ./periods { Span }
 
 with test_tabs
@@ -7,8 +8,6 @@ with test_tabs
 type Year = Int where 2018 <= it <= 2021
 type Part = Int where 0 <= it < 12
 type Pick = year(Year) | part(Part)
-
-fn heading(tab: BrowserTab) -> Text { tab.texts(css("#results-title"))[0] }
 
 test "the period depends on where an end is put, and not on what it passed on the way" (
   frequency: Frequency,
@@ -92,11 +91,11 @@ test "a look at another frequency doesn't shorten the least overlap" {
 
   tab.click("Annual")
   tab.type("Least overlap", "5 years")
-  expect tab.texts(css(".tally")) == ["Nothing covers all 30 years."]
+  expect status(tab) == "Nothing covers all 30 years."
   tab.click("Quarterly")
   expect overlap(tab) == "12 quarters"
   tab.click("Annual")
-  expect overlap(tab) == "5 years" and tab.texts(css(".tally")) == ["Nothing covers all 30 years."]
+  expect overlap(tab) == "5 years" and status(tab) == "Nothing covers all 30 years."
 }
 
 test "picking the overlap that the list already shows changes nothing" {
