@@ -1,10 +1,7 @@
-import random
 import ./helpers { edition, joined }
-import ./link { Method }
-import ./linking { Linking, random_moves, relink }
 import ./model
 import ./periods { Frequency }
-import ./search { random_search, search }
+import ./random_cases { LinkedSearch, random_linked_search }
 
 test "each finalist is brought to the open one's level, and the open one counts too" {
   open = joined([edition("A", 2000, [10, 30, 25, 40])])
@@ -34,12 +31,8 @@ test "the band is the model's, whichever finalist is open and however they're li
   frequency = each(Frequency.monthly, Frequency.quarterly, Frequency.annual)
   var wide = 0, mixed = 0
   for seed in 0..400 {
-    (editions, query) = random_search(seed, frequency)
-    offers = model.offers(editions, query)
-    var rng = random.new(seed)
-    moves = random_moves(edit rng, offers, frequency)
-    linking = Linking { method: Method.all[seed % 3], moves }
-    finalists = search(editions, query).map(chain => relink(chain, linking))
+    LinkedSearch { editions, query, linking, offers, finalists } =
+      random_linked_search(seed, frequency)
     relinked = offers.map(offer => offer.relinked(editions, query, linking))
     for index, open in finalists {
       found = band(open, finalists)

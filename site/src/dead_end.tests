@@ -1,12 +1,11 @@
-import random
 import test_tabs { css, open_tab }
 import ./chain { Chain }
 import ./diagnosis { Diagnosis }
 import ./economy { first_year, last_year }
 import ./model
-import ./overlaps { OverlapPick, overlap_choices }
 import ./periods { Frequency, Span }
 import ./queries { first_query, with_frequency, with_overlap }
+import ./random_cases { random_dead_ends }
 import ./search { Joins, furthest, search }
 import ./series { Basis, Subject }
 
@@ -206,32 +205,6 @@ test "no longer part of the period can be covered than the one to settle for" {
   }
 
   expect offers_seen >= 10
-}
-
-// Searches that the form can make and that find nothing, with a few editions left out, or most.
-fn random_dead_ends(count: Int) -> List<Query> {
-  var rng = random.new(1), found = List<Query>()
-  bases: List<Basis?> = [:constant, :current, none]
-  while found.size < count {
-    frequency = Frequency.all[rng.below(Frequency.all.size)]
-    picked_at = Frequency.all[rng.below(Frequency.all.size)]
-    (all, overlaps) = (frequency.years(first_year, last_year), overlap_choices(picked_at))
-    (a, b) = (rng.between(all.first, all.last), rng.between(all.first, all.last))
-    distrust = if rng.chance(0.7) { 0.25 } else { 0.8 }
-    query = Query {
-      subject: Subject.all[rng.below(Subject.all.size)],
-      frequency,
-      span: Span { first: min(a, b), last: max(a, b) },
-      basis: bases[rng.below(bases.size)],
-      most_joins: rng.between(0, 4),
-      overlap: OverlapPick { count: overlaps[rng.below(overlaps.size)], frequency: picked_at },
-      left_out: catalog.filter(_ => rng.chance(distrust)).map(series => series.code),
-    }
-
-    if search(catalog, query).is_empty() { found.push(query) }
-  }
-
-  found
 }
 
 test "of the chains that get furthest with as many joins, the traced one would rank first" {

@@ -1,14 +1,10 @@
 // The expected figures were worked out from the catalog's raw ones, apart from this code.
 import big { Integer }
-import random
 import test_tabs { BrowserTab, css, open_tab }
 import ./chain { Point }
-import ./link { Method }
-import ./linking { random_moves, relink }
-import ./model
 import ./page_helpers { SavedFile, download, labeled, open_finalist }
 import ./periods { Frequency }
-import ./search { random_search, search }
+import ./random_cases { random_linked_search }
 
 with test_tabs
 
@@ -265,11 +261,7 @@ test "every change in the table is the exact one, for random editions, methods a
   frequency = each(Frequency.monthly, Frequency.quarterly, Frequency.annual)
   var halves = 0, across_seams = 0
   for seed in 0..3000 {
-    (editions, query) = random_search(seed, frequency)
-    var rng = random.new(seed)
-    moves = random_moves(edit rng, model.offers(editions, query), frequency)
-    for found in search(editions, query) {
-      chain = relink(found, Linking { method: Method.all[seed % 3], moves })
+    for chain in random_linked_search(seed, frequency).finalists {
       points = chain.points()
       for index, row in figures(chain) {
         shown = [(1, row.change_label), (frequency.per_year, row.growth_label)]

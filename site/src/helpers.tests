@@ -1,7 +1,8 @@
-// Small editions and chains, for tests whose answers are worked out by hand.
+// Small editions and chains, for answers that are worked out by hand or by the model.
 import big { Integer }
 import ./chain { Chain }
 import ./changes { Change }
+import ./model { Offer }
 import ./periods { Frequency, Span }
 import ./series { Amount, Basis, Series }
 
@@ -31,4 +32,24 @@ pub fn joined(editions: [Series]) -> Chain {
 
 pub fn change_of(gain: Int, per: Int) -> Change {
   Change { gain: Integer.from_int(gain), per: Integer.from_int(per) }
+}
+
+// What a chain gives, in the model's terms.
+pub fn as_offer(chain: Chain) -> Offer {
+  Offer {
+    codes: chain.codes(),
+    rows: chain.points().map(point => model.Row {
+      period: point.period,
+      code: chain.pieces[point.piece].series.code,
+      published: point.published,
+      scale: chain.scale(point.piece),
+    }),
+    joins: chain.links.map(link => model.Join {
+      shared: link.overlap.map(shared => Int(shared.period)),
+      base: link.base.map(shared => Int(shared.period)),
+      factor: link.factor,
+      mismatch: link.mismatch,
+    }),
+    introduced: chain.newest().introduced,
+  }
 }

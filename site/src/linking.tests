@@ -1,10 +1,11 @@
 import random
 import ./catalog { catalog }
 import ./changes { step }
-import ./helpers { edition, joined }
+import ./helpers { as_offer, edition, joined }
 import ./model
 import ./overlaps { OverlapPick }
-import ./search { Query, as_offer, random_search, search }
+import ./random_cases { random_moves, random_search }
+import ./search { Query, search }
 import ./series { Series, Subject }
 
 // Checks the step against the linked figures themselves, and that one period leaves none.
@@ -22,27 +23,6 @@ fn check_steps(chain: Chain, method: Method) {
     expect ((size.gain.divide_to_float(size.per) else panic("it's small")) - made_up).abs() < 1e-9
     if method == :period { expect size.gain.is_zero() }
   }
-}
-
-// Moves for some of the pairs that `offers` join. Most are near the usual seam, and some repeat.
-pub fn random_moves(
-  edit rng: random.Rng,
-  offers: [model.Offer],
-  frequency: Frequency,
-) -> List<Move> {
-  var moves = List<Move>()
-  for offer in offers {
-    for i in 0..offer.joins.size {
-      if rng.chance(0.3) { continue }
-      reach = if rng.chance(0.7) { 4 } else { 40 }
-      months = 12 / frequency.per_year
-      month = (offer.starts()[i + 1] + rng.between(-1, reach)) * months + rng.below(months)
-      moves.push(Move { older: offer.codes[i], newer: offer.codes[i + 1], month })
-    }
-  }
-
-  rng.shuffle(edit moves)
-  moves
 }
 
 // The cases that a comparison has reached.

@@ -1,9 +1,8 @@
-import random
 import ./catalog
-import ./helpers { edition }
+import ./helpers { as_offer, edition }
 import ./model { Ground, Offer }
 import ./queries { with_overlap }
-import ./series { Amount }
+import ./random_cases { random_search }
 
 fn query() -> Query {
   Query {
@@ -107,77 +106,12 @@ test "asking for either basis doesn't mix them" {
   expect found([Series { ..older, basis: :current }, newer], query()) == ["A B"]
 }
 
-// What a chain gives, in the model's terms.
-pub fn as_offer(chain: Chain) -> Offer {
-  Offer {
-    codes: chain.codes(),
-    rows: chain.points().map(point => model.Row {
-      period: point.period,
-      code: chain.pieces[point.piece].series.code,
-      published: point.published,
-      scale: chain.scale(point.piece),
-    }),
-    joins: chain.links.map(link => model.Join {
-      shared: link.overlap.map(shared => Int(shared.period)),
-      base: link.base.map(shared => Int(shared.period)),
-      factor: link.factor,
-      mismatch: link.mismatch,
-    }),
-    introduced: chain.newest().introduced,
-  }
-}
-
 fn compare_with_model(catalog: [Frozen<Series>], query: Query) -> List<Offer> {
   (offered, expected) = (search(catalog, query).map(as_offer), model.offers(catalog, query))
   expect offered.map(offer => offer.codes) == expected.map(offer => offer.codes)
   expect offered == expected
   expect search(catalog.reversed(), query).map(as_offer) == offered
   offered
-}
-
-// Its length and its gaps are measured in the `wanted` periods, so that each frequency gets chains.
-// It may start and end partway through one. With a `spread` of 1, it agrees exactly with others.
-fn random_edition(edit rng: random.Rng, number: Int, wanted: Frequency, spread: Int) -> Series {
-  usable = Frequency.all.filter(it => it.per_year >= wanted.per_year)
-  choices = if rng.chance(0.1) { Frequency.all.list() } else { usable }
-  frequency = choices[rng.below(choices.size)]
-  parts = max(frequency.per_year / wanted.per_year, 1)
-  var figures = List<Amount?>()
-  for _ in 0..rng.between(4 * parts, 16 * parts) {
-    figures.push(if rng.chance(0.04 / F64(parts)) { none } else { 1 + rng.below(spread) })
-  }
-
-  Series {
-    code: "E{number}",
-    subject: if rng.chance(0.08) { :retail } else { :construction },
-    basis: if rng.chance(0.1) { :current } else { :constant },
-    frequency,
-    introduced: number + rng.below(2),
-    first: frequency.period(2000) + number * 2 * parts + rng.below(4 * parts),
-    figures,
-  }
-}
-
-pub fn random_search(seed: Int, frequency: Frequency) -> (List<Frozen<Series>>, Query) {
-  var rng = random.new(seed)
-  spread = if rng.chance(0.3) { 1 } else { 99 }
-  var catalog =
-    List.filled_by(8, number => Frozen.of(random_edition(edit rng, number, frequency, spread)))
-  rng.shuffle(edit catalog)
-  first = frequency.period(2000) + rng.below(10)
-  bases: List<Basis?> = [:constant, :constant, :constant, none, none, none, :current]
-  wanted = Query {
-    subject: if rng.chance(0.05) { :retail } else { :construction },
-    frequency,
-    span: Span { first, last: first + rng.below(24) },
-    basis: bases[rng.below(bases.size)],
-    most_joins: rng.between(0, 4),
-    overlap: OverlapPick { count: rng.between(2, 3), frequency },
-    order: if rng.chance(0.5) { :joins } else { :agreement },
-    left_out: List.filled_by(rng.below(3), _ => "E{rng.below(8)}"),
-  }
-
-  (catalog, wanted)
 }
 
 fn compare_at_random(seed: Int, frequency: Frequency) -> (Query, List<Offer>) {
