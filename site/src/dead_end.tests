@@ -3,6 +3,7 @@ import ./chain { Chain }
 import ./diagnosis { Diagnosis }
 import ./economy { first_year, last_year }
 import ./model
+import ./page_helpers { offered }
 import ./periods { Frequency, Span }
 import ./queries { first_query, with_frequency, with_overlap }
 import ./random_cases { random_dead_ends }
@@ -74,6 +75,19 @@ test "what has to be brought back is named, even beside another change" {
   expect labels(query) == ["Bring back CON-V78, CON-V00, CON-V08 and CON-V16"]
   expect labels(Query { ..query, subject: :retail })
     == ["Bring back RET-V88 and RET-V10, and use quarterly figures for 1996 Q1 – 2020 Q1"]
+}
+
+test "a dead end says where it stopped, and its advice leads somewhere" with test_tabs {
+  tab = open_tab("/")
+  tab.type("Price basis", "Current prices")
+  expect tab.is_visible(
+    "The furthest that anything reaches back from the end of your period is 2004 Q1, "
+      + "with CON-C04 → CON-C14."
+  )
+  expect tab.count(css(".chart")) == 0
+  tab.click("Settle for 2004 Q1 – 2025 Q4")
+  expect offered(tab) == ["CON-C04 → CON-C14"] and tab.value("From year") == "2004"
+  expect tab.is_focused(css("#results-title"))
 }
 
 test "of two parts that are as long, the later is the one to settle for" with test_tabs {

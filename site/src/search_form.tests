@@ -1,5 +1,5 @@
 import test_tabs { BrowserTab, css, open_tab }
-import ./page_helpers { heading, status }
+import ./page_helpers { heading, offered, status }
 import ./periods { Span }
 
 with test_tabs
@@ -8,6 +8,96 @@ with test_tabs
 type Year = Int where 2018 <= it <= 2021
 type Part = Int where 0 <= it < 12
 type Pick = year(Year) | part(Part)
+
+test "each control narrows or widens the search" {
+  tab = open_tab("/")
+  tab.type("Most joins", "2")
+  expect status(tab) == "Nothing covers all 120 quarters."
+  tab.type("From year", "2016")
+  expect offered(tab) == ["CON-V16"]
+  tab.type("Price basis", "Either, but never mixed")
+  expect offered(tab) == ["CON-V16", "CON-C14"]
+  expect tab.texts(css(".finalist .basis")) == ["Inflation-adjusted", "Current prices"]
+  expect status(tab) == "2 single series cover all 40 quarters."
+  tab.type("Subject", "Exports of goods")
+  tab.type("Price basis", "Inflation-adjusted")
+  tab.type("From year", "1990")
+  expect offered(tab).is_empty()
+  tab.type("Least overlap", "2 quarters")
+  expect offered(tab) == ["EXP-V80 → EXP-V05"]
+}
+
+test "another frequency keeps the period, in whole units" {
+  tab = open_tab("/")
+  tab.type("From quarter", "Q3")
+  tab.type("To quarter", "Q2")
+  tab.click("Monthly")
+  expect heading(tab) == "Construction output, Jul 1996 – Jun 2025"
+  expect tab.value("Least overlap") == "12"
+  tab.click("Annual")
+  expect heading(tab) == "Construction output, 1996 – 2025"
+  expect offered(tab)[0] == "CON-V12 → CON-V16"
+}
+
+test "another frequency keeps the overlap that was insisted on" {
+  tab = open_tab("/?frequency=monthly&overlap=36")
+  tab.click("Use quarterly figures")
+
+  // The best chain of all has only 11 quarters at its second seam.
+  expect offered(tab) == ["CON-V78 → CON-V00 → CON-V09 → CON-V16"]
+  expect tab.value("Least overlap") == "12"
+  tab.click("Annual")
+  expect tab.value("Least overlap") == "3"
+}
+
+test "an end that passes the other takes it along" {
+  tab = open_tab("/")
+  tab.type("To year", "1990")
+  expect heading(tab) == "Construction output, 1990 Q4"
+  expect status(tab) == "1 single series covers that quarter."
+  tab.type("From year", "2020")
+  expect heading(tab) == "Construction output, 2020 Q4"
+}
+
+test "typing a year leaves the other end where it was" {
+  tab = open_tab("/?from=2005-Q1")
+  tab.focus("To year")
+
+  // A select takes each digit as it comes, so the first one picks 2000.
+  for digit in ["2", "0", "2", "0"] { tab.press(digit) }
+  expect heading(tab) == "Construction output, 2005 Q1 – 2020 Q4"
+  tab.back()
+  expect heading(tab) == "Construction output, 2005 Q1 – 2025 Q4"
+}
+
+test "the slider and the fields follow each other" {
+  tab = open_tab("/")
+  tab.type("To quarter", "Q2")
+  tab.type("First year", "2004")
+  expect heading(tab) == "Construction output, 2004 Q1 – 2025 Q2"
+  tab.type("To year", "2012")
+  expect tab.value("Last year") == "2012" and tab.value("From year") == "2004"
+}
+
+test "a drag of the slider is followed as it goes, and is one step for Back" {
+  tab = open_tab("/")
+  slider = css("[aria-label=Years]")
+  track = tab.bounding_box(slider)
+  tab.point_at(slider, track.width - 8.0, track.height / 2.0)
+  tab.pointer_down()
+  var seen = Set<Text>()
+  for step in 1..=8 {
+    tab.point_at(slider, track.width - 8.0 - 10.0 * F64(step), track.height / 2.0)
+    expect heading(tab) == "Construction output, 1996 Q1 – {tab.value("Last year")} Q4"
+    seen.add(heading(tab))
+  }
+
+  tab.pointer_up()
+  expect seen.size == 8
+  tab.back()
+  expect heading(tab) == "Construction output, 1996 Q1 – 2025 Q4"
+    and tab.value("Last year") == "2025"
+}
 
 test "the period depends on where an end is put, and not on what it passed on the way" (
   frequency: Frequency,

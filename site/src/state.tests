@@ -1,10 +1,40 @@
-// Goes through the page's controls, and checks that none brings an edition back without naming it,
-// or loses the method or a move.
 import test_tabs { BrowserTab, css, open_tab, wait }
 import ./linking { Linking }
+import ./page_helpers { heading, offered, open_finalist }
 import ./series { Subject }
 
 with test_tabs
+
+test "the search and the chosen finalist outlast a reload, and Back undoes a change" {
+  tab = open_tab("/")
+  tab.type("From year", "1980")
+  third = offered(tab)[2]
+  open_finalist(tab, "3")
+  tab.reload()
+  expect heading(tab) == "Construction output, 1980 Q1 – 2025 Q4"
+  expect tab.texts(css(".finalist[aria-pressed=true] .codes")) == [third]
+  tab.back()
+  tab.back()
+  expect tab.value("From year") == "1996" and tab.value("First year") == "1996"
+}
+
+test "an address that makes no sense still gives a search" {
+  tab = open_tab("/?subject=cheese&from=3000-Q1&to=1066-Q9&joins=99&overlap=0&chain=X&without=..")
+  expect heading(tab) == "Construction output, 2025 Q4"
+  expect tab.value("Most joins") == "3" and tab.value("Least overlap") == "4"
+}
+
+test "pressing what's already pressed adds no step for Back" {
+  tab = open_tab("/")
+  tab.click("Annual")
+  tab.click("Annual")
+  tab.click("Fewest joins")
+  tab.back()
+  expect heading(tab) == "Construction output, 1996 Q1 – 2025 Q4"
+}
+
+// The tests from here on go through the page's controls, and check that none brings an edition back
+// without naming it, or loses the method or a move.
 
 // Editions of three subjects and both price bases.
 const distrusted = "CON-V08.CON-V01.CON-C04.MAN-V86.RET-V88"
