@@ -2,7 +2,7 @@ import ./catalog
 import ./helpers { as_offer, edition }
 import ./model { Ground, Offer }
 import ./queries { with_overlap }
-import ./random_cases { random_search }
+import ./random_cases { random_dead_ends, random_search }
 
 fn query() -> Query {
   Query {
@@ -175,4 +175,19 @@ test "at a dead end, the better of two chains that get as far is traced" {
       expect furthest(listed, wanted)?.codes().join(" ") == "A B"
     }
   }
+}
+
+test "of the chains that get furthest with as many joins, the traced one would rank first" {
+  set_time_limit(120s)
+
+  var ties = 0
+  for query in random_dead_ends(400) {
+    traced = furthest(catalog.catalog, query) else continue
+    rivals = model.offers(catalog.catalog, Query { ..query, span: traced.span, order: :joins })
+    expect traced.codes() == rivals[0].codes
+    expect furthest(catalog.catalog.reversed(), query)?.codes() == rivals[0].codes
+    if rivals.count(rival => rival.joins.size == traced.joins()) > 1 { ties += 1 }
+  }
+
+  expect ties >= 3
 }
