@@ -87,6 +87,22 @@ pub spec fn Chain.has_editions_of(self, other: Chain) -> Bool {
     and every i, link in @links { link.mismatch == other.links[i].mismatch }
 }
 
+pub spec fn has_same_codes(a: Chain, b: Chain) -> Bool {
+  a.pieces.size == b.pieces.size
+    and every i, piece in a.pieces { piece.series.code == b.pieces[i].series.code }
+}
+
+pub spec fn has_no_repeats(chains: [Chain]) -> Bool {
+  every later, chain in chains {
+    every earlier in 0..later { not has_same_codes(chains[earlier], chain) }
+  }
+}
+
+// The same chain, as two searches found it.
+pub spec fn is_twin(a: Chain, b: Chain) -> Bool {
+  a.frequency == b.frequency and identical(a.pieces, b.pieces)
+}
+
 // Each edition came out after all those before it, so none is used twice.
 pub proof fn editions_only_get_newer(chain: Chain) {
   claim every later, piece in chain.pieces {

@@ -6,7 +6,8 @@ import ./link { Method }
 import ./linking { Linking, Move }
 import ./overlaps { OverlapPick, overlap_choices, usual_overlap }
 import ./periods { Frequency, Period, Span }
-import ./search { Joins, Order, Query }
+import ./ranking { Order }
+import ./search { Joins, Query }
 import ./series { Basis, Series, Subject }
 
 pub fn first_query() -> Query {

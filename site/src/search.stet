@@ -1,18 +1,15 @@
-// Finds and ranks the chains that answer a query.
-import ./chain { Chain, LeastOverlap }
+// Finds the chains that answer a query.
+import ./chain { Chain, LeastOverlap, has_no_repeats, has_same_codes, is_twin }
 import ./overlaps { OverlapPick }
 import ./periods { Frequency, Span }
+import ./ranking {
+  Order, beats_seam_for_seam, best_first, is_better, is_ranked, ranked_alike, twins_rank_alike,
+}
 import ./series { Basis, Series, Subject }
-import ./ties { is_twin, twins_rank_alike }
 
 pub const join_limit = 4
 
 pub type Joins = Int where 0 <= it <= join_limit
-
-pub table Order | title: Str {
-  joins         | "Fewest joins"
-  agreement     | "Best agreement"
-}
 
 pub data Query {
   subject: Subject,
@@ -59,19 +56,8 @@ pub spec fn can_be_met(catalog: [Frozen<Series>], query: Query) -> Bool {
   any chain: Chain { answers(chain, query, catalog) }
 }
 
-pub spec fn has_distinct_codes(catalog: [Frozen<Series>]) -> Bool {
+spec fn has_distinct_codes(catalog: [Frozen<Series>]) -> Bool {
   catalog.all_distinct(series => series.code)
-}
-
-pub spec fn has_same_codes(a: Chain, b: Chain) -> Bool {
-  a.pieces.size == b.pieces.size
-    and every i, piece in a.pieces { piece.series.code == b.pieces[i].series.code }
-}
-
-pub spec fn has_no_repeats(chains: [Chain]) -> Bool {
-  every later, chain in chains {
-    every earlier in 0..later { not has_same_codes(chains[earlier], chain) }
-  }
 }
 
 // Every chain that ends where the query does, including those that stop short of its start.
@@ -259,21 +245,6 @@ pub fn furthest(catalog: [Frozen<Series>], query: Query) -> Chain? {
   best
 }
 
-// Joins and the worst mismatch in the chosen order, then every mismatch from the worst, then the
-// last edition's year, and then the codes from the last. So nothing is left to the catalog's order.
-type Rank = ((Int, Int), List<Int>, Int, List<Text>)
-
-// A lower rank is better.
-fn rank(chain: Chain, order: Order) -> Rank {
-  chosen = match order {
-    :joins => (chain.joins(), chain.worst_mismatch())
-    :agreement => (chain.worst_mismatch(), chain.joins())
-  }
-
-  seams = chain.links.map(link => link.mismatch).sorted().reversed()
-  (chosen, seams, -chain.newest().introduced, chain.codes().reversed())
-}
-
 // The chains that are offered, best first.
 pub fn search(catalog: [Frozen<Series>], query: Query) -> List<Chain> {
   claim never panics
@@ -300,98 +271,23 @@ pub fn search(catalog: [Frozen<Series>], query: Query) -> List<Chain> {
   best_first(attempts(catalog, query).filter(chain => chain.span == query.span), query.order)
 }
 
-fn best_first(take chains: List<Chain>, order: Order) -> List<Chain> {
-  claim is_permutation(result, chains)
-  claim every later, chain in result {
-    every earlier in 0..later { not (rank(chain, order) < rank(result[earlier], order)) }
+// The same editions give the same finalists in the same order, however the catalog lists them.
+pub proof fn the_catalogs_order_is_ignored(
+  catalog: [Frozen<Series>],
+  shuffled: [Frozen<Series>],
+  query: Query,
+) {
+  require is_permutation(catalog, shuffled), has_distinct_codes(catalog)
+
+  spec ours = search(catalog, query)
+  spec theirs = search(shuffled, query)
+  claim ours.size == theirs.size and every i, chain in ours { has_same_codes(chain, theirs[i]) }
+
+  prove has_distinct_codes(shuffled)
+  prove every chain: Chain {
+    answers(chain, query, catalog) == answers(chain, query, shuffled)
   }
 
-  // A sort is only known to work if its keys are in a consistent order.
-  prove is_strict_weak_order(chains, (a, b) => rank(a, order) < rank(b, order)) by {
-    prove every a in chains {
-      every b in chains {
-        every c in chains {
-          not (rank(a, order) < rank(c, order))
-            or rank(a, order) < rank(b, order)
-            or rank(b, order) < rank(c, order)
-        }
-      }
-    } by {
-      ranks_are_ordered(rank(a, order), rank(b, order), rank(c, order))
-    }
-  }
-
-  chains.sorted_by(chain => rank(chain, order))
-}
-
-pub spec fn is_ranked(chains: [Chain], order: Order) -> Bool {
-  every later, chain in chains {
-    every earlier in 0..later { not is_better(chain, chains[earlier], order) }
-  }
-}
-
-pub spec fn is_better(a: Chain, b: Chain, order: Order) -> Bool {
-  has_fewer_joins = a.joins() < b.joins()
-  agrees_better = a.worst_mismatch() < b.worst_mismatch()
-  if a.joins() == b.joins() and a.worst_mismatch() == b.worst_mismatch() { return wins_tie(a, b) }
-
-  match order {
-    :joins => has_fewer_joins or (a.joins() == b.joins() and agrees_better)
-    :agreement => agrees_better or (a.worst_mismatch() == b.worst_mismatch() and has_fewer_joins)
-  }
-}
-
-// Each seam's mismatch, from the worst to the best.
-pub spec fn worst_first(chain: Chain) -> [Int] {
-  claim result.size == chain.joins() and (result.first() else 0) == chain.worst_mismatch()
-
-  chain.links.map(link => link.mismatch).sorted().reversed()
-}
-
-// For two chains with as many joins. The first seam that differs decides, counting from the worst,
-// then the year of the last edition, and then the first code that differs, counting from the last.
-spec fn wins_tie(a: Chain, b: Chain) -> Bool {
-  (ours, theirs) = (worst_first(a), worst_first(b))
-  if ours != theirs {
-    return any i in 0..ours.size { ours[..i] == theirs[..i] and ours[i] < theirs[i] }
-  }
-
-  last = a.links.size
-  (our_year, their_year) = (a.pieces[last].series.introduced, b.pieces[last].series.introduced)
-  if our_year != their_year { return our_year > their_year }
-
-  any i in 0..=last {
-    a.pieces[i].series.code < b.pieces[i].series.code
-      and every j in i + 1..=last { a.pieces[j].series.code == b.pieces[j].series.code }
-  }
-}
-
-// Whether `a` has as many joins as `b`, and with their seams lined up from worst to best, is better
-// at one and worse at none.
-spec fn beats_seam_for_seam(a: Chain, b: Chain) -> Bool {
-  (ours, theirs) = (worst_first(a), worst_first(b))
-  a.joins() == b.joins()
-    and (any i in 0..a.joins() { ours[i] < theirs[i] })
-    and (every i in 0..a.joins() { ours[i] <= theirs[i] })
-}
-
-// These two carry the order of the ranks over to the claims of `search`.
-proof fn better_ranks_lower(a: Chain, b: Chain, order: Order) {
-  about is_better(a, b, order)
-  claim if is_better(a, b, order) { rank(a, order) < rank(b, order) }
-
-  if a.joins() == b.joins() and wins_tie(a, b) {
-    prove (worst_first(a), -a.newest().introduced, a.codes().reversed())
-      < (worst_first(b), -b.newest().introduced, b.codes().reversed())
-  }
-}
-
-proof fn beating_ranks_lower(a: Chain, b: Chain, order: Order) {
-  about beats_seam_for_seam(a, b), rank(a, order)
-  claim if beats_seam_for_seam(a, b) { rank(a, order) < rank(b, order) }
-}
-
-proof fn ranks_are_ordered(a: Rank, b: Rank, c: Rank) {
-  claim not (a < b and b < a)
-  claim not (a < c) or a < b or b < c
+  ranked_alike(ours, theirs, query.order, ours.size)
+  ranked_alike(theirs, ours, query.order, theirs.size)
 }
