@@ -1,5 +1,6 @@
-import ./overlaps { OverlapPick }
-import ./search { Query, search }
+import ./least_overlap { OverlapPick }
+import ./query { Query }
+import ./search { search }
 
 test "every edition has its own code" {
   expect Set.of(catalog.map(series => series.code)).size == catalog.size

@@ -5,8 +5,8 @@ import extra/data_table { DataTable }
 import widgets/dialog
 import widgets/toasts
 import ./catalog { catalog }
-import ./queries { first_query, with_frequency }
-import ./search { Query }
+import ./edits { first_query, with_frequency }
+import ./query { Query }
 import ./series { Series }
 import ./state { show }
 

@@ -3,10 +3,10 @@
 import ./catalog { catalog }
 import ./chain { Chain }
 import ./economy { first_year, last_year }
+import ./edits { with_edition }
 import ./periods { Frequency, Span }
 import ./plot { edge, time_labels, width }
-import ./queries { with_edition }
-import ./search { Query }
+import ./query { Query }
 import ./series { Basis, Series }
 import ./steady
 import ./traces { hue }

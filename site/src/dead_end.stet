@@ -1,8 +1,8 @@
 // What's shown in place of the finalists when there are none.
 import ./catalog { catalog }
 import ./diagnosis { diagnose }
+import ./query { Query }
 import ./remedies { remedies }
-import ./search { Query }
 import ./state { show }
 
 pub view DeadEnd(query: Query) {

@@ -1,7 +1,8 @@
 // When nothing is found, where the search got stuck and why.
 import ./chain { Chain }
 import ./periods { Period, Span }
-import ./search { Query, furthest }
+import ./query { Query }
+import ./search { furthest }
 import ./series { Series }
 import ./wording { gap_note }
 

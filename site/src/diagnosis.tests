@@ -1,6 +1,6 @@
 import ./catalog { catalog }
+import ./edits { first_query, with_frequency, with_overlap }
 import ./periods { Frequency }
-import ./queries { first_query, with_frequency, with_overlap }
 
 test "editions that only touch are named as the reason" {
   expect diagnose(catalog, Query { ..first_query(), basis: :current }) == Diagnosis {

@@ -1,8 +1,8 @@
 // Searches to start from, each of which shows one of the rules at work.
 import ./catalog { catalog }
+import ./edits { first_query, unticked, with_frequency }
 import ./periods { Frequency }
-import ./queries { first_query, unticked, with_frequency }
-import ./search { Query }
+import ./query { Query }
 import ./state { show }
 
 data Example { key title: Text, moral: Text, query: Query }

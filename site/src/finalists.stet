@@ -3,8 +3,8 @@ import ./chain { Chain }
 import ./changes { notable_step }
 import ./chart { Sparkline }
 import ./link { Mismatch, agreement }
+import ./query { Query }
 import ./ranking { Order }
-import ./search { Query }
 import ./state { ask, choose }
 import ./wording { joins_label, percent, step_label }
 

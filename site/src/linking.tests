@@ -2,10 +2,11 @@ import random
 import ./catalog { catalog }
 import ./changes { step }
 import ./helpers { as_offer, edition, joined }
+import ./least_overlap { OverlapPick }
 import ./model
-import ./overlaps { OverlapPick }
+import ./query { Query }
 import ./random_cases { random_moves, random_search }
-import ./search { Query, search }
+import ./search { search }
 import ./series { Series, Subject }
 
 // Checks the step against the linked figures themselves, and that one period leaves none.

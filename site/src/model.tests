@@ -3,7 +3,7 @@
 import ./link { Method }
 import ./linking { Linking }
 import ./periods { Frequency }
-import ./search { Query }
+import ./query { Query }
 import ./series { Series }
 
 // One period of a linked series.

@@ -1,7 +1,8 @@
 // How much of a search's period can be covered, when the whole of it can't. A part is a Span.
+import ./edits { with_last }
 import ./periods { Period, Span }
-import ./queries { with_last }
-import ./search { Query, answers, can_be_met, furthest }
+import ./query { Query }
+import ./search { answers, can_be_met, furthest }
 import ./series { Series }
 
 // The longest parts of the query's period that can be covered, from the latest. Such a part can

@@ -3,12 +3,13 @@ import random
 import ./catalog { catalog }
 import ./chain { Chain }
 import ./economy { first_year, last_year }
+import ./least_overlap { OverlapPick, overlap_choices }
 import ./link { Method }
 import ./linking { Linking, Move, relink }
 import ./model
-import ./overlaps { OverlapPick, overlap_choices }
 import ./periods { Frequency, Span }
-import ./search { Query, search }
+import ./query { Query }
+import ./search { search }
 import ./series { Amount, Basis, Series, Subject }
 
 // Its length and its gaps are measured in the `wanted` periods, so that each frequency gets chains.

@@ -1,10 +1,11 @@
 // When nothing is found, the nearby searches that would work.
 import ./economy { first_year, last_year }
-import ./overlaps { overlap_choices }
+import ./edits { is_on_subject, unticked, with_frequency, with_last, with_overlap }
+import ./least_overlap { overlap_choices }
 import ./parts { has_no_part, longest_parts }
 import ./periods { Frequency, Period, Span }
-import ./queries { is_on_subject, unticked, with_frequency, with_last, with_overlap }
-import ./search { Query, answers, can_be_met, furthest, join_limit, search }
+import ./query { Query, join_limit }
+import ./search { answers, can_be_met, furthest, search }
 import ./series { Basis, Series }
 import ./wording { listed }
 

@@ -1,9 +1,9 @@
 import ./catalog { catalog }
 import ./chain { Chain }
 import ./diagnosis { diagnose }
-import ./queries { first_query }
+import ./edits { first_query }
+import ./query { Joins }
 import ./random_cases { random_dead_ends }
-import ./search { Joins }
 import ./series { Subject }
 
 type Year = Int where first_year <= it <= last_year

@@ -1,7 +1,7 @@
 // A line that names the subject's unticked editions, which may have been unticked long before.
 import ./catalog { catalog }
-import ./queries { unticked, with_subject_ticked }
-import ./search { Query }
+import ./edits { unticked, with_subject_ticked }
+import ./query { Query }
 import ./state { ask }
 import ./wording { listed }
 

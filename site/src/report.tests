@@ -1,9 +1,10 @@
 import ./catalog { catalog }
 import ./helpers { edition, joined }
+import ./least_overlap { OverlapPick }
 import ./model
-import ./overlaps { OverlapPick }
 import ./periods { Frequency }
-import ./search { Query, search }
+import ./query { Query }
+import ./search { search }
 import ./series { Basis, Subject }
 
 fn written_period(frequency: Frequency, period: Int) -> Text {

@@ -1,37 +1,10 @@
 // Finds the chains that answer a query.
-import ./chain { Chain, LeastOverlap, has_no_repeats, has_same_codes, is_twin }
-import ./overlaps { OverlapPick }
-import ./periods { Frequency, Span }
+import ./chain { Chain, has_no_repeats, has_same_codes, is_twin }
+import ./query { Query }
 import ./ranking {
-  Order, beats_seam_for_seam, best_first, is_better, is_ranked, ranked_alike, twins_rank_alike,
+  beats_seam_for_seam, best_first, is_better, is_ranked, ranked_alike, twins_rank_alike,
 }
-import ./series { Basis, Series, Subject }
-
-pub const join_limit = 4
-
-pub type Joins = Int where 0 <= it <= join_limit
-
-pub data Query {
-  subject: Subject,
-  frequency: Frequency,
-  span: Span,
-  // With none, either basis will do, though each chain still keeps to one.
-  basis: Basis?,
-  most_joins: Joins,
-  overlap: OverlapPick,
-  order: Order = :joins,
-  // The codes of editions that the person doesn't trust.
-  left_out: List<Text> = [],
-}
-
-// In the query's own periods. It's what the form shows, and what the search uses.
-pub fn Query.least_overlap(self) -> LeastOverlap { @overlap.at(@frequency) }
-
-pub fn Query.admits(self, series: Series) -> Bool {
-  series.subject == @subject
-    and (@basis is none or @basis == series.basis)
-    and not @left_out.has(series.code)
-}
+import ./series { Series }
 
 // Whether a chain keeps to the query, though it may not reach all the way back.
 spec fn keeps_to(chain: Chain, query: Query, catalog: [Frozen<Series>]) -> Bool {

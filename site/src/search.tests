@@ -1,8 +1,12 @@
 import ./catalog
+import ./edits { with_overlap }
 import ./helpers { as_offer, edition }
+import ./least_overlap { OverlapPick }
 import ./model { Ground, Offer }
-import ./queries { with_overlap }
+import ./periods { Frequency, Span }
 import ./random_cases { random_dead_ends, random_search }
+import ./ranking { Order }
+import ./series { Subject }
 
 fn query() -> Query {
   Query {

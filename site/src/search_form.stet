@@ -1,12 +1,12 @@
 // The controls that say what's wanted.
 import widgets/range_slider { Range }
 import ./economy { first_year, last_year }
+import ./edits { with_first, with_frequency, with_last, with_overlap }
+import ./least_overlap { overlap_choices }
 import ./link { Method }
 import ./linking { Linking }
-import ./overlaps { overlap_choices }
 import ./periods { Frequency, Period }
-import ./queries { with_first, with_frequency, with_last, with_overlap }
-import ./search { Query, join_limit }
+import ./query { Query, join_limit }
 import ./series { Basis, Subject }
 import ./state { ask, move_end, set_linking }
 

@@ -1,12 +1,14 @@
 // The address holds the query and how it's linked, so Back, a reload and a shared link all show the
 // same answer.
 import router
+import ./address { address, read_codes, read_linking, read_query }
 import ./catalog { catalog }
 import ./chain { Chain }
+import ./edits { with_first, with_last }
 import ./linking { Linking, relink }
 import ./periods { Period }
-import ./queries { address, read_codes, read_linking, read_query, with_first, with_last }
-import ./search { Query, furthest, search }
+import ./query { Query }
+import ./search { furthest, search }
 
 pub type End = first | last
 

@@ -1,6 +1,6 @@
 // Keeps a control where it is in the window, while the search that it makes changes what's above.
 import page { Rect }
-import ./search { Query }
+import ./query { Query }
 import ./state { ask }
 
 // Blank space, in pixels, for when the results of `query` leave too little page to scroll. `above`

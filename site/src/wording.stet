@@ -5,7 +5,7 @@ import ./changes { Change }
 import ./link { Link, Method, Mismatch }
 import ./linking { Linking }
 import ./periods { Frequency, Span }
-import ./search { Query }
+import ./query { Query }
 import ./series { Series }
 
 pub fn percent(mismatch: Mismatch) -> Text { "{mismatch / 100}.{(mismatch % 100).zero_pad(2)}%" }

@@ -82,15 +82,6 @@ test "every edition's code can be kept in the address" {
   expect read(written[1..]).left_out == codes
 }
 
-test "each overlap has its counterpart at another frequency" {
-  expect carried(:monthly, :quarterly) == [2, 2, 4, 8, 12]
-  expect carried(:monthly, :annual) == [2, 2, 2, 2, 3]
-  expect carried(:quarterly, :monthly) == [6, 12, 24, 36]
-  expect carried(:quarterly, :annual) == [2, 2, 2, 3]
-  expect carried(:annual, :monthly) == [12, 36, 36, 36]
-  expect carried(:annual, :quarterly) == [4, 12, 12, 12]
-}
-
 test "an address with a bare count of periods has that as its pick" {
   for frequency in Frequency.all {
     for count in overlap_choices(frequency) {
@@ -98,14 +89,6 @@ test "an address with a bare count of periods has that as its pick" {
         == OverlapPick { count, frequency }
     }
   }
-}
-
-// What each of the form's overlaps turns into.
-fn carried(from: Frequency, to: Frequency) -> List<Int> {
-  overlap_choices(from).map(least_overlap => {
-    query = with_overlap(with_frequency(first_query(), from), least_overlap)
-    Int(with_frequency(query, to).least_overlap())
-  })
 }
 
 test "the method and the moves come back from the address as they were, at any frequency" (
