@@ -1,6 +1,6 @@
-// Changes on the period or the year before, and the step that a seam makes up. They're exact
-// fractions, since floats could round a half either way, and so show two equal changes a tenth
-// apart.
+// Changes on the period or the year before, and the step that a seam makes up. Any that's written
+// out is an exact fraction, since floats could round a half either way, and so show two equal
+// changes a tenth apart.
 import big { Integer }
 import ./chain { Chain, Point, scales_follow_the_links }
 import ./link { has_run }
@@ -41,9 +41,13 @@ pub fn Change.percent(self, decimals: Int) -> F64 {
   (@rounded(100 * parts).to_float() else panic("no change is that large")) / F64(parts)
 }
 
-// Near enough to sort by.
+// Near enough to tell which of two steps is the larger.
 fn Change.share(self) -> F64 {
   @gain.divide_to_float(@per) else panic("no step is that large")
+}
+
+fn Change.minus(self, other: Change) -> Change {
+  Change { gain: @gain.mul(other.per).sub(other.gain.mul(@per)), per: @per.mul(other.per) }
 }
 
 fn between(before: Integer, after: Integer) -> Change {
@@ -59,7 +63,7 @@ fn supplied(chain: Chain, piece: Int, period: Period) -> Integer {
 }
 
 // The linked series' change on the period before. It's none unless the chain has both.
-pub fn linked_change(chain: Chain, period: Period) -> Change? {
+pub fn period_change(chain: Chain, period: Period) -> Change? {
   change_on(chain, period - 1, period)
 }
 
@@ -68,12 +72,27 @@ pub fn yearly_change(chain: Chain, period: Period) -> Change? {
   change_on(chain, period - chain.frequency.per_year, period)
 }
 
+// `yearly_change` in percent, from the linked figures' floats. It's quicker, and near enough to
+// draw and to sort by, but it's never written out.
+pub fn rough_yearly_change(points: [Point], index: Int, per_year: Int) -> F64? {
+  before = try points.get(index - per_year)
+  100.0 * (points[index].linked / before.linked - 1.0)
+}
+
 // Only the factors of the seams between the two periods count, since later ones rescale both alike.
 fn change_on(chain: Chain, earlier: Int, later: Period) -> Change? {
   from = try chain.pieces.find_where(it => it.span.has(earlier))
   to = try chain.pieces.find_where(it => it.span.has(later))
   var before = supplied(chain, from, earlier), after = supplied(chain, to, later)
-  for link in chain.links[from..to] {
+  spec unscaled = (before.value(), after.value())
+  for done, link in chain.links[from..to] {
+    // The claim of `seam_change` only needs the first pass.
+    invariant if done == 0 { (before.value(), after.value()) == unscaled }
+    invariant if done == 1 {
+      before.value() == unscaled.0 * chain.links[from].totals.newer
+        and after.value() == unscaled.1 * chain.links[from].totals.older
+    }
+
     before = before.mul_int(link.totals.newer)
     after = after.mul_int(link.totals.older)
   }
@@ -81,15 +100,18 @@ fn change_on(chain: Chain, earlier: Int, later: Period) -> Change? {
   between(before, after)
 }
 
-// The linked series' change at a seam. Later factors rescale both sides alike, so they drop out.
+// The linked series' change at a seam, where it always has one.
 pub fn seam_change(chain: Chain, seam: Int) -> Change {
   require 0 <= seam < chain.joins()
+  spec totals = chain.links[seam].totals
+  spec before = supplied(chain, seam, chain.seam(seam) - 1).value() * totals.newer
+  spec after = supplied(chain, seam + 1, chain.seam(seam)).value() * totals.older
+  claim result.gain.value() == after - before and result.per.value() == before
 
-  (period, totals) = (chain.seam(seam), chain.links[seam].totals)
-  between(
-    supplied(chain, seam, period - 1).mul_int(totals.newer),
-    supplied(chain, seam + 1, period).mul_int(totals.older),
-  )
+  prove chain.span.has(chain.seam(seam) - 1) and chain.span.has(chain.seam(seam))
+  prove chain.pieces.find_where(it => it.span.has(chain.seam(seam) - 1)) == seam
+  prove chain.pieces.find_where(it => it.span.has(chain.seam(seam))) == seam + 1
+  period_change(chain, chain.seam(seam)) else panic("an edition supplies each side of a seam")
 }
 
 // The older edition's own change at a seam. It's none if that edition lacks the seam's period.
@@ -110,11 +132,7 @@ pub fn step(chain: Chain, seam: Int) -> Change? {
     older_change(chain, seam) is some(own) and is_difference(size, seam_change(chain, seam), own)
   }
 
-  (linked, own) = (seam_change(chain, seam), try older_change(chain, seam))
-  Change {
-    gain: linked.gain.sub(own.gain.mul_int(chain.links[seam].totals.newer)),
-    per: linked.per,
-  }
+  seam_change(chain, seam).minus(try older_change(chain, seam))
 }
 
 // Whether `rest` is exactly `a` less `b`.

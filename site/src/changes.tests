@@ -18,7 +18,7 @@ test "the step is the linked change less the older edition's own" {
 }
 
 test "each period but the first has a change" {
-  changes = List.filled_by(6, i => linked_change(doubled(840), 2000 + i)?.percent(2))
+  changes = List.filled_by(6, i => period_change(doubled(840), 2000 + i)?.percent(2))
   expect changes == [none, 25.0, 5.0, 38.1, 3.45, none]
 }
 

@@ -5,10 +5,10 @@ import icons { Icon }
 import extra/data_table
 import widgets/toasts
 import ./chain { Chain }
-import ./changes { linked_change, yearly_change }
+import ./changes { period_change, rough_yearly_change, yearly_change }
 import ./linking { Linking }
 import ./report { as_csv, file_name, source_note }
-import ./traces { growth, seams }
+import ./traces { seams }
 import ./wording { change_label, factor, whole }
 
 data Figure {
@@ -33,14 +33,14 @@ fn figures(chain: Chain) -> List<Figure> {
   (points, joins) = (chain.points(), seams(chain))
   List.filled_by(points.size, index => {
     point = points[index]
-    change = linked_change(chain, point.period)
+    change = period_change(chain, point.period)
     Figure {
       period: point.period,
       label: chain.frequency.label(point.period),
       seam: joins.first_where(seam => seam.period == point.period)?.letter,
       linked: point.linked,
       change: change?.percent(1),
-      growth: growth(points, index, chain.frequency.per_year),
+      growth: rough_yearly_change(points, index, chain.frequency.per_year),
       change_label: change.map(change_label),
       growth_label: yearly_change(chain, point.period).map(change_label),
       edition: chain.pieces[point.piece].series.code,

@@ -2,7 +2,7 @@
 import csv
 import ./band { band }
 import ./chain { Chain }
-import ./changes { linked_change, older_change, seam_change, step }
+import ./changes { period_change, older_change, seam_change, step }
 import ./linking { Linking }
 import ./traces { seams }
 import ./wording { change_label, factor, fallback_note, gap_note, move_note, percent, step_label }
@@ -27,7 +27,7 @@ pub fn as_csv(chain: Chain, finalists: [Chain]) -> Text {
       chain.pieces[point.piece].series.code,
       "{point.published}",
       chain.scale(point.piece).to_fixed(8),
-      linked_change(chain, point.period)?.percent(2).to_fixed(2) else "",
+      period_change(chain, point.period)?.percent(2).to_fixed(2) else "",
       joins.first_where(seam => seam.period == point.period)?.letter else "",
       bounds.get(index)?.lowest.to_fixed(2) else "",
       bounds.get(index)?.highest.to_fixed(2) else "",

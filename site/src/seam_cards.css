@@ -63,8 +63,8 @@ path.older { stroke-dasharray: 4 4 }
 dl { display: grid; grid-template-columns: minmax(6.75rem, 2fr) 3fr; column-gap: 1rem; margin: 0 }
 
 /* On a narrow card the labels wrap, and the figures stay in line. */
-dl.growth { grid-template-columns: repeat(3, auto); align-items: end }
-.growth dd { white-space: nowrap }
+dl.step-parts { grid-template-columns: repeat(3, auto); align-items: end }
+.step-parts dd { white-space: nowrap }
 
 dl div { display: block }
 dt { color: var(--muted-foreground); font-size: 0.75rem }

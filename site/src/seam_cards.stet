@@ -71,7 +71,7 @@ view SeamCard(chain: Chain, linking: Linking, index: Int, seam: Seam) {
       <div><dt>"Rests on"</dt><dd>{frequency.span_label(seam.base)}</dd></div>
     </dl>
     if fallback_note(join, linking.method) is some(note) { <p class="fallback-note">{note}</p> }
-    <dl class="growth">
+    <dl class="step-parts">
       <div><dt>"Linked change"</dt><dd>{change_label(seam_change(chain, index))}</dd></div>
       <div>
         <dt>"{older.code}'s own"</dt>

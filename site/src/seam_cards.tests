@@ -66,7 +66,7 @@ test "a single series has no seams" {
 test "a close seam can make up a step, which a nearer base takes out" {
   tab = open_tab("/?subject=exports&basis=current&from=1980-Q1&chain=EXP-C75.EXP-C95")
   expect tab.value("Link by") == "overlap"
-  expect card(tab, 1, ".growth dt") == ["Linked change", "EXP-C75's own", "Step"]
+  expect card(tab, 1, ".step-parts dt") == ["Linked change", "EXP-C75's own", "Step"]
   for (method, base, ratio, linked, size, first, change) in [
     ("Whole overlap", "1995 Q1 – 2025 Q4", "× 1.0741", "+1.0%", "−2.5", "2958.02", "1.03"),
     ("One year", "1995 Q1 – 1995 Q4", "× 1.0500", "+3.3%", "−0.1", "2891.82", "3.35"),
@@ -343,7 +343,7 @@ test "a card's columns are clearly apart at every width" {
   // The cards are at their narrowest at 586 and 1,200, where one more has just fitted in a row.
   for width in [320, 360, 586, 768, 920, 1200, 1280, 1440, 1920] {
     tab.resize(width, 800)
-    for row in [".linking", ".method", ".growth"] {
+    for row in [".linking", ".method", ".step-parts"] {
       cells = ".seam-card:first-child {row} div"
       boxes = tab.bounding_boxes(css(cells))
       expect boxes.size >= 2

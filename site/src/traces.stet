@@ -1,6 +1,7 @@
 // The lines that a chart of a chain draws.
 import ./band { Bounds }
-import ./chain { Chain, Point }
+import ./chain { Chain }
+import ./changes { rough_yearly_change }
 import ./periods { Period, Span }
 import ./plot { Mark }
 
@@ -14,13 +15,6 @@ pub table Mode | title: Str {
 // One edition's lines: the figures that the chain uses, and all that it has in the same years.
 pub data Trace { used: List<Mark>, available: List<Mark> }
 
-// The change on the same period a year before, in percent. It's none in the first year. It's near
-// enough to draw and to sort by, but what's written is `yearly_change`.
-pub fn growth(points: [Point], index: Int, per_year: Int) -> F64? {
-  before = try points.get(index - per_year)
-  100.0 * (points[index].linked / before.linked - 1.0)
-}
-
 // The whole chain as a single line.
 pub fn whole_line(chain: Chain, mode: Mode) -> List<Mark> {
   points = chain.points()
@@ -29,7 +23,7 @@ pub fn whole_line(chain: Chain, mode: Mode) -> List<Mark> {
     value = match mode {
       :linked | :compare => point.linked
       :published => F64(point.published)
-      :growth => growth(points, index, chain.frequency.per_year) else continue
+      :growth => rough_yearly_change(points, index, chain.frequency.per_year) else continue
     }
 
     marks.push(Mark { period: point.period, value })
