@@ -8,46 +8,40 @@ import ./chain { Chain }
 import ./changes { period_change, rough_yearly_change, yearly_change }
 import ./linking { Linking }
 import ./report { as_csv, file_name, source_note }
-import ./traces { seams }
+import ./rows { Row, rows }
 import ./wording { change_label, factor, whole }
 
-data Figure {
-  period: Int,
-  label: Text,
-  // The seam's letter, if this is the first period after one.
-  seam: Text?,
-  linked: F64,
-  // These two are in percent, and only for sorting. The table shows their labels.
-  change: F64?,
-  growth: F64?,
-  change_label: Text?,
-  growth_label: Text?,
-  edition: Text,
-  published: Int,
-  scale: F64,
-}
+// A row, and what its two changes are sorted by. Changes on the period before sort as they're
+// shown, so those that look equal stay in order of date, while yearly ones sort before they're
+// rounded.
+data Figure { row: Row, change_key: F64?, yearly_key: F64? }
 
 Figure is fields.Fields
 
 fn figures(chain: Chain) -> List<Figure> {
-  (points, joins) = (chain.points(), seams(chain))
-  List.filled_by(points.size, index => {
-    point = points[index]
-    change = period_change(chain, point.period)
-    Figure {
-      period: point.period,
-      label: chain.frequency.label(point.period),
-      seam: joins.first_where(seam => seam.period == point.period)?.letter,
-      linked: point.linked,
-      change: change?.percent(1),
-      growth: rough_yearly_change(points, index, chain.frequency.per_year),
-      change_label: change.map(change_label),
-      growth_label: yearly_change(chain, point.period).map(change_label),
-      edition: chain.pieces[point.piece].series.code,
-      published: point.published,
-      scale: chain.scale(point.piece),
-    }
+  points = chain.points()
+  rows(chain).map(row => Figure {
+    row,
+    change_key: period_change(chain, row.period)?.percent(1),
+    yearly_key: rough_yearly_change(
+      points,
+      row.period - chain.span.first,
+      chain.frequency.per_year,
+    ),
   })
+}
+
+// What a row shows under one of the table's columns.
+fn cell_text(chain: Chain, row: Row, field: Str) -> Text {
+  match field {
+    "row.period" => chain.frequency.label(row.period)
+    "row.linked" => whole(row.linked)
+    "change_key" => period_change(chain, row.period).map(change_label) else "–"
+    "yearly_key" => yearly_change(chain, row.period).map(change_label) else "–"
+    "row.published" => row.published.with_commas()
+    "row.scale" => factor(row.scale)
+    else => row.edition
+  }
 }
 
 action copy_note(text: Text) {
@@ -97,37 +91,36 @@ pub view Figures(chain: Chain, finalists: List<Chain>, linking: Linking) {
 view FigureTable(chain: Chain) {
   var shown = data_table.Query { page_size: 10 }
   live columns = [
-    data_table.column("period", "Period"),
-    data_table.column("linked", "Linked"),
-    data_table.column("change", "On period before"),
-    data_table.column("growth", "Yearly change"),
-    data_table.column("edition", "Edition"),
-    data_table.column("published", "Published"),
-    data_table.column("scale", "Rescaled"),
+    data_table.column("row.period", "Period"),
+    data_table.column("row.linked", "Linked"),
+    data_table.column("change_key", "On period before"),
+    data_table.column("yearly_key", "Yearly change"),
+    data_table.column("row.edition", "Edition"),
+    data_table.column("row.published", "Published"),
+    data_table.column("row.scale", "Rescaled"),
   ]
   live table = data_table.table(
     figures(chain),
-    figure => figure.label,
+    figure => chain.frequency.label(figure.row.period),
     @columns,
     query: @shown,
-    default_sort: "period",
+    default_sort: "row.period",
     on.query: @shown = value,
   )
 
   <div class="figure-table">
     <data_table.Table table={@table} label="Linked figures" cards={false}>
       view cell(figure, field) {
+        text = cell_text(chain, figure.row, field)
         match field {
-          "period" => <span>
-            if figure.seam is some(letter) { <span class="badge">"Seam {letter}"</span> " " }
-            <span>{figure.label}</span>
+          "row.period" => <span>
+            if figure.row.seam_letter is some(letter) {
+              <span class="badge">"Seam {letter}"</span> " "
+            }
+            <span>{text}</span>
           </span>
-          "linked" => <b>{whole(figure.linked)}</b>
-          "change" => "{figure.change_label else "–"}"
-          "growth" => "{figure.growth_label else "–"}"
-          "published" => "{figure.published.with_commas()}"
-          "scale" => "{factor(figure.scale)}"
-          else => "{figure.edition}"
+          "row.linked" => <b>{text}</b>
+          else => "{text}"
         }
       }
     </data_table.Table>

@@ -263,11 +263,11 @@ test "every change in the table is the exact one, for random editions, methods a
   for seed in 0..3000 {
     for chain in random_linked_search(seed, frequency).finalists {
       points = chain.points()
-      for index, row in figures(chain) {
-        shown = [(1, row.change_label), (frequency.per_year, row.growth_label)]
-        for (periods_back, label) in shown {
+      for index, figure in figures(chain) {
+        for (periods_back, field) in [(1, "change_key"), (frequency.per_year, "yearly_key")] {
+          label = cell_text(chain, figure.row, field)
           earlier = points.get(index - periods_back) else {
-            expect label is none
+            expect label == "–"
             continue
           }
 

@@ -4,6 +4,7 @@ import ./band { band }
 import ./chain { Chain }
 import ./changes { period_change, older_change, seam_change, step }
 import ./linking { Linking }
+import ./rows { rows }
 import ./traces { seams }
 import ./wording { change_label, factor, fallback_note, gap_note, move_note, percent, step_label }
 
@@ -18,17 +19,17 @@ pub fn as_csv(chain: Chain, finalists: [Chain]) -> Text {
     "period", "linked", "unit", "edition", "published", "rescaled_by", "change", "seam",
     "lowest", "highest",
   ])
-  (joins, bounds) = (seams(chain), band(chain, finalists))
-  for index, point in chain.points() {
+  bounds = band(chain, finalists)
+  for index, row in rows(chain) {
     out.write_row([
-      chain.frequency.code(point.period),
-      point.linked.to_fixed(2),
+      chain.frequency.code(row.period),
+      row.linked.to_fixed(2),
       chain.newest().unit,
-      chain.pieces[point.piece].series.code,
-      "{point.published}",
-      chain.scale(point.piece).to_fixed(8),
-      period_change(chain, point.period)?.percent(2).to_fixed(2) else "",
-      joins.first_where(seam => seam.period == point.period)?.letter else "",
+      row.edition,
+      "{row.published}",
+      row.scale.to_fixed(8),
+      period_change(chain, row.period)?.percent(2).to_fixed(2) else "",
+      row.seam_letter else "",
       bounds.get(index)?.lowest.to_fixed(2) else "",
       bounds.get(index)?.highest.to_fixed(2) else "",
     ])
