@@ -17,7 +17,8 @@ pub type Chain {
   pub readonly frequency: Frequency,
   pub readonly least_overlap: LeastOverlap,
   pub readonly span: Span,
-  // The oldest comes first, and links[i] joins pieces[i] to pieces[i + 1].
+  // The oldest comes first. The seam at an `index` is between pieces[index] and the next piece, and
+  // links[index] rescales the one to the other. `joins` is how many seams there are.
   pub readonly pieces: List<Piece>,
   pub readonly links: List<Link>,
 }
@@ -164,8 +165,8 @@ pub fn Chain.joins(self) -> Int {
   @links.size
 }
 
-// The period in which the newer edition takes over at a link.
-pub fn Chain.seam(self, index: Int) -> Period { @pieces[index + 1].span.first }
+// The period in which the newer edition takes over at a seam.
+pub fn Chain.seam_period(self, index: Int) -> Period { @pieces[index + 1].span.first }
 
 // A chain is only as good as its weakest seam.
 pub fn Chain.worst_mismatch(self) -> Mismatch {
@@ -229,17 +230,17 @@ pub fn Chain.extend(self, older: Frozen<Series>, earliest: Period) -> Chain {
 }
 
 // Where a seam falls unless it's moved, which is as far back as the newer edition goes unbroken.
-pub fn Chain.usual_seam(self, index: Int) -> Period {
+pub fn Chain.usual_seam_period(self, index: Int) -> Period {
   require 0 <= index < @joins()
   spec newer = @pieces[index + 1].series
-  claim @span.first <= result <= @seam(index)
+  claim @span.first <= result <= @seam_period(index)
   claim every period: Period {
-    if result <= period <= @seam(index) { newer.has_figure(@frequency, period) }
+    if result <= period <= @seam_period(index) { newer.has_figure(@frequency, period) }
   }
 
   claim result == @span.first or not newer.has_figure(@frequency, result - 1)
 
-  wanted = Span { first: @span.first, last: @seam(index) }
+  wanted = Span { first: @span.first, last: @seam_period(index) }
   run = run_back(@pieces[index + 1].series, @frequency, wanted) else panic("it supplies the seam")
   run.first
 }
@@ -249,7 +250,7 @@ pub fn Chain.usual_seam(self, index: Int) -> Period {
 pub spec fn Chain.can_take_over(self, index: Int, period: Period) -> Bool {
   (older, newer) = (@pieces[index], @pieces[index + 1])
   older.span.first < period <= newer.span.last
-    and period >= @usual_seam(index)
+    and period >= @usual_seam_period(index)
     and (period <= newer.span.first or every other: Period {
       if newer.span.first <= other <= period { older.series.has_figure(@frequency, other) }
     })
@@ -268,14 +269,14 @@ pub fn Chain.seam_choices(self, index: Int) -> Span {
     last += 1
   }
 
-  Span { first: max(@usual_seam(index), older.span.first + 1), last }
+  Span { first: max(@usual_seam_period(index), older.span.first + 1), last }
 }
 
 // Has the newer edition take over in `period`. The factors stay as they are until `link_by`.
 pub fn Chain.move_seam(edit self, index: Int, period: Period) {
   require 0 <= index < @joins(), @seam_choices(index).has(period)
-  claim @has_editions_of(old self) and @seam(index) == period
-  claim every i in 0..@joins() { i == index or @seam(i) == (old self).seam(i) }
+  claim @has_editions_of(old self) and @seam_period(index) == period
+  claim every i in 0..@joins() { i == index or @seam_period(i) == (old self).seam_period(i) }
 
   @pieces[index].span.last = period - 1
   @pieces[index + 1].span.first = period
@@ -284,9 +285,10 @@ pub fn Chain.move_seam(edit self, index: Int, period: Period) {
 // Takes every factor by `method`, at the seams as they stand.
 pub fn Chain.link_by(edit self, method: Method) {
   claim @has_editions_of(old self) and identical(@pieces, old @pieces)
-  claim every i, link in @links { link.follows(method, @frequency, @seam(i)) }
+  claim every i, link in @links { link.follows(method, @frequency, @seam_period(i)) }
 
-  @links = List.filled_by(@joins(), index => @links[index].by(method, @frequency, @seam(index)))
+  @links =
+    List.filled_by(@joins(), index => @links[index].by(method, @frequency, @seam_period(index)))
 }
 
 // What a piece's figures are multiplied by, to put them on the newest edition's scale.

@@ -101,38 +101,40 @@ fn change_on(chain: Chain, earlier: Int, later: Period) -> Change? {
 }
 
 // The linked series' change at a seam, where it always has one.
-pub fn seam_change(chain: Chain, seam: Int) -> Change {
-  require 0 <= seam < chain.joins()
-  spec totals = chain.links[seam].totals
-  spec before = supplied(chain, seam, chain.seam(seam) - 1).value() * totals.newer
-  spec after = supplied(chain, seam + 1, chain.seam(seam)).value() * totals.older
+pub fn seam_change(chain: Chain, index: Int) -> Change {
+  require 0 <= index < chain.joins()
+  spec period = chain.seam_period(index)
+  spec totals = chain.links[index].totals
+  spec before = supplied(chain, index, period - 1).value() * totals.newer
+  spec after = supplied(chain, index + 1, period).value() * totals.older
   claim result.gain.value() == after - before and result.per.value() == before
 
-  prove chain.span.has(chain.seam(seam) - 1) and chain.span.has(chain.seam(seam))
-  prove chain.pieces.find_where(it => it.span.has(chain.seam(seam) - 1)) == seam
-  prove chain.pieces.find_where(it => it.span.has(chain.seam(seam))) == seam + 1
-  period_change(chain, chain.seam(seam)) else panic("an edition supplies each side of a seam")
+  prove chain.span.has(period - 1) and chain.span.has(period)
+  prove chain.pieces.find_where(it => it.span.has(period - 1)) == index
+  prove chain.pieces.find_where(it => it.span.has(period)) == index + 1
+  period_change(chain, chain.seam_period(index))
+    else panic("an edition supplies each side of a seam")
 }
 
 // The older edition's own change at a seam. It's none if that edition lacks the seam's period.
-pub fn older_change(chain: Chain, seam: Int) -> Change? {
-  require 0 <= seam < chain.joins()
+pub fn older_change(chain: Chain, index: Int) -> Change? {
+  require 0 <= index < chain.joins()
 
-  period = chain.seam(seam)
-  after = try chain.pieces[seam].series.figure(chain.frequency, period)
-  between(supplied(chain, seam, period - 1), Integer.from_int(after))
+  period = chain.seam_period(index)
+  after = try chain.pieces[index].series.figure(chain.frequency, period)
+  between(supplied(chain, index, period - 1), Integer.from_int(after))
 }
 
 // The linked series' change at a seam, less the older edition's own.
-pub fn step(chain: Chain, seam: Int) -> Change? {
-  require 0 <= seam < chain.joins()
+pub fn step(chain: Chain, index: Int) -> Change? {
+  require 0 <= index < chain.joins()
   claim (result is none)
-    == not chain.pieces[seam].series.has_figure(chain.frequency, chain.seam(seam))
+    == not chain.pieces[index].series.has_figure(chain.frequency, chain.seam_period(index))
   claim if result is some(size) {
-    older_change(chain, seam) is some(own) and is_difference(size, seam_change(chain, seam), own)
+    older_change(chain, index) is some(own) and is_difference(size, seam_change(chain, index), own)
   }
 
-  seam_change(chain, seam).minus(try older_change(chain, seam))
+  seam_change(chain, index).minus(try older_change(chain, index))
 }
 
 // Whether `rest` is exactly `a` less `b`.
@@ -145,47 +147,48 @@ spec fn is_difference(rest: Change, a: Change, b: Change) -> Bool {
 // The largest known step, up or down, if it rounds to a point or more.
 pub fn notable_step(chain: Chain) -> Change? {
   claim if result is some(shown) {
-    shown.tenths().abs() >= 10 and any seam in 0..chain.joins() { step(chain, seam) == shown }
+    shown.tenths().abs() >= 10 and any index in 0..chain.joins() { step(chain, index) == shown }
   }
 
-  claim every seam in 0..chain.joins() {
-    if step(chain, seam) is some(size) and size.tenths().abs() >= 10 {
+  claim every index in 0..chain.joins() {
+    if step(chain, index) is some(size) and size.tenths().abs() >= 10 {
       result is some(shown) and shown.tenths().abs() >= size.tenths().abs()
     }
   }
 
-  known = List.filled_by(chain.joins(), seam => step(chain, seam)).filter_map(size => size)
+  known = List.filled_by(chain.joins(), index => step(chain, index)).filter_map(size => size)
   most = try known.map(size => size.tenths().abs()).max()
   if most < notable_tenths { return none }
   known.filter(size => size.tenths().abs() == most).max_by(size => size.share().abs())
 }
 
 // Linked by one period, no seam makes up growth. `relink` claims what these require, for any moves.
-pub proof fn one_period_leaves_no_step(chain: Chain, seam: Int) {
-  require 0 <= seam < chain.joins()
-  require chain.links[seam].follows(:period, chain.frequency, chain.seam(seam))
-  claim if step(chain, seam) is some(size) { size.gain.value() == 0 }
+pub proof fn one_period_leaves_no_step(chain: Chain, index: Int) {
+  require 0 <= index < chain.joins()
+  require chain.links[index].follows(:period, chain.frequency, chain.seam_period(index))
+  claim if step(chain, index) is some(size) { size.gain.value() == 0 }
 
-  one_period_is_the_seams(chain, seam)
+  one_period_is_the_seams(chain, index)
 }
 
 // The same holds of the figures that are drawn and saved, as nearly as floats can. The limits on
 // the later factors' product keep every value in the range where the prover can follow rounding.
-pub proof fn one_period_keeps_the_growth(chain: Chain, seam: Int) {
-  require 0 <= seam < chain.joins(), 1e-20 <= chain.scale(seam + 1) <= 1e20
-  require chain.links[seam].follows(:period, chain.frequency, chain.seam(seam))
+pub proof fn one_period_keeps_the_growth(chain: Chain, index: Int) {
+  require 0 <= index < chain.joins(), 1e-20 <= chain.scale(index + 1) <= 1e20
+  require chain.links[index].follows(:period, chain.frequency, chain.seam_period(index))
 
-  spec at = chain.seam(seam) - chain.span.first
-  claim if chain.pieces[seam].series.figure(chain.frequency, chain.seam(seam)) is some(own) {
+  spec at = chain.seam_period(index) - chain.span.first
+  claim if chain.pieces[index].series.figure(chain.frequency, chain.seam_period(index))
+      is some(own) {
     grows_like(chain.points()[at - 1], chain.points()[at], own)
   }
 
-  one_period_is_the_seams(chain, seam)
-  prove chain.span.has(chain.seam(seam)) and chain.span.has(chain.seam(seam) - 1)
+  one_period_is_the_seams(chain, index)
+  prove chain.span.has(chain.seam_period(index)) and chain.span.has(chain.seam_period(index) - 1)
   (before, after) = (chain.points()[at - 1], chain.points()[at])
-  prove before.piece == seam and after.piece == seam + 1
-  if chain.pieces[seam].series.figure(chain.frequency, chain.seam(seam)) is some(own) {
-    rescaling_keeps_a_ratio(before, after, own, chain.scale(seam + 1))
+  prove before.piece == index and after.piece == index + 1
+  if chain.pieces[index].series.figure(chain.frequency, chain.seam_period(index)) is some(own) {
+    rescaling_keeps_a_ratio(before, after, own, chain.scale(index + 1))
   }
 }
 
@@ -215,20 +218,21 @@ proof fn rescaling_keeps_a_ratio(before: Point, after: Point, own: Total, scale:
     <= ((newer * scale) * first) * 4e-15
 }
 
-proof fn one_period_is_the_seams(chain: Chain, seam: Int) {
-  require 0 <= seam < chain.joins()
-  require chain.links[seam].follows(:period, chain.frequency, chain.seam(seam))
+proof fn one_period_is_the_seams(chain: Chain, index: Int) {
+  require 0 <= index < chain.joins()
+  require chain.links[index].follows(:period, chain.frequency, chain.seam_period(index))
 
-  spec link = chain.links[seam]
-  claim if chain.pieces[seam].series.figure(chain.frequency, chain.seam(seam)) is some(own) {
+  spec link = chain.links[index]
+  claim if chain.pieces[index].series.figure(chain.frequency, chain.seam_period(index))
+      is some(own) {
     link.totals.older == own
-      and chain.pieces[seam + 1].series.figure(chain.frequency, chain.seam(seam))
+      and chain.pieces[index + 1].series.figure(chain.frequency, chain.seam_period(index))
         == link.totals.newer
   }
 
-  if chain.pieces[seam].series.has_figure(chain.frequency, chain.seam(seam)) {
-    prove any shared in link.overlap { shared.period == chain.seam(seam) }
-    prove has_run(link.overlap, chain.seam(seam), 1)
-    prove link.base.size == 1 and link.base[0].period == chain.seam(seam)
+  if chain.pieces[index].series.has_figure(chain.frequency, chain.seam_period(index)) {
+    prove any shared in link.overlap { shared.period == chain.seam_period(index) }
+    prove has_run(link.overlap, chain.seam_period(index), 1)
+    prove link.base.size == 1 and link.base[0].period == chain.seam_period(index)
   }
 }

@@ -4,7 +4,8 @@ import ./chain { Chain }
 import ./changes { yearly_change }
 import ./periods { Period }
 import ./plot { Frame, edge, label_rows, middle, period_at, time_labels, width }
-import ./traces { Mode, hue, outline, seams, traces, whole_line }
+import ./seams { seams }
+import ./traces { Mode, hue, outline, traces, whole_line }
 import ./wording { change_label, comparison_note, factor, whole }
 
 // The share of the plot's width that a seam's label may take, in percent.
@@ -137,7 +138,7 @@ view Seams(chain: Chain) {
   live all = seams(chain)
   live rows = label_rows(@all.map(seam => edge(chain.span, seam.period)), flag_width)
 
-  for index, seam in @all {
+  for seam in @all {
     left = edge(chain.span, seam.period)
     <div
       class="overlap"
@@ -145,7 +146,7 @@ view Seams(chain: Chain) {
       style.width="{width(chain.span, seam.overlap)}%"
     ></div>
     <div class="seam" style.left="{left}%">
-      <span class="flag" style.margin-top="{F64(@rows[index]) * 1.45}rem">
+      <span class="flag" style.margin-top="{F64(@rows[seam.index]) * 1.45}rem">
         <b>{seam.letter}</b><span>" {chain.frequency.label(seam.period)}"</span>
       </span>
     </div>

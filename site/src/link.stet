@@ -118,10 +118,10 @@ pub fn Link.new(take overlap: List<Shared>) -> Link {
 }
 
 // Whether the factor rests on the periods that `method` asks for, given where the seam is.
-pub spec fn Link.follows(self, method: Method, frequency: Frequency, seam: Period) -> Bool {
+pub spec fn Link.follows(self, method: Method, frequency: Frequency, seam_period: Period) -> Bool {
   length = if method == :year { frequency.per_year } else { 1 }
   if method != :overlap and any start: Period { has_run(@overlap, start, length) } {
-    @method == method and is_nearest_run(@base, @overlap, length, seam)
+    @method == method and is_nearest_run(@base, @overlap, length, seam_period)
   } else {
     @method == :overlap
   }
@@ -133,17 +133,17 @@ pub spec fn has_run(overlap: [Shared], start: Int, length: Int) -> Bool {
   }
 }
 
-spec fn is_nearest_run(run: [Shared], overlap: [Shared], length: Int, seam: Period) -> Bool {
+spec fn is_nearest_run(run: [Shared], overlap: [Shared], length: Int, seam_period: Period) -> Bool {
   run.size == length
     and (every i, shared in run { overlap.has(shared) and shared.period == run[0].period + i })
     and every other: Period {
-      if has_run(overlap, other, length) { is_no_further(run[0].period, other, seam) }
+      if has_run(overlap, other, length) { is_no_further(run[0].period, other, seam_period) }
     }
 }
 
 // Of two that are as near the seam, the later counts as the nearer.
-spec fn is_no_further(start: Int, other: Int, seam: Int) -> Bool {
-  (ours, theirs) = ((start - seam).abs(), (other - seam).abs())
+spec fn is_no_further(start: Int, other: Int, seam_period: Int) -> Bool {
+  (ours, theirs) = ((start - seam_period).abs(), (other - seam_period).abs())
   ours < theirs or (ours == theirs and start >= other)
 }
 
@@ -151,16 +151,16 @@ pub spec fn is_in_order(shared: [Shared]) -> Bool {
   every i in 1..shared.size { shared[i - 1].period < shared[i].period }
 }
 
-// The same link, with its factor taken by `method` for a seam in the period `seam`.
-pub fn Link.by(self, method: Method, frequency: Frequency, seam: Period) -> Link {
+// The same link, with its factor taken by `method` for a seam in `seam_period`.
+pub fn Link.by(self, method: Method, frequency: Frequency, seam_period: Period) -> Link {
   proved require is_in_order(@overlap)
   claim identical(result.overlap, @overlap) and result.mismatch == @mismatch
-  claim result.follows(method, frequency, seam)
+  claim result.follows(method, frequency, seam_period)
 
   run = match method {
     :overlap => none
-    :year => nearest_run(@overlap, frequency.per_year, seam)
-    :period => nearest_run(@overlap, 1, seam)
+    :year => nearest_run(@overlap, frequency.per_year, seam_period)
+    :period => nearest_run(@overlap, 1, seam_period)
   }
 
   base = run else @overlap[..]
@@ -170,10 +170,10 @@ pub fn Link.by(self, method: Method, frequency: Frequency, seam: Period) -> Link
 }
 
 // The unbroken run of `length` shared periods that starts nearest the seam, or the later of two.
-fn nearest_run(overlap: [Shared], length: Int, seam: Period) -> [Shared]? {
+fn nearest_run(overlap: [Shared], length: Int, seam_period: Period) -> [Shared]? {
   require length > 0
   proved require is_in_order(overlap)
-  claim if result is some(run) { is_nearest_run(run, overlap, length, seam) }
+  claim if result is some(run) { is_nearest_run(run, overlap, length, seam_period) }
   claim (result is none) == not any start: Period { has_run(overlap, start, length) }
 
   var best: Int? = none
@@ -181,13 +181,15 @@ fn nearest_run(overlap: [Shared], length: Int, seam: Period) -> [Shared]? {
     invariant if best is some(index) { 0 <= index < at and starts_run(overlap, index, length) }
     invariant every other in 0..at {
       if starts_run(overlap, other, length) {
-        best is some(index) and is_no_further(overlap[index].period, overlap[other].period, seam)
+        best is some(index)
+          and is_no_further(overlap[index].period, overlap[other].period, seam_period)
       }
     }
 
     start = overlap[at].period
     if overlap[at + length - 1].period != start + length - 1 { continue }
-    if best is some(other) and (overlap[other].period - seam).abs() < (start - seam).abs() {
+    if best is some(other)
+        and (overlap[other].period - seam_period).abs() < (start - seam_period).abs() {
       continue
     }
 

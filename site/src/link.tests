@@ -59,9 +59,9 @@ test "editions that differ only in scale agree exactly" (figures: List<u8>, time
 expect [0, 99, 100, 249, 250].map(agreement) == [:close, :close, :fair, :fair, :poor]
 
 // The periods that a quarterly link rests on. The newer figures are ten times the period.
-fn base_of(periods: [Int], method: Method, seam: Period) -> (Method, List<Int>) {
+fn base_of(periods: [Int], method: Method, seam_period: Period) -> (Method, List<Int>) {
   whole = Link(periods.map(period => Shared { period, older: 10, newer: 10 * period }))
-  link = whole.by(method, :quarterly, seam)
+  link = whole.by(method, :quarterly, seam_period)
   expect link.mismatch == whole.mismatch and link.overlap == whole.overlap
   expect link.factor == F64(link.base.sum(shared => Int(shared.period))) / F64(link.base.size)
   (link.method, link.base.map(shared => Int(shared.period)))
@@ -81,6 +81,6 @@ test "with no unbroken year, the whole overlap is used" {
 }
 
 test "one period is the shared one that's nearest the seam, or the later of two" {
-  expect [1, 2, 3, 4, 5, 9].map(seam => base_of([2, 6, 7], :period, seam).1[0])
+  expect [1, 2, 3, 4, 5, 9].map(seam_period => base_of([2, 6, 7], :period, seam_period).1[0])
     == [2, 2, 2, 6, 6, 7]
 }

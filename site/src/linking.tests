@@ -12,15 +12,15 @@ import ./series { Series, Subject }
 // Checks the step against the linked figures themselves, and that one period leaves none.
 fn check_steps(chain: Chain, method: Method) {
   points = chain.points()
-  for seam in 0..chain.joins() {
-    at = chain.seam(seam) - chain.span.first
-    own = chain.pieces[seam].series.figure(chain.frequency, chain.seam(seam)) else {
-      expect step(chain, seam) is none
+  for index in 0..chain.joins() {
+    at = chain.seam_period(index) - chain.span.first
+    own = chain.pieces[index].series.figure(chain.frequency, chain.seam_period(index)) else {
+      expect step(chain, index) is none
       continue
     }
 
     made_up = points[at].linked / points[at - 1].linked - F64(own) / F64(points[at - 1].published)
-    size = step(chain, seam) else panic("both editions have the period")
+    size = step(chain, index) else panic("both editions have the period")
     expect ((size.gain.divide_to_float(size.per) else panic("it's small")) - made_up).abs() < 1e-9
     if method == :period { expect size.gain.is_zero() }
   }
@@ -29,16 +29,16 @@ fn check_steps(chain: Chain, method: Method) {
 // The cases that a comparison has reached.
 type Case = moved | refused | gave_way | usual_is_cut_off | no_year | unknown_step
 
-fn cases(chain: Chain, found: Chain, linking: Linking, seam: Int) -> List<Case> {
-  wish = linking.wish(chain, seam)
-  is_refused = wish is some(period) and period != chain.seam(seam)
+fn cases(chain: Chain, found: Chain, linking: Linking, index: Int) -> List<Case> {
+  wish = linking.wish(chain, index)
+  is_refused = wish is some(period) and period != chain.seam_period(index)
   Case.all.filter(case => match case {
-    :moved => chain.seam(seam) != found.seam(seam)
+    :moved => chain.seam_period(index) != found.seam_period(index)
     :refused => is_refused
-    :gave_way => is_refused and (wish else 0) == chain.pieces[seam + 1].span.last + 1
-    :usual_is_cut_off => chain.seam_choices(seam).first > found.seam(seam)
-    :no_year => chain.links[seam].method != linking.method
-    :unknown_step => step(chain, seam) is none
+    :gave_way => is_refused and (wish else 0) == chain.pieces[index + 1].span.last + 1
+    :usual_is_cut_off => chain.seam_choices(index).first > found.seam_period(index)
+    :no_year => chain.links[index].method != linking.method
+    :unknown_step => step(chain, index) is none
   })
 }
 
@@ -48,16 +48,16 @@ fn compare_with_model(editions: [Frozen<Series>], query: Query, seed: Int) -> Li
   var rng = random.new(seed), seen = List<Case>()
   for method in Method.all {
     linking = Linking { method, moves: random_moves(edit rng, offers, query.frequency) }
-    for index, found in search(editions, query) {
-      (chain, expected) = (relink(found, linking), offers[index].relinked(editions, query, linking))
+    for rank, found in search(editions, query) {
+      (chain, expected) = (relink(found, linking), offers[rank].relinked(editions, query, linking))
       expect as_offer(chain) == expected
       check_steps(chain, method)
-      for seam in 0..chain.joins() {
-        choices = chain.seam_choices(seam)
+      for index in 0..chain.joins() {
+        choices = chain.seam_choices(index)
         expect List.filled_by(choices.length(), i => choices.first + i)
-          == offers[index].choices(editions, query, expected.starts(), seam)
-        expect chain.usual_seam(seam) == offers[index].starts()[seam + 1]
-        seen.append(cases(chain, found, linking, seam))
+          == offers[rank].choices(editions, query, expected.starts(), index)
+        expect chain.usual_seam_period(index) == offers[rank].starts()[index + 1]
+        seen.append(cases(chain, found, linking, index))
       }
     }
   }

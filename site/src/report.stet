@@ -5,7 +5,7 @@ import ./chain { Chain }
 import ./changes { period_change, older_change, seam_change, step }
 import ./linking { Linking }
 import ./rows { rows }
-import ./traces { seams }
+import ./seams { Seam, seams }
 import ./wording { change_label, factor, fallback_note, gap_note, move_note, percent, step_label }
 
 pub fn file_name(chain: Chain) -> Text {
@@ -54,30 +54,35 @@ fn piece_note(chain: Chain, linking: Linking, piece: Int) -> Text {
     sentences.push("Its {series.frequency.noun}s are added up into {frequency.noun}s.")
   }
 
-  if piece < chain.joins() { sentences.append(link_note(chain, linking, piece)) }
+  // Every piece but the newest ends at a seam.
+  if piece < chain.joins() {
+    sentences.append(link_note(chain, linking, seams(chain)[piece]))
+  }
+
   sentences.join(" ")
 }
 
-fn link_note(chain: Chain, linking: Linking, piece: Int) -> List<Text> {
-  (older, newer) = (chain.pieces[piece].series, chain.pieces[piece + 1].series)
-  (frequency, link, seam) = (chain.frequency, chain.links[piece], seams(chain)[piece])
+fn link_note(chain: Chain, linking: Linking, seam: Seam) -> List<Text> {
+  (older, newer) = (chain.pieces[seam.index].series, chain.pieces[seam.index + 1].series)
+  (frequency, link) = (chain.frequency, chain.links[seam.index])
   notes: List<Text?> = [
     "It overlaps {newer.code} for {frequency.count_label(link.overlap.size)} in "
       + "{frequency.span_label(seam.overlap)}, with a mismatch of {percent(link.mismatch)}.",
     gap_note(older, frequency, seam.overlap),
     gap_note(newer, frequency, seam.overlap),
-    move_note(chain, linking, piece),
+    move_note(chain, linking, seam.index),
     fallback_note(link, linking.method),
     "It's linked by {link.method.phrase}, with a factor that rests on "
-      + "{frequency.span_label(seam.base)}, and rescaled {factor(chain.scale(piece))} in all.",
-    step_note(chain, piece),
+      + "{frequency.span_label(seam.base)}, and rescaled {factor(chain.scale(seam.index))} in all.",
+    step_note(chain, seam),
   ]
   notes.filter_map(note => note)
 }
 
-fn step_note(chain: Chain, seam: Int) -> Text {
-  (period, older) = (chain.frequency.label(chain.seam(seam)), chain.pieces[seam].series.code)
-  own = older_change(chain, seam).map(change => "by {change_label(change)}") else "has no figure"
-  "In {period} the linked series changes by {change_label(seam_change(chain, seam))} and {older} "
-    + "{own}, so the step is {step_label(step(chain, seam))}."
+fn step_note(chain: Chain, seam: Seam) -> Text {
+  (period, older) = (chain.frequency.label(seam.period), chain.pieces[seam.index].series.code)
+  own = older_change(chain, seam.index).map(change => "by {change_label(change)}")
+    else "has no figure"
+  "In {period} the linked series changes by {change_label(seam_change(chain, seam.index))} "
+    + "and {older} {own}, so the step is {step_label(step(chain, seam.index))}."
 }

@@ -2,8 +2,8 @@
 import fields
 import ./chain { Chain }
 import ./periods { Period }
+import ./seams { seams }
 import ./series { Total }
-import ./traces { seams }
 
 pub data Row {
   period: Period,

@@ -1,12 +1,13 @@
-// A close look at each seam: what changed there, and the overlap that the join rests on.
+// A close look at each seam: what changed there, and the overlap that its link rests on.
 import ./chain { Chain }
 import ./changes { older_change, seam_change, step }
 import ./finalists { MismatchBadge }
-import ./link { Link }
+import ./link as links { Link }
 import ./linking { Linking }
 import ./plot { Frame, Mark, edge, width }
+import ./seams { Seam, seams }
 import ./state { set_linking }
-import ./traces { Seam, hue, seams }
+import ./traces { hue }
 import ./wording { change_label, factor, fallback_note, gap_note, move_note, step_label }
 
 // The button that was pressed is then disabled or gone, so the focus has to move.
@@ -34,52 +35,52 @@ pub view SeamCards(chain: Chain, linking: Linking) {
       </button>
     </header>
     <div class="seam-cards">
-      for index, seam in seams(chain) {
-        <SeamCard chain={chain} linking={linking} index={index} seam={seam}/>
+      for seam in seams(chain) {
+        <SeamCard chain={chain} linking={linking} seam={seam}/>
       }
     </div>
   </section>
 }
 
-view SeamCard(chain: Chain, linking: Linking, index: Int, seam: Seam) {
-  join = chain.links.get(index) else return
-  (older, newer) = (chain.pieces[index].series, chain.pieces[index + 1].series)
-  (older_hue, newer_hue) = (hue(chain, index), hue(chain, index + 1))
+view SeamCard(chain: Chain, linking: Linking, seam: Seam) {
+  link = chain.links.get(seam.index) else return
+  (older, newer) = (chain.pieces[seam.index].series, chain.pieces[seam.index + 1].series)
+  (older_hue, newer_hue) = (hue(chain, seam.index), hue(chain, seam.index + 1))
   frequency = chain.frequency
 
   <article class="seam-card">
     <header>
       <span class="letter">{seam.letter}</span>
       <h3>{frequency.label(seam.period)}</h3>
-      <MismatchBadge mismatch={join.mismatch}/>
+      <MismatchBadge mismatch={link.mismatch}/>
     </header>
     <ul class="editions">
       <li class="older edition-{older_hue}"><b>{older.code}</b> " {older.title}"</li>
       <li class="newer edition-{newer_hue}"><b>{newer.code}</b> " {newer.title}"</li>
     </ul>
-    <OverlapPlot join={join} seam={seam} older_hue={older_hue} newer_hue={newer_hue}/>
+    <OverlapPlot link={link} seam={seam} older_hue={older_hue} newer_hue={newer_hue}/>
     <p class="ends">
       <span>{frequency.label(seam.overlap.first)}</span>
       <span>{frequency.label(seam.overlap.last)}</span>
     </p>
     <dl class="linking">
-      <div><dt>"Overlap"</dt><dd>{frequency.count_label(join.overlap.size)}</dd></div>
-      <div><dt>"Link factor"</dt><dd>{factor(join.factor)}</dd></div>
+      <div><dt>"Overlap"</dt><dd>{frequency.count_label(link.overlap.size)}</dd></div>
+      <div><dt>"Link factor"</dt><dd>{factor(link.factor)}</dd></div>
     </dl>
     <dl class="method">
-      <div><dt>"Linked by"</dt><dd>{join.method.title}</dd></div>
+      <div><dt>"Linked by"</dt><dd>{link.method.title}</dd></div>
       <div><dt>"Rests on"</dt><dd>{frequency.span_label(seam.base)}</dd></div>
     </dl>
-    if fallback_note(join, linking.method) is some(note) { <p class="fallback-note">{note}</p> }
+    if fallback_note(link, linking.method) is some(note) { <p class="fallback-note">{note}</p> }
     <dl class="step-parts">
-      <div><dt>"Linked change"</dt><dd>{change_label(seam_change(chain, index))}</dd></div>
+      <div><dt>"Linked change"</dt><dd>{change_label(seam_change(chain, seam.index))}</dd></div>
       <div>
         <dt>"{older.code}'s own"</dt>
-        <dd>{older_change(chain, index).map(change_label) else "unknown"}</dd>
+        <dd>{older_change(chain, seam.index).map(change_label) else "unknown"}</dd>
       </div>
-      <div><dt>"Step"</dt><dd>{step_label(step(chain, index))}</dd></div>
+      <div><dt>"Step"</dt><dd>{step_label(step(chain, seam.index))}</dd></div>
     </dl>
-    <SeamMover chain={chain} linking={linking} index={index} seam={seam}/>
+    <SeamMover chain={chain} linking={linking} seam={seam}/>
     <p class="change"><b>"{newer.code}: "</b>{newer.definition}</p>
     for series in [older, newer] key series.code {
       if gap_note(series, frequency, seam.overlap) is some(note) { <p class="gap-note">{note}</p> }
@@ -87,38 +88,41 @@ view SeamCard(chain: Chain, linking: Linking, index: Int, seam: Seam) {
   </article>
 }
 
-view SeamMover(chain: Chain, linking: Linking, index: Int, seam: Seam) {
-  newer = chain.pieces.get(index + 1)?.series else return
-  choices = chain.seam_choices(index)
+view SeamMover(chain: Chain, linking: Linking, seam: Seam) {
+  newer = chain.pieces.get(seam.index + 1)?.series else return
+  choices = chain.seam_choices(seam.index)
 
   <label>
     "{newer.code} takes over in"
     <select
       value={seam.period}
-      on.change={set_linking(linking.with_seam(chain, index, value), gesture: "seam {seam.letter}")}
+      on.change={set_linking(
+        linking.with_seam(chain, seam.index, value),
+        gesture: "seam {seam.letter}",
+      )}
     >
       for period in choices.first..=choices.last {
         <option value="{period}">{chain.frequency.label(period)}</option>
       }
     </select>
   </label>
-  if move_note(chain, linking, index) is some(note) { <p class="move-note">{note}</p> }
+  if move_note(chain, linking, seam.index) is some(note) { <p class="move-note">{note}</p> }
 
   // The list already shows the usual period, and a select can't have that picked again.
-  if linking.wish(chain, index) is some(wish) and wish != seam.period {
-    <button class="link" on.click={drop_moves(linking.with_seam(chain, index, seam.period))}>
+  if linking.wish(chain, seam.index) is some(wish) and wish != seam.period {
+    <button class="link" on.click={drop_moves(linking.with_seam(chain, seam.index, seam.period))}>
       "Forget seam {seam.letter}'s move"
     </button>
   }
 }
 
-view OverlapPlot(join: Link, seam: Seam, older_hue: Int, newer_hue: Int) {
-  older = join.overlap.map(shared => Mark {
+view OverlapPlot(link: Link, seam: Seam, older_hue: Int, newer_hue: Int) {
+  older = link.overlap.map(shared => Mark {
     period: shared.period,
-    value: F64(shared.older) * join.factor,
+    value: F64(shared.older) * link.factor,
   })
 
-  newer = join.overlap.map(shared => Mark { period: shared.period, value: F64(shared.newer) })
+  newer = link.overlap.map(shared => Mark { period: shared.period, value: F64(shared.newer) })
   frame = Frame.around(seam.overlap, older + newer, steps: 20.0)
 
   <div class="overlap-plot">

@@ -2,7 +2,6 @@
 import ./band { Bounds }
 import ./chain { Chain }
 import ./changes { rough_yearly_change }
-import ./periods { Period, Span }
 import ./plot { Mark }
 
 pub table Mode | title: Str {
@@ -59,36 +58,6 @@ fn edition_line(chain: Chain, piece: Int, scale: F64) -> List<Mark> {
 pub fn outline(bounds: [Bounds]) -> List<Mark> {
   bounds.map(it => Mark { period: it.period, value: it.highest })
     + bounds.reversed().map(it => Mark { period: it.period, value: it.lowest })
-}
-
-// Where one piece gives way to the next. `period` is the first that the newer one supplies, and
-// `base` spans the periods that the factor rests on.
-pub data Seam { key letter: Text, period: Period, overlap: Span, base: Span }
-
-pub fn seams(chain: Chain) -> List<Seam> {
-  // There's one for each change of edition, and no other.
-  claim result.size == chain.pieces.size - 1
-  claim every i, seam in result {
-    chain.pieces[i].span.last == seam.period - 1 and chain.pieces[i + 1].span.has(seam.period)
-  }
-
-  claim every i, seam in result {
-    every shared in chain.links[i].overlap { seam.overlap.has(shared.period) }
-  }
-
-  List.filled_by(chain.joins(), index => {
-    (shared, base) = (chain.links[index].overlap, chain.links[index].base)
-    prove every later in 0..shared.size {
-      every earlier in 0..=later { shared[earlier].period <= shared[later].period }
-    }
-
-    Seam {
-      letter: "{Char(u8('A' + index))}",
-      period: chain.seam(index),
-      overlap: Span { first: shared[0].period, last: shared[shared.size - 1].period },
-      base: Span { first: base[0].period, last: base[base.size - 1].period },
-    }
-  })
 }
 
 // Colors are counted from the newest edition, so that it has the same one in every chain.

@@ -83,14 +83,14 @@ pub fn fallback_note(link: Link, asked: Method) -> Text? {
 }
 
 // It's none if the seam has no move, or one that falls in the usual period at this frequency.
-pub fn move_note(chain: Chain, linking: Linking, seam: Int) -> Text? {
-  wish = try linking.wish(chain, seam)
-  (to, usual) = (chain.frequency.label(wish), chain.frequency.label(chain.usual_seam(seam)))
-  if wish != chain.seam(seam) {
+pub fn move_note(chain: Chain, linking: Linking, index: Int) -> Text? {
+  wish = try linking.wish(chain, index)
+  (to, usual) = (chain.frequency.label(wish), chain.frequency.label(chain.usual_seam_period(index)))
+  if wish != chain.seam_period(index) {
     return "The move to {to} doesn't fit, so the seam is in its usual place, {usual}."
   }
 
-  if wish == chain.usual_seam(seam) { return none }
+  if wish == chain.usual_seam_period(index) { return none }
   "The seam was moved from {usual} to {to}."
 }
 
