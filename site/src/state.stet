@@ -12,10 +12,10 @@ import ./search { furthest, search }
 
 pub type End = first | last
 
-// Some picks in a row at one end of the period, with the query before and after them.
-data Picks { end: End, before: Query, after: Query }
+// Some edits in a row to one end of the period, with the query before and after them.
+data EndEdits { end: End, before: Query, after: Query }
 
-var picks: Picks? = none
+var end_edits: EndEdits? = none
 
 pub live query = read_query(name => router.query(name) else "")
 pub live linking = read_linking(name => router.query(name) else "")
@@ -38,20 +38,20 @@ pub live traced: Chain? = if @chosen is none {
 
 // Changes that have the same `gesture`, such as those of one drag, are a single step for Back.
 pub fn ask(query: Query, gesture: Str = "") {
-  @picks = none
+  @end_edits = none
   router.step(address(query, @linking, chosen: @chosen_codes), name: gesture)
 }
 
 pub fn set_linking(linking: Linking, gesture: Str = "") {
-  @picks = none
+  @end_edits = none
   router.step(address(@query, linking, chosen: @chosen_codes), name: gesture)
 }
 
-// A select stops at 2000 while 2020 is being typed, which may push the other end. So each pick in a
+// A select stops at 2000 while 2020 is being typed, which may push the other end. So each edit in a
 // row starts from the period as it was before the first, and that end can come back.
 pub fn move_end(end: End, period: Period) {
-  before = if @picks is some(picks) and picks.end == end and picks.after == @query {
-    picks.before
+  before = if @end_edits is some(edited) and edited.end == end and edited.after == @query {
+    edited.before
   } else {
     @query
   }
@@ -62,7 +62,7 @@ pub fn move_end(end: End, period: Period) {
   }
 
   ask(after, gesture: "{end.name} period")
-  @picks = Picks { end, before, after }
+  @end_edits = EndEdits { end, before, after }
 }
 
 pub fn choose(chain: Chain) {

@@ -25,11 +25,20 @@ pub action ask_in_place(query: Query, id: Text) {
   ask(query)
   await next_draw()
 
+  // A Rect is measured from the window's corner, so the page's own says how far it's scrolled.
+  // Scrolling on by as much as the element has moved puts it back.
   moved = drawn(page.id_selector(id)).y - before.y
-  (left, top) = (-drawn("html").x, moved - drawn("html").y)
-  to_window_bottom = F64(Window.size().1) - (drawn("main").y - moved)
-  @room = Room { query, above: max(-top, 0.0), height: to_window_bottom }
-  Window.scroll("html", left.round().to_int_clamped(), max(top, 0.0).round().to_int_clamped())
+  html = drawn("html")
+  (scroll_x, scroll_y) = (-html.x, -html.y + moved)
+
+  // The page can't scroll past its top, so blank space above the list makes up the rest. Nor can it
+  // scroll past its end, so the main column has to reach the window's bottom once it has scrolled.
+  main_y = drawn("main").y - moved
+  @room = Room { query, above: max(-scroll_y, 0.0), height: F64(Window.size().1) - main_y }
+
+  // This call takes both directions, so it's given the sideways scroll that the page already has.
+  (x, y) = (scroll_x.round(), max(scroll_y, 0.0).round())
+  Window.scroll("html", x.to_int_clamped(), y.to_int_clamped())
 }
 
 fn drawn(selector: Str) -> Rect { page.rect(selector) else panic("{selector} is on the page") }
