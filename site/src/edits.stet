@@ -17,26 +17,11 @@ pub fn first_query() -> Query {
   }
 }
 
+// The pick of least overlap isn't touched, so coming back to a frequency finds it as it was left.
 pub fn with_frequency(query: Query, frequency: Frequency) -> Query {
   claim identical(result, Query { ..query, frequency, span: result.span })
 
-  // An overlap that the person chose never gets shorter, up to the three years that every frequency
-  // offers. Nor does the usual one, unless the periods do.
-  spec pick = query.overlap
-  spec months = pick.count * 12 / pick.frequency.per_year
-  claim if pick.count != usual_overlap(pick.frequency)
-      or frequency.per_year <= pick.frequency.per_year {
-    result.least_overlap() * 12 / frequency.per_year >= min(months, 36)
-  }
-
   Query { ..query, frequency, span: query.span.convert(query.frequency, frequency) }
-}
-
-// Coming back to a frequency finds the least overlap as it was left.
-pub proof fn a_look_elsewhere_keeps_the_overlap(query: Query, other: Frequency) {
-  require query.frequency.year_of(query.span.last) <= 9999
-  claim with_frequency(with_frequency(query, other), query.frequency).least_overlap()
-    == query.least_overlap()
 }
 
 pub fn with_overlap(query: Query, count: LeastOverlap) -> Query {

@@ -1,6 +1,6 @@
 // What a person searches for.
 import ./chain { LeastOverlap }
-import ./least_overlap { OverlapPick }
+import ./least_overlap { OverlapPick, usual_overlap }
 import ./periods { Frequency, Span }
 import ./ranking { Order }
 import ./series { Basis, Series, Subject }
@@ -23,7 +23,17 @@ pub data Query {
 }
 
 // In the query's own periods. It's what the form shows, and what the search uses.
-pub fn Query.least_overlap(self) -> LeastOverlap { @overlap.at(@frequency) }
+pub fn Query.least_overlap(self) -> LeastOverlap {
+  // The claims of `at` take the lists of overlaps as they are, and this one checks the lists. Each
+  // goes up to three years, and no coarser frequency has a shorter usual overlap.
+  spec picked_at = @overlap.frequency
+  spec months = @overlap.count * 12 / picked_at.per_year
+  claim if @overlap.count != usual_overlap(picked_at) or @frequency.per_year <= picked_at.per_year {
+    result * 12 / @frequency.per_year >= min(months, 36)
+  }
+
+  @overlap.at(@frequency)
+}
 
 pub fn Query.admits(self, series: Series) -> Bool {
   series.subject == @subject
