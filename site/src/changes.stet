@@ -109,9 +109,10 @@ pub fn seam_change(chain: Chain, index: Int) -> Change {
   spec after = supplied(chain, index + 1, period).value() * totals.older
   claim result.gain.value() == after - before and result.per.value() == before
 
+  // The two periods are in the pieces on either side, so just this seam's link is between them.
   prove chain.span.has(period - 1) and chain.span.has(period)
   prove chain.pieces.find_where(it => it.span.has(period - 1)) == index
-  prove chain.pieces.find_where(it => it.span.has(period)) == index + 1
+    and chain.pieces.find_where(it => it.span.has(period)) == index + 1
   period_change(chain, chain.seam_period(index))
     else panic("an edition supplies each side of a seam")
 }

@@ -185,7 +185,6 @@ fn fewest_brought_back(catalog: [Frozen<Series>], query: Query) -> BroughtBack? 
   prove answers(chain, eased, catalog)
   prove every code in codes { is_on_subject(code, catalog, query) }
   prove every piece in chain.pieces { reaches_into(piece.series, query) } by {
-    prove chain.span.has(piece.span.first)
     prove piece.series.has_figure(query.frequency, piece.span.first)
     prove query.span.convert(query.frequency, query.frequency).has(piece.span.first)
   }
