@@ -2,7 +2,7 @@
 // out is an exact fraction, since floats could round a half either way, and so show two equal
 // changes a tenth apart.
 import big { Integer }
-import ./chain { Chain, Point, scales_follow_the_links }
+import ./chain { Chain, Point }
 import ./link { has_run }
 import ./periods { Period }
 import ./series { Total }

@@ -1,11 +1,11 @@
 // When nothing is found, the nearby searches that would work.
 import ./economy { first_year, last_year }
-import ./edits { is_on_subject, unticked, with_frequency, with_last, with_overlap }
+import ./edits { is_on_subject, with_frequency, with_overlap }
 import ./least_overlap { overlap_choices }
 import ./parts { has_no_part, longest_parts }
 import ./periods { Frequency, Period, Span }
 import ./query { Query, join_limit }
-import ./search { answers, can_be_met, furthest, search }
+import ./search { answers, can_be_met, search }
 import ./series { Basis, Series }
 import ./wording { listed }
 
@@ -67,12 +67,8 @@ fn shorter_overlaps(query: Query) -> List<Remedy> {
 
 fn shorter_span(catalog: [Frozen<Series>], query: Query) -> List<Remedy> {
   span = longest_parts(catalog, query).first() else return []
-  [
-    Remedy {
-      label: "Settle for {query.frequency.span_label(span)}",
-      query: Query { ..query, span },
-    },
-  ]
+  label = "Settle for {query.frequency.span_label(span)}"
+  [Remedy { label, query: Query { ..query, span } }]
 }
 
 fn coarser_frequencies(query: Query) -> List<Remedy> {
@@ -125,8 +121,8 @@ fn last_resort(catalog: [Frozen<Series>], query: Query) -> List<Remedy> {
   [Remedy { label, query: back.eased }]
 }
 
-// The order in which a last resort looks. The person's ticks matter most, then her years, and then
-// her frequency, so the outer loop is the last to give way. A place is the search that's left.
+// The order in which a last resort looks. It gives up the person's frequency first, then her years,
+// and her ticks last of all. Each search that it tries on the way is a place.
 fn first_place_with_parts(catalog: [Frozen<Series>], query: Query) -> (Query, List<Span>)? {
   claim if result is some((place, parts)) {
     place.subject == query.subject

@@ -47,6 +47,18 @@ test "of two parts that are as long, it takes the one that brings fewer editions
   expect labels(query) == ["Bring back CON-C80, and use quarterly figures for 1990 Q1 – 2003 Q4"]
 }
 
+test "if they bring as many back, it takes the later" {
+  // CON-C80 has the first four years, and can't be joined to CON-C04.
+  query = Query {
+    ..first_query(),
+    basis: :current,
+    span: Frequency.quarterly.years(2000, 2007),
+    left_out: catalog.map(series => series.code),
+  }
+
+  expect labels(query) == ["Bring back CON-C04, and use quarterly figures for 2004 Q1 – 2007 Q4"]
+}
+
 test "every dead end has a way on, and each one works" (
   subject: Subject,
   frequency: Frequency,
