@@ -64,10 +64,11 @@ proved:
 
 The proofs take an edition's subject, price basis, year and figures as the catalog gives them. They
 start from the search that the page passes in, and end at the values that it gets back, so for a
-card, a line or a button, what's proved is the calculation behind it. The search always ends, and it
-never crashes, and nor does relinking a chain or working out its figures. The other proofs say
-what's true of an answer if there is one. Factors and linked figures are floats, good to about 16
-digits, while mismatches, steps and every change that's written out are worked out in whole numbers.
+card, a line or a button, what's proved is the calculation behind it. The search is proved always to
+end. Only it, the relinking and the linked figures are proved never to crash, and the other proofs
+say what's true of an answer if there is one. Factors and linked figures are floats, good to about
+16 digits, while mismatches, steps and every change that's written out are exact until they're
+rounded.
 
 The rest goes by subject, each with the files in site/src that hold its claims.
 

@@ -66,6 +66,8 @@ fn shorter_overlaps(query: Query) -> List<Remedy> {
 }
 
 fn shorter_span(catalog: [Frozen<Series>], query: Query) -> List<Remedy> {
+  claim every remedy in result { remedy.query.left_out == query.left_out }
+
   span = longest_parts(catalog, query).first() else return []
   label = "Settle for {query.frequency.span_label(span)}"
   [Remedy { label, query: Query { ..query, span } }]
@@ -130,6 +132,13 @@ fn first_place_with_parts(catalog: [Frozen<Series>], query: Query) -> (Query, Li
       and every span in parts { can_be_met(catalog, Query { ..place, span }) }
   }
 
+  // If her ticked editions have a figure for her years, she keeps both.
+  claim if can_be_partly_met(catalog, query) {
+    result is some((place, parts))
+      and place.left_out == query.left_out
+      and every span in parts { is_within(Query { ..place, span }, query) }
+  }
+
   // Her years only give way along with her ticks if no edition at all has a figure for them.
   claim if can_be_partly_met(catalog, Query { ..query, left_out: [] }) {
     result is some((place, parts))
@@ -139,6 +148,7 @@ fn first_place_with_parts(catalog: [Frozen<Series>], query: Query) -> (Query, Li
 
   frequencies = [query.frequency] + coarser_than(query.frequency)
   for ticks_tried, left_out in [query.left_out, List<Text>()] {
+    invariant ticks_tried == 0 or not can_be_partly_met(catalog, query)
     invariant ticks_tried < 2 or not can_be_partly_met(catalog, Query { ..query, left_out: [] })
 
     for spans_tried, span in [query.span, query.frequency.years(first_year, last_year)] {
